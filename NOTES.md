@@ -1,0 +1,25 @@
+# Notes
+
+## Open questions about the spec
+
+- **What does an exclusive apply to?** The spec doesn't say, so it may be sold on a program or on an
+  ingredient. One on an ingredient closes every program that uses it. One on a program closes only
+  that program, even if others share its ingredients.
+- **What does "every opened or closed window" mean?** It could be the two ends of each window, or
+  the days that the new answer opens or closes compared with the old one. Contracts are named for
+  both.
+- **Which contracts does the old function see?** All the licenses of a program's ingredients,
+  whatever their territory or outlet, and no exclusives. So it gives one window for everywhere.
+- **Which contract is behind an ingredient that was never licensed?** There's none to name, so the
+  ingredient is named.
+
+## Rules that must always hold
+
+1. We never show a program on a day when one of its ingredients isn't licensed for that territory
+   and outlet, or when someone else holds an exclusive on it there.
+2. We never lose a day that we have the rights to.
+3. Back-to-back renewals leave no gap.
+4. Adding someone else's exclusive never makes a program more available.
+5. Whenever a window opens or closes, we're told which contract did it.
+6. The comparison shows every day on which the old and the new answers differ, and no other.
+7. A slip in the catalog, such as a misspelled territory, is refused, and never read as a right.
