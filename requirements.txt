@@ -1,0 +1,1 @@
+# files: legacy/availability.py
