@@ -1,0 +1,56 @@
+// Runs of whole days, and the gaps between them.
+import time { Date, DayNumber }
+
+// The ends of the calendar. A span that reaches the last day has no end.
+pub const first_day = -719_528
+pub const last_day = 2_932_896
+
+// Both `first` and `last` are inside the span.
+pub data Span { first: DayNumber, last: DayNumber } where first <= last
+
+pub fn Span.has(self, day: Int) -> Bool { @first <= day <= @last }
+
+pub spec fn has_day(spans: [Span], day: Int) -> Bool {
+  any span in spans { span.first <= day <= span.last }
+}
+
+// The spans are in order, with at least one day between any two.
+pub spec fn are_apart(spans: [Span]) -> Bool {
+  every later in 0..spans.size {
+    every earlier in 0..later { spans[earlier].last + 1 < spans[later].first }
+  }
+}
+
+// Returns the days of the calendar that are in none of `spans`, which may overlap and be in any
+// order.
+pub fn gaps(spans: [Span]) -> List<Span> {
+  claim every day: DayNumber { has_day(result, day) == not has_day(spans, day) }
+  claim are_apart(result)
+
+  sorted = spans.sorted_by(span => span.first)
+  var found = List<Span>(), next = first_day  // Every day before `next` is settled.
+  for at, span in sorted {
+    invariant first_day <= next <= last_day + 1
+    invariant every done in sorted[..at] { done.last < next }
+    invariant are_apart(found)
+    invariant every gap in found { gap.last + 1 < next }
+    invariant every gap in found {
+      every rest in sorted[at..] { gap.last < rest.first }
+    }
+
+    invariant every day in first_day..next { has_day(found, day) == not has_day(sorted[..at], day) }
+
+    if next < span.first { found.push(Span { first: next, last: span.first - 1 }) }
+    next = max(next, span.last + 1)
+  }
+
+  if next <= last_day { found.push(Span { first: next, last: last_day }) }
+  found
+}
+
+Span is Shown {
+  fn text(self) -> Text {
+    first = Date.from_day_number(@first)
+    if @last == last_day { "{first} onward" } else { "{first} to {Date.from_day_number(@last)}" }
+  }
+}
