@@ -1,0 +1,34 @@
+// Small programs for tests, whose days are plain numbers.
+import time { DayNumber }
+import ./rights { Contract, Ingredient, Market, Program, Territory }
+import ./spans { Span }
+
+pub const france = Territory { code: "FR", regions: ["EU", "world"] }
+pub const britain = Territory { code: "GB", regions: ["world"] }
+pub const french_tv = Market { territory: france, outlet: "tv" }
+pub const french_web = Market { territory: france, outlet: "web" }
+pub const british_tv = Market { territory: britain, outlet: "tv" }
+
+pub fn span(first: DayNumber, last: DayNumber) -> Span { Span { first, last } }
+
+// A contract for both outlets, all over the world.
+pub fn contract(id: Str, first: DayNumber, last: DayNumber) -> Contract {
+  Contract {
+    id,
+    party: "Tern Films",
+    subject: "a clip",
+    places: ["world"],
+    exceptions: [],
+    outlets: ["tv", "web"],
+    term: span(first, last),
+  }
+}
+
+pub fn ingredient(licenses: [Contract], exclusives: [Contract] = []) -> Ingredient {
+  Ingredient { name: "a clip", licenses, exclusives }
+}
+
+pub fn program(ingredients: [Ingredient], exclusives: [Contract] = []) -> Program {
+  shared_ingredients = ingredients.map(each => Frozen.of(each))
+  Program { id: "p", title: "P", ingredients: shared_ingredients, exclusives }
+}

@@ -1,0 +1,104 @@
+// Programs, their contracts, and the windows in which they may be shown.
+import time { DayNumber }
+import ./spans { Span, are_apart, gaps, has_day }
+
+pub data Territory { code: Text, regions: List<Text> }
+
+// Where a program is shown, and by what means.
+pub data Market { territory: Territory, outlet: Text }
+
+// A license that the archive holds, or an exclusive that it has sold.
+pub data Contract {
+  id: Text,
+  party: Text,
+  subject: Text,           // What it's for, in a report's words, such as "music tide-song".
+  places: List<Text>,      // Territories and regions.
+  exceptions: List<Text>,  // The same. An exception wins over a place.
+  outlets: List<Text>,
+  term: Span,
+}
+
+pub data Ingredient { name: Text, licenses: List<Contract>, exclusives: List<Contract> }
+
+// With no ingredients, a program would be cleared everywhere and forever.
+pub data Program {
+  id: Text,
+  title: Text,
+  ingredients: List<Frozen<Ingredient>>,  // Programs may share these.
+  exclusives: List<Contract>,
+} where ingredients.size > 0
+
+// The rule, one day at a time.
+
+pub spec fn lists(places: [Text], territory: Territory) -> Bool {
+  places.has(territory.code) or any region in territory.regions { places.has(region) }
+}
+
+pub spec fn in_force(contract: Contract, market: Market, day: Int) -> Bool {
+  lists(contract.places, market.territory)
+    and not lists(contract.exceptions, market.territory)
+    and contract.outlets.has(market.outlet)
+    and contract.term.first <= day <= contract.term.last
+}
+
+pub spec fn any_in_force(contracts: [Contract], market: Market, day: Int) -> Bool {
+  any contract in contracts { in_force(contract, market, day) }
+}
+
+pub spec fn is_usable(ingredient: Ingredient, market: Market, day: Int) -> Bool {
+  any_in_force(ingredient.licenses, market, day)
+    and not any_in_force(ingredient.exclusives, market, day)
+}
+
+pub spec fn is_cleared(program: Program, market: Market, day: Int) -> Bool {
+  not any_in_force(program.exclusives, market, day)
+    and every ingredient in program.ingredients { is_usable(ingredient.value, market, day) }
+}
+
+// The same rule, a window at a time.
+
+pub fn Territory.is_in(self, places: [Text]) -> Bool {
+  claim result == lists(places, self)
+
+  places.has(@code) or @regions.any(region => places.has(region))
+}
+
+pub fn Contract.reaches(self, market: Market) -> Bool {
+  @outlets.has(market.outlet)
+    and market.territory.is_in(@places)
+    and not market.territory.is_in(@exceptions)
+}
+
+fn terms(contracts: [Contract], market: Market) -> List<Span> {
+  claim every day: DayNumber { has_day(result, day) == any_in_force(contracts, market, day) }
+
+  contracts.filter_map(contract => if contract.reaches(market) { contract.term } else { none })
+}
+
+pub fn Ingredient.unlicensed(self, market: Market) -> List<Span> {
+  claim every day: DayNumber {
+    has_day(result, day) == not any_in_force(@licenses, market, day)
+  }
+
+  gaps(terms(@licenses, market))
+}
+
+// Returns the days on which the program may be shown, as the fewest windows, in order.
+pub fn Program.windows(self, market: Market) -> List<Span> {
+  claim every day: DayNumber { has_day(result, day) == is_cleared(self, market, day) }
+  claim are_apart(result)
+
+  var blocked = terms(@exclusives, market)
+  for at, ingredient in @ingredients {
+    invariant every day: DayNumber {
+      has_day(blocked, day)
+        == (any_in_force(@exclusives, market, day)
+          or any done in @ingredients[..at] { not is_usable(done.value, market, day) })
+    }
+
+    blocked.append(ingredient.value.unlicensed(market))
+    blocked.append(terms(ingredient.exclusives, market))
+  }
+
+  gaps(blocked)
+}
