@@ -1,0 +1,130 @@
+// Reads a catalog, and refuses one whose names don't add up.
+import ./catalog_file { CatalogFile, ContractEntry, IngredientEntry, ProgramEntry }
+import ./rights { Contract, Ingredient, Program, Territory }
+import ./spans { Span }
+
+const every_territory = "world"
+const every_outlet = "all"
+
+pub data Catalog { territories: List<Territory>, outlets: List<Text>, programs: List<Program> }
+
+pub data Mistake { message: Text }
+
+fn refuse_repeats(what: Str, names: [Text]) {
+  var seen = Set<Text>()
+  for name in names {
+    if seen.has(name) { fail Mistake { message: "{what} {name} is listed twice" } }
+    seen.add(name)
+  }
+}
+
+// The names that a contract may use.
+type Vocabulary { places: Map<Text, List<Territory>>, outlets: List<Text> }
+
+fn read_territories(file: CatalogFile) -> List<Territory> {
+  names = file.territories + file.regions.keys()
+  refuse_repeats("the territory or region", names)
+  if names.has(every_territory) {
+    fail Mistake { message: "{every_territory} is built in, and means every territory" }
+  }
+
+  for region, members in file.regions {
+    if members.first_where(member => not file.territories.has(member)) is some(unknown) {
+      fail Mistake { message: "region {region}: there's no territory named {unknown}" }
+    }
+  }
+
+  file.territories.map(code => {
+    var regions: List<Text> = [every_territory]
+    for region, members in file.regions {
+      if members.has(code) { regions.push(region) }
+    }
+
+    Territory { code, regions }
+  })
+}
+
+fn Vocabulary.new(territories: [Territory], outlets: [Text]) -> Vocabulary {
+  refuse_repeats("the outlet", outlets)
+  if outlets.has(every_outlet) {
+    fail Mistake { message: "{every_outlet} is built in, and means every outlet" }
+  }
+
+  var places = Map<Text, List<Territory>>()
+  for territory in territories {
+    places[territory.code] = [territory]
+    for region in territory.regions { places.get_or_insert(region, []).push(territory) }
+  }
+
+  Vocabulary { places, outlets }
+}
+
+fn Vocabulary.objection(self, entry: ContractEntry) -> Text? {
+  for place in entry.except {
+    if not @places.has(place) { return "there's no territory or region named {place}" }
+  }
+
+  for place in entry.territories {
+    members = @places.get(place) else return "there's no territory or region named {place}"
+    if members.all(member => member.is_in(entry.except)) {
+      return "{place} is granted, but all of it is excepted"
+    }
+  }
+
+  unknown = try entry.outlets.first_where(name => name != every_outlet and not @outlets.has(name))
+  "there's no outlet named {unknown}"
+}
+
+fn Vocabulary.contracts(self, subject: Str, entries: [ContractEntry]) -> List<Contract> {
+  entries.map(entry => {
+    if @objection(entry) is some(reason) {
+      fail Mistake { message: "contract {entry.id} for {subject}: {reason}" }
+    }
+
+    Contract {
+      id: entry.id,
+      party: entry.party,
+      subject,
+      places: entry.territories,
+      exceptions: entry.except,
+      outlets: if entry.outlets.has(every_outlet) { @outlets } else { entry.outlets },
+      term: Span { first: entry.from.day_number(), last: entry.through.date.day_number() },
+    }
+  })
+}
+
+fn Vocabulary.ingredient(self, entry: IngredientEntry) -> Ingredient {
+  name = "{entry.kind.name} {entry.id}"
+  Ingredient {
+    name,
+    licenses: @contracts(name, entry.licenses),
+    exclusives: @contracts(name, entry.exclusives),
+  }
+}
+
+fn Vocabulary.program(self, entry: ProgramEntry, known: Map<Text, Frozen<Ingredient>>) -> Program {
+  name = "program {entry.id}"
+  refuse_repeats("{name}: the ingredient", entry.ingredients)
+  ingredients = entry.ingredients.map(id => {
+    known.get(id) else fail Mistake { message: "{name}: there's no ingredient named {id}" }
+  })
+
+  exclusives = @contracts(name, entry.exclusives)
+  Program { id: entry.id, title: entry.title, ingredients, exclusives }
+}
+
+pub fn read(source: [u8]) -> Catalog {
+  file = catalog_file.decode(source) catch e { fail Mistake { message: "{e}" } }
+  refuse_repeats("the ingredient", file.ingredients.map(entry => entry.id))
+  refuse_repeats("the program", file.programs.map(entry => entry.id))
+
+  territories = read_territories(file)
+  vocabulary = Vocabulary(territories, file.outlets)
+  var ingredients = Map<Text, Frozen<Ingredient>>()
+  for entry in file.ingredients {
+    ingredients[entry.id] = Frozen.of(vocabulary.ingredient(entry))
+  }
+
+  programs = file.programs.map(entry => vocabulary.program(entry, ingredients))
+  Catalog { territories, outlets: file.outlets, programs }
+}

@@ -1,0 +1,105 @@
+import ./rights { Market }
+
+const valid = """
+  \{
+    "territories": ["GB", "FR", "DE"],
+    "regions": \{"EU": ["FR", "DE"]},
+    "outlets": ["tv", "web"],
+    "ingredients": [
+      \{"id": "song", "kind": "music", "licenses": [
+        \{"id": "L-1", "party": "Tern", "territories": ["world"], "except": ["DE"],
+         "outlets": ["all"], "from": "2027-01-01", "through": "forever"}
+      ]}
+    ],
+    "programs": [
+      \{"id": "show", "title": "A Show", "ingredients": ["song"], "exclusives": [
+        \{"id": "X-1", "party": "Rival", "territories": ["EU"],
+         "outlets": ["web"], "from": "2028-02-01", "through": "2028-02-28"}
+      ]}
+    ]
+  }
+  """
+
+fn windows(territory: Size, outlet: Str) -> List<Text> {
+  loaded = read(valid)
+  market = Market { territory: loaded.territories[territory], outlet }
+  loaded.programs[0].windows(market).map(window => "{window}")
+}
+
+test "regions, exceptions, outlets and ends are read" {
+  expect windows(0, "web") == ["2027-01-01 onward"]
+  expect windows(1, "tv") == ["2027-01-01 onward"]
+  expect windows(1, "web") == ["2027-01-01 to 2028-01-31", "2028-02-29 onward"]
+  expect windows(2, "tv") == []
+}
+
+// Returns the message for the valid catalog with one piece of it replaced.
+fn refusal(piece: Str, replacement: Str) -> Text {
+  _ = read(valid.replace(piece, replacement)) catch e { return e.message }
+  "accepted"
+}
+
+test "a name that isn't declared is refused" {
+  expect refusal(`["EU"]`, `["UE"]`)
+    == "contract X-1 for program show: there's no territory or region named UE"
+  expect refusal(`["DE"]`, `["de"]`)
+    == "contract L-1 for music song: there's no territory or region named de"
+  expect refusal(`["web"]`, `["wbe"]`)
+    == "contract X-1 for program show: there's no outlet named wbe"
+  expect refusal(`["song"]`, `["snog"]`) == "program show: there's no ingredient named snog"
+  expect refusal(`["FR", "DE"]`, `["FR", "ES"]`) == "region EU: there's no territory named ES"
+}
+
+test "a name can't mean two things" {
+  expect refusal(`"GB"`, `"FR"`) == "the territory or region FR is listed twice"
+  expect refusal(`"GB"`, `"EU"`) == "the territory or region EU is listed twice"
+  expect refusal(`"GB"`, `"world"`) == "world is built in, and means every territory"
+  expect refusal(`"tv"`, `"web"`) == "the outlet web is listed twice"
+  expect refusal(`"tv"`, `"all"`) == "all is built in, and means every outlet"
+  expect refusal(`["song"]`, `["song", "song"]`)
+    == "program show: the ingredient song is listed twice"
+  expect refusal(
+    `{"id": "song",`,
+    `{"id": "song", "kind": "music", "licenses": []}, {"id": "song",`,
+  ) == "the ingredient song is listed twice"
+  expect refusal(
+    `{"id": "show",`,
+    `{"id": "show", "title": "B", "ingredients": ["song"]}, {"id": "show",`,
+  ) == "the program show is listed twice"
+}
+
+test "a contract can't except all of a place that it grants" {
+  expect refusal(`["EU"]`, `["GB", "FR"], "except": ["EU"]`)
+    == "contract X-1 for program show: FR is granted, but all of it is excepted"
+}
+
+test "a slip that would widen a right is refused" {
+  expect refusal(`"except"`, `"excpet"`)
+    == `"ingredients[0].licenses[0]": line 7: excpet isn't allowed here. Did you mean except?`
+  expect refusal(`"exclusives"`, `"exclusive"`)
+    == `"programs[0]": line 12: exclusive isn't allowed here. Did you mean exclusives?`
+  expect refusal(`, "through": "forever"`, "") == `"ingredients[0].licenses[0].through": is needed`
+  expect refusal(`["song"]`, "[]") == `"programs[0].ingredients": can't be empty`
+  expect refusal(`["web"]`, "[]") == `"programs[0].exclusives[0].outlets": can't be empty`
+  expect refusal(`["DE"]`, `["DE"], "except": []`)
+    == `"ingredients[0].licenses[0].except": appears twice`
+}
+
+test "a date or a name that makes no sense is refused" {
+  expect refusal("2028-02-28", "2028-01-31") == `"programs[0].exclusives[0]": ends before it starts`
+  expect refusal("2028-02-28", "2028-02-30")
+    == `"programs[0].exclusives[0].through": must be a date such as 2027-12-31, or "forever"`
+  expect refusal("2027-01-01", "0000-01-01")
+    == `"ingredients[0].licenses[0].from": must be in the year 1 or later`
+  expect refusal("A Show", `A\nShow`)
+    == `"programs[0].title": must be one line of printable text, and not blank`
+  expect refusal("L-1", " ")
+    == `"ingredients[0].licenses[0].id": must be one line of printable text, and not blank`
+}
+
+test "a damaged catalog is read or refused, with no panic" (position: u16, byte: u8?) {
+  var source = copy valid.bytes
+  at = Int(position) % source.size
+  if byte is some(replacement) { source[at] = replacement } else { source.truncate(at) }
+  _ = read(source) catch _ { return }
+}

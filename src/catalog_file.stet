@@ -1,0 +1,69 @@
+// A catalog as it's written in JSON. The types check each value alone, and catalog.stet checks the
+// names that refer to one another.
+import json { Json }
+import time { Date }
+import ./spans
+
+pub type Name = Text where is_name(it), "must be one line of printable text, and not blank"
+pub type Names = List<Name> where it.size > 0, "can't be empty"
+
+fn is_name(text: Str) -> Bool {
+  not text.is_blank() and not text.chars.any(char => Int(char) < 32 or char.is_unsafe_to_print())
+}
+
+pub data CatalogFile {
+  territories: Names,
+  regions: Map<Name, Names> = Map(),
+  outlets: Names,
+  ingredients: List<IngredientEntry>,
+  programs: List<ProgramEntry>,
+}
+
+pub type Kind = footage | music | performance
+
+pub data IngredientEntry {
+  id: Name,
+  kind: Kind,
+  licenses: List<ContractEntry>,
+  exclusives: List<ContractEntry> = [],
+}
+
+pub data ProgramEntry {
+  id: Name,
+  title: Name,
+  ingredients: Names,
+  exclusives: List<ContractEntry> = [],
+}
+
+// `through` has no default, so that a forgotten end can't become a license forever.
+pub data ContractEntry {
+  id: Name,
+  party: Name,
+  territories: Names,
+  except: List<Name> = [],
+  outlets: Names,
+  from: Start,
+  through: End,
+} where from <= through.date, "ends before it starts"
+
+// Python's dates have no year 0.
+pub type Start = Date where it.year > 0, "must be in the year 1 or later"
+
+pub data End { date: Date }
+
+End is Shown {
+  fn text(self) -> Text { "{@date}" }
+}
+
+End is FromText {
+  misfit = "must be a date such as 2027-12-31, or \"forever\""
+
+  fn read(text: Str) -> End? {
+    if text == "forever" { return End { date: Date.from_day_number(spans.last_day) } }
+    End { date: try Date.parse(text) }
+  }
+}
+
+CatalogFile is Json
+
+pub fn decode(source: [u8]) -> CatalogFile { json.decode_strict<CatalogFile>(source) }
