@@ -1,10 +1,10 @@
 // Reads a catalog, and refuses one whose names don't add up.
-import ./catalog_file { CatalogFile, ContractEntry, IngredientEntry, ProgramEntry }
+import ./catalog_file { CatalogFile, ContractEntry, IngredientEntry, Name, ProgramEntry }
 import ./rights { Contract, Ingredient, Program, Territory }
 import ./spans { Span }
 
-const every_territory = "world"
-const every_outlet = "all"
+const every_territory: Name = "world"
+const every_outlet: Name = "all"
 
 pub data Catalog { territories: List<Territory>, outlets: List<Text>, programs: List<Program> }
 
