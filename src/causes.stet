@@ -1,0 +1,86 @@
+// Finds the contracts that explain an answer.
+import ./rights { Contract, Market, Program, any_in_force, in_force, is_cleared }
+import ./spans { Span }
+
+// Whether the contract is in force in this market on any day from `first` to `last`.
+fn applies(contract: Contract, market: Market, first: Int, last: Int) -> Bool {
+  contract.term.first <= last and first <= contract.term.last and contract.reaches(market)
+}
+
+spec fn is_exclusive_on(program: Program, contract: Contract) -> Bool {
+  program.exclusives.has(contract)
+    or any ingredient in program.ingredients { ingredient.exclusives.has(contract) }
+}
+
+fn exclusives_between(program: Program, market: Market, first: Int, last: Int) -> List<Contract> {
+  claim every sold: Contract {
+    result.has(sold) == (is_exclusive_on(program, sold) and applies(sold, market, first, last))
+  }
+
+  program.exclusives.filter(sold => applies(sold, market, first, last))
+    + program.ingredients.flat_map(ingredient => {
+      ingredient.exclusives.filter(sold => applies(sold, market, first, last))
+    })
+}
+
+// The contracts behind one end of a window.
+pub data Edge {
+  licenses: List<Contract>,    // Their ingredients have no license on the day outside the window.
+  exclusives: List<Contract>,  // These are in force on that day.
+}
+
+spec fn names_a_contract(edge: Edge) -> Bool { edge.licenses.size + edge.exclusives.size > 0 }
+
+// Explains why the program is cleared on the day `inside`, but not on the day `outside`.
+fn edge(program: Program, market: Market, inside: Int, outside: Int) -> Edge {
+  claim if is_cleared(program, market, inside) and not is_cleared(program, market, outside) {
+    names_a_contract(result)
+  }
+
+  claim every license: Contract {
+    result.licenses.has(license)
+      == (in_force(license, market, inside) and any ingredient in program.ingredients {
+        ingredient.licenses.has(license) and not any_in_force(ingredient.licenses, market, outside)
+      })
+  }
+
+  claim every sold: Contract {
+    result.exclusives.has(sold)
+      == (is_exclusive_on(program, sold) and in_force(sold, market, outside))
+  }
+
+  licenses = program.ingredients.flat_map(ingredient => {
+    if ingredient.licenses.any(license => applies(license, market, outside, outside)) {
+      List<Contract>()
+    } else {
+      ingredient.licenses.filter(license => applies(license, market, inside, inside))
+    }
+  })
+
+  Edge { licenses, exclusives: exclusives_between(program, market, outside, outside) }
+}
+
+pub fn opening(program: Program, market: Market, window: Span) -> Edge {
+  edge(program, market, window.first, window.first - 1)
+}
+
+pub fn closing(program: Program, market: Market, window: Span) -> Edge {
+  edge(program, market, window.last, window.last + 1)
+}
+
+// Each end of each window has a contract, and every one that's named starts or ends just there.
+pub proof fn every_window_is_explained(program: Program, market: Market, window: Span) {
+  claim if program.windows(market).has(window) {
+    opens = opening(program, market, window)
+    names_a_contract(opens)
+      and every license in opens.licenses { license.term.first == window.first }
+      and every sold in opens.exclusives { sold.term.last == window.first - 1 }
+  }
+
+  claim if program.windows(market).has(window) {
+    closes = closing(program, market, window)
+    names_a_contract(closes)
+      and every license in closes.licenses { license.term.last == window.last }
+      and every sold in closes.exclusives { sold.term.first == window.last + 1 }
+  }
+}
