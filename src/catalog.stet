@@ -128,3 +128,21 @@ pub fn read(source: [u8]) -> Catalog {
   programs = file.programs.map(entry => vocabulary.program(entry, ingredients))
   Catalog { territories, outlets: file.outlets, programs }
 }
+
+// Keeps the items that are named, in the catalog's order, or all of them if none is.
+fn select<T>(edit items: List<T>, what: Str, wanted: [Text], name: fn(T) -> Text) {
+  for each in wanted {
+    if not items.any(item => name(item) == each) {
+      fail Mistake { message: "there's no {what} named {each}" }
+    }
+  }
+
+  if not wanted.is_empty() { items.retain(item => wanted.has(name(item))) }
+}
+
+// Narrows what's reported on. Contracts still apply as they did.
+pub fn Catalog.narrow(edit self, programs: [Text], territories: [Text], outlets: [Text]) {
+  select(edit @programs, "program", programs, program => program.id)
+  select(edit @territories, "territory", territories, territory => territory.code)
+  select(edit @outlets, "outlet", outlets, outlet => outlet)
+}

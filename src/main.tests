@@ -1,0 +1,71 @@
+// These tests run the real main on a simulated machine, with the made-up catalog.
+import server/scenarios { CommandResult, run_command }
+
+const made_up: Str = embed "../examples/catalog.json"
+
+fn with_tool(scene: fn()) {
+  misspelled = made_up.replace(`"except": ["US"]`, `"except": ["USA"]`)
+  scenarios.run(main, autostart: false, files: [("catalog", made_up), ("bad", misspelled)], scene)
+}
+
+fn printed(lines: Str, exit_code: u8 = 0) -> CommandResult {
+  CommandResult { exit_code, stdout: "{lines}\n" }
+}
+
+fn refused(message: Str) -> CommandResult {
+  CommandResult { exit_code: 2, stderr: "cleared: {message}\n" }
+}
+
+test "windows are listed with their contracts, and like territories are grouped" with scenarios {
+  expected = """
+    harbor: The Harbor at Night
+      streaming in GB
+        2026-01-01 to 2030-12-31
+          opens with license L-102 from Gull Music for music tide-song
+          closes with license L-103 from Gull Music for music tide-song
+      streaming in FR, DE
+        2026-01-01 to 2027-03-31
+          opens with license L-102 from Gull Music for music tide-song
+          closes before exclusive X-105 sold to Nordlicht for program harbor
+        2027-10-01 to 2030-12-31
+          opens after exclusive X-105 sold to Nordlicht for program harbor
+          closes with license L-103 from Gull Music for music tide-song
+      streaming in US
+        2026-01-01 to 2027-12-31
+          opens with license L-102 from Gull Music for music tide-song
+          closes with license L-102 from Gull Music for music tide-song
+    """
+  with_tool(() => {
+    expect run_command("windows catalog -p harbor -o streaming") == printed(expected)
+  })
+}
+
+test "a program may have no window, or one with no end" with scenarios {
+  expected = """
+    fair: The County Fair
+      broadcast in US
+        never
+    fair-silent: The County Fair (silent cut)
+      broadcast in US
+        2020-01-01 onward
+          opens with license L-501 from County Film Unit for footage fair-reels
+    """
+  with_tool(() => {
+    expect run_command("windows catalog -p fair-silent -p fair -t US -o broadcast")
+      == printed(expected)
+  })
+}
+
+test "a bad catalog or an unknown name is refused" with scenarios {
+  with_tool(() => {
+    expect run_command("windows missing") == refused(`"missing": no such file or folder`)
+    expect run_command("windows bad") == refused(
+      "bad: contract L-103 for music tide-song: there's no territory or region named USA"
+    )
+    expect run_command("windows catalog -p pier")
+      == refused("catalog: there's no program named pier")
+    expect run_command("windows catalog -t EU") == refused("catalog: there's no territory named EU")
+    expect run_command("windows catalog -o radio")
+      == refused("catalog: there's no outlet named radio")
+  })
+}
