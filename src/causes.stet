@@ -1,6 +1,6 @@
 // Finds the contracts that explain an answer.
-import ./rights { Contract, Market, Program, any_in_force, in_force, is_cleared }
-import ./spans { Span }
+import ./rights { Contract, Ingredient, Market, Program, any_in_force, in_force, is_cleared }
+import ./spans { Span, has_day }
 
 // Whether the contract is in force in this market on any day from `first` to `last`.
 fn applies(contract: Contract, market: Market, first: Int, last: Int) -> Bool {
@@ -83,4 +83,46 @@ pub proof fn every_window_is_explained(program: Program, market: Market, window:
       and every license in closes.licenses { license.term.last == window.last }
       and every sold in closes.exclusives { sold.term.first == window.last + 1 }
   }
+}
+
+// What keeps a program from being shown on some of a span's days.
+pub data Obstacles { unlicensed: List<Frozen<Ingredient>>, exclusives: List<Contract> }
+
+pub fn Obstacles.is_empty(self) -> Bool { @unlicensed.is_empty() and @exclusives.is_empty() }
+
+pub spec fn blocks(found: Obstacles, market: Market, day: Int) -> Bool {
+  any_in_force(found.exclusives, market, day)
+    or any ingredient in found.unlicensed { not any_in_force(ingredient.licenses, market, day) }
+}
+
+fn lapses_during(ingredient: Ingredient, market: Market, days: Span) -> Bool {
+  claim result
+    == any day in days.first..=days.last { not any_in_force(ingredient.licenses, market, day) }
+
+  ingredient.unlicensed(market).any(gap => gap.first <= days.last and days.first <= gap.last)
+}
+
+pub fn obstacles(program: Program, market: Market, days: Span) -> Obstacles {
+  claim every day in days.first..=days.last {
+    blocks(result, market, day) == not is_cleared(program, market, day)
+  }
+
+  claim result.is_empty()
+    == every day in days.first..=days.last { is_cleared(program, market, day) }
+
+  found = Obstacles {
+    unlicensed: program.ingredients.filter(each => lapses_during(each.value, market, days)),
+    exclusives: exclusives_between(program, market, days.first, days.last),
+  }
+
+  // Each obstacle closes some day of the span.
+  prove if found.exclusives.first() is some(sold) {
+    not is_cleared(program, market, max(sold.term.first, days.first))
+  }
+
+  prove if found.unlicensed.first() is some(ingredient) {
+    any day in days.first..=days.last { not any_in_force(ingredient.licenses, market, day) }
+  }
+
+  found
 }

@@ -2,12 +2,15 @@
 import cli
 import io
 import system
+import time { Date }
 import ./catalog { Catalog }
 import ./report
+import ./rights { Market }
 
 // Says where and when an archive's programs may be shown.
 type Command =
   | windows(catalog: cli.File, Selection)  // list each window, and the contracts at its ends
+  | check(catalog: cli.File, Showing)      // say whether one showing is cleared, and why not
 
 data Selection {
   programs: List<Text>,     // only this program
@@ -15,7 +18,16 @@ data Selection {
   outlets: List<Text>,      // only this outlet
 }
 
+data Showing { program: Text, territory: Text, outlet: Text, date: Date }
+
 Command is cli.Cli
+
+Showing is cli.Cli {
+  program as "-p --program ID",
+  territory as "-t --territory CODE",
+  outlet as "-o --outlet NAME",
+  date as "-d --date YYYY-MM-DD"
+}
 
 Selection is cli.Cli {
   programs as "-p --program ID", territories as "-t --territory CODE", outlets as "-o --outlet NAME"
@@ -45,9 +57,30 @@ fn list_windows(loaded: Catalog) -> u8 {
   0
 }
 
+fn check(file: cli.File, showing: Showing) -> u8 {
+  loaded = load(file, Selection {
+    programs: [showing.program],
+    territories: [showing.territory],
+    outlets: [showing.outlet],
+  })
+
+  [program] = loaded.programs else panic("program ids are unique")
+  [territory] = loaded.territories else panic("territory codes are unique")
+  market = Market { territory, outlet: showing.outlet }
+  day = showing.date.day_number()
+  window = program.window_on(market, day) else {
+    print(report.not_cleared(program, market, day))
+    return 1
+  }
+
+  print("cleared, in the window {window}\n")
+  0
+}
+
 fn run(command: Command) -> u8 {
   match command {
     :windows(file, selection) => list_windows(load(file, selection))
+    :check(file, showing) => check(file, showing)
   }
 }
 

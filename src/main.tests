@@ -69,3 +69,49 @@ test "a bad catalog or an unknown name is refused" with scenarios {
       == refused("catalog: there's no outlet named radio")
   })
 }
+
+fn showing(program: Str, territory: Str, outlet: Str, date: Str) -> CommandResult {
+  run_command("check catalog -p {program} -t {territory} -o {outlet} -d {date}")
+}
+
+fn blocked_by(reasons: [Str]) -> CommandResult {
+  printed("not cleared\n  {reasons.join("\n  ")}", exit_code: 1)
+}
+
+test "a showing is cleared on both ends of its window, and on neither day beside it"
+    with scenarios {
+  window = printed("cleared, in the window 2027-10-01 to 2030-12-31")
+  with_tool(() => {
+    expect showing("harbor", "FR", "streaming", "2027-10-01") == window
+    expect showing("harbor", "FR", "streaming", "2030-12-31") == window
+    expect showing("harbor", "FR", "streaming", "2027-09-30") == blocked_by([
+      "exclusive X-105 sold to Nordlicht for program harbor runs 2027-04-01 to 2027-09-30",
+    ])
+    expect showing("harbor", "FR", "streaming", "2031-01-01") == blocked_by([
+      "license L-102 from Gull Music for music tide-song runs 2026-01-01 to 2027-12-31",
+      "license L-103 from Gull Music for music tide-song runs 2028-01-01 to 2030-12-31",
+    ])
+    expect showing("fair-silent", "US", "broadcast", "9999-12-31")
+      == printed("cleared, in the window 2020-01-01 onward")
+  })
+}
+
+test "a refusal says how each license falls short" with scenarios {
+  with_tool(() => {
+    expect showing("ballroom", "DE", "streaming", "2027-01-08") == blocked_by([
+      "license L-202 from Editions Merle for music last-waltz excepts EU",
+      "license L-203 from The Palais Band for performance palais-band is only for broadcast",
+    ])
+    expect showing("fair", "GB", "broadcast", "2027-01-08")
+      == blocked_by(["music steam-organ has no license at all"])
+  })
+}
+
+test "a showing that makes no sense gets no verdict" with scenarios {
+  with_tool(() => {
+    expect showing("harbor", "ES", "streaming", "2027-01-08")
+      == refused("catalog: there's no territory named ES")
+    bad_date = showing("harbor", "FR", "streaming", "2027-02-29")
+    expect bad_date.exit_code == 2 and bad_date.stdout == ""
+  })
+}

@@ -1,8 +1,9 @@
 // Puts the answers into words.
+import time { DayNumber }
 import ./catalog { Catalog }
-import ./causes { Edge }
-import ./rights { Contract, Market, Program }
-import ./spans
+import ./causes { Edge, Obstacles }
+import ./rights { Contract, Ingredient, Market, Program }
+import ./spans { Span }
 
 // A contract can be listed more than once, with different terms, so two lines may be the same.
 fn indented(depth: Size, lines: [Text]) -> Text {
@@ -54,4 +55,31 @@ fn market_windows(program: Program, market: Market) -> Text {
 
 pub fn windows(catalog: Catalog, program: Program) -> Text {
   "{program.id}: {program.title}\n" + by_market(catalog, market => market_windows(program, market))
+}
+
+// Says why a license leaves its ingredient uncovered in this market.
+fn shortfall(license: Contract, market: Market) -> Text {
+  territory = market.territory
+  if not territory.is_in(license.places) { return "is only for {license.places.join(", ")}" }
+  if license.exceptions.first_where(place => territory.is_in([place])) is some(place) {
+    return "excepts {place}"
+  }
+
+  if not license.outlets.has(market.outlet) { return "is only for {license.outlets.join(", ")}" }
+  "runs {license.term}"
+}
+
+fn unlicensed_lines(ingredient: Ingredient, market: Market) -> List<Text> {
+  if ingredient.licenses.is_empty() { return ["{ingredient.name} has no license at all"] }
+  ingredient.licenses.map(license => "{license_name(license)} {shortfall(license, market)}")
+}
+
+fn obstacle_lines(found: Obstacles, market: Market) -> List<Text> {
+  found.unlicensed.flat_map(ingredient => unlicensed_lines(ingredient.value, market))
+    + found.exclusives.map(sold => "{exclusive_name(sold)} runs {sold.term}")
+}
+
+pub fn not_cleared(program: Program, market: Market, day: DayNumber) -> Text {
+  found = causes.obstacles(program, market, Span { first: day, last: day })
+  "not cleared\n" + indented(1, obstacle_lines(found, market))
 }

@@ -102,3 +102,10 @@ pub fn Program.windows(self, market: Market) -> List<Span> {
 
   gaps(blocked)
 }
+
+// Returns the window that includes this day, or none if the program may not be shown then.
+pub fn Program.window_on(self, market: Market, day: DayNumber) -> Span? {
+  claim (result is not none) == is_cleared(self, market, day)
+
+  @windows(market).first_where(window => window.has(day))
+}
