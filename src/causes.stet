@@ -126,3 +126,35 @@ pub fn obstacles(program: Program, market: Market, days: Span) -> Obstacles {
 
   found
 }
+
+// A license that covers its ingredient at a time when `other`, a license for the same ingredient,
+// isn't running. The old function needed them both.
+pub data Overlooked { license: Contract, other: Contract }
+
+fn overlooked_among(licenses: [Contract], market: Market, days: Span) -> List<Overlooked> {
+  claim every day in days.first..=days.last {
+    if any_in_force(licenses, market, day) and licenses.any(other => not other.term.has(day)) {
+      any each in result { in_force(each.license, market, day) }
+    }
+  }
+
+  licenses.filter_map(license => {
+    if not applies(license, market, days.first, days.last) { return none }
+    first = max(license.term.first, days.first)
+    last = min(license.term.last, days.last)
+    other = try licenses.first_where(each => first < each.term.first or each.term.last < last)
+    Overlooked { license, other }
+  })
+}
+
+// Finds the renewals, and the licenses for other markets, that the old function tripped over.
+pub fn overlooked(program: Program, market: Market, days: Span) -> List<Overlooked> {
+  claim every day in days.first..=days.last {
+    if is_cleared(program, market, day)
+        and program.ingredients.any(each => each.licenses.any(other => not other.term.has(day))) {
+      any each in result { in_force(each.license, market, day) }
+    }
+  }
+
+  program.ingredients.flat_map(ingredient => overlooked_among(ingredient.licenses, market, days))
+}

@@ -48,6 +48,14 @@ pub fn gaps(spans: [Span]) -> List<Span> {
   found
 }
 
+pub fn without(spans: [Span], removed: [Span]) -> List<Span> {
+  claim every day: DayNumber {
+    has_day(result, day) == (has_day(spans, day) and not has_day(removed, day))
+  }
+
+  gaps(gaps(spans) + removed)
+}
+
 Span is Shown {
   fn text(self) -> Text {
     first = Date.from_day_number(@first)

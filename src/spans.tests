@@ -17,3 +17,8 @@ test "a span is shown as dates" {
   expect "{span(first_day, last_day)}" == "0000-01-01 onward"
   expect "{span(0, last_day - 1)}" == "1970-01-01 to 9999-12-30"
 }
+
+test "removing days can split, shorten or drop a span" {
+  expect without([span(0, 9), span(20, 29), span(40, 41)], [span(4, 5), span(25, 50)])
+    == [span(0, 3), span(6, 9), span(20, 24)]
+}

@@ -1,0 +1,78 @@
+// Compares the old function's window with the new ones.
+import time { Date, DayNumber }
+import ./causes { Obstacles, Overlooked }
+import ./legacy { Legacy, Term }
+import ./rights { Market, Program, is_cleared }
+import ./spans { Span }
+
+// The old function failed, or didn't answer as it's known to.
+pub data Trouble { message: Text }
+
+fn as_term(days: Span) -> Term {
+  Term {
+    start: Date.from_day_number(days.first),
+    end: if days.last == spans.last_day { none } else { Date.from_day_number(days.last) },
+  }
+}
+
+// Asks Python. Its one window stands for every territory and outlet.
+pub fn old_window(program: Program) -> Span? {
+  terms = program.ingredients.flat_map(each => each.licenses.map(license => as_term(license.term)))
+  answer = Legacy.availability(terms) catch e { fail Trouble { message: "it failed: {e.message}" } }
+  window = try answer
+  first = window.start.day_number()
+  last = if window.end is some(end) { end.day_number() } else { spans.last_day }
+  if last < first { fail Trouble { message: "its window ends before it starts" } }
+  Span { first, last }
+}
+
+// What the new answer does to some days, and why.
+pub type Change = opened(List<Overlooked>) | closed(Obstacles)
+pub data Difference { days: Span, change: Change }
+
+spec fn allows(window: Span?, day: Int) -> Bool { window is some(days) and days.has(day) }
+
+spec fn is_explained(change: Change) -> Bool {
+  match change {
+    :opened(licenses) => licenses.size > 0
+    :closed(found) => found.unlicensed.size + found.exclusives.size > 0
+  }
+}
+
+// Returns the days on which the program's windows differ from `before`, in order.
+pub fn differences(program: Program, market: Market, before: Span?) -> List<Difference> {
+  claim if succeeds {
+    every day: DayNumber {
+      (any each in result { each.days.has(day) and each.change is :opened(_) })
+        == (is_cleared(program, market, day) and not allows(before, day))
+    }
+  }
+
+  claim if succeeds {
+    every day: DayNumber {
+      (any each in result { each.days.has(day) and each.change is :closed(_) })
+        == (allows(before, day) and not is_cleared(program, market, day))
+    }
+  }
+
+  claim if succeeds {
+    every each in result { is_explained(each.change) }
+  }
+
+  old_windows: List<Span> = if before is some(window) { [window] } else { [] }
+  windows = program.windows(market)
+  opened = spans.without(windows, old_windows).map(days => {
+    Difference { days, change: :opened(causes.overlooked(program, market, days)) }
+  })
+
+  closed = spans.without(old_windows, windows).map(days => {
+    Difference { days, change: :closed(causes.obstacles(program, market, days)) }
+  })
+
+  // This can only happen if Python refused days on which every license was running.
+  if opened.first_where(each => each.change is :opened([])) is some(odd) {
+    fail Trouble { message: "no contract explains why it refused {odd.days}" }
+  }
+
+  (opened + closed).sorted_by(each => each.days.first)
+}
