@@ -4,6 +4,7 @@ import io
 import system
 import time { Date }
 import ./catalog { Catalog }
+import ./comparison
 import ./report
 import ./rights { Market }
 
@@ -11,6 +12,7 @@ import ./rights { Market }
 type Command =
   | windows(catalog: cli.File, Selection)  // list each window, and the contracts at its ends
   | check(catalog: cli.File, Showing)      // say whether one showing is cleared, and why not
+  | compare(catalog: cli.File, Selection)  // show what the old Python check got wrong, and why
 
 data Selection {
   programs: List<Text>,     // only this program
@@ -77,10 +79,25 @@ fn check(file: cli.File, showing: Showing) -> u8 {
   0
 }
 
+fn compare(loaded: Catalog) -> u8 {
+  var totals = report.Totals()
+  for program in loaded.programs {
+    text = report.changes(loaded, program, comparison.old_window(program), edit totals) catch e {
+      fail Failure.no_answer("the old check, on program {program.id}: {e.message}")
+    }
+
+    print(text)
+  }
+
+  print(totals.summary())
+  0
+}
+
 fn run(command: Command) -> u8 {
   match command {
     :windows(file, selection) => list_windows(load(file, selection))
     :check(file, showing) => check(file, showing)
+    :compare(file, selection) => compare(load(file, selection))
   }
 }
 

@@ -115,3 +115,33 @@ test "a showing that makes no sense gets no verdict" with scenarios {
     expect bad_date.exit_code == 2 and bad_date.stdout == ""
   })
 }
+
+test "the comparison names the contracts behind opened and closed days" with scenarios {
+  expected = """
+    harbor: The Harbor at Night
+      old answer: never
+      streaming in US
+        opened 2026-01-01 to 2027-12-31
+          license L-102 from Gull Music for music tide-song runs 2026-01-01 to 2027-12-31, but the old check also needed L-103
+    summit: Nine Days to the Summit
+      old answer: 2027-01-01 to 2029-12-31
+      streaming in US
+        closed 2029-07-01 to 2029-12-31
+          exclusive X-302 sold to Peak Plus for footage summit-reels runs 2029-07-01 onward
+    fair-silent: The County Fair (silent cut)
+      old answer: 2020-01-01 onward
+      no change
+    2 of 3 programs changed. Counting each territory and outlet, 1 window opened and 1 closed.
+    """
+  with_tool(() => {
+    expect run_command("compare catalog -p harbor -p summit -p fair-silent -t US -o streaming")
+      == printed(expected)
+  })
+}
+
+test "the whole made-up catalog is compared" with scenarios {
+  with_tool(() => {
+    expect run_command("compare catalog").stdout.lines().last()
+      == "5 of 6 programs changed. Counting each territory and outlet, 26 windows opened and 18 closed."
+  })
+}

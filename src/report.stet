@@ -1,7 +1,8 @@
 // Puts the answers into words.
 import time { DayNumber }
 import ./catalog { Catalog }
-import ./causes { Edge, Obstacles }
+import ./causes { Edge, Obstacles, Overlooked }
+import ./comparison { Difference }
 import ./rights { Contract, Ingredient, Market, Program }
 import ./spans { Span }
 
@@ -17,6 +18,8 @@ fn license_name(license: Contract) -> Text {
 fn exclusive_name(sold: Contract) -> Text {
   "exclusive {sold.id} sold to {sold.party} for {sold.subject}"
 }
+
+fn heading(program: Program) -> Text { "{program.id}: {program.title}\n" }
 
 // Heads each market's answer with its outlet and territory. Territories with the same answer share
 // a heading, and an empty answer is left out.
@@ -54,7 +57,7 @@ fn market_windows(program: Program, market: Market) -> Text {
 }
 
 pub fn windows(catalog: Catalog, program: Program) -> Text {
-  "{program.id}: {program.title}\n" + by_market(catalog, market => market_windows(program, market))
+  heading(program) + by_market(catalog, market => market_windows(program, market))
 }
 
 // Says why a license leaves its ingredient uncovered in this market.
@@ -82,4 +85,44 @@ fn obstacle_lines(found: Obstacles, market: Market) -> List<Text> {
 pub fn not_cleared(program: Program, market: Market, day: DayNumber) -> Text {
   found = causes.obstacles(program, market, Span { first: day, last: day })
   "not cleared\n" + indented(1, obstacle_lines(found, market))
+}
+
+fn overlooked_line(found: Overlooked) -> Text {
+  "{license_name(found.license)} runs {found.license.term}"
+    + ", but the old check also needed {found.other.id}"
+}
+
+fn difference_text(difference: Difference, market: Market) -> Text {
+  (verb, lines) = match difference.change {
+    :opened(licenses) => ("opened", licenses.map(found => overlooked_line(found)))
+    :closed(found) => ("closed", obstacle_lines(found, market))
+  }
+
+  "    {verb} {difference.days}\n{indented(3, lines)}"
+}
+
+// Each window counts once for every territory and outlet that it's in.
+pub type Totals { programs: Int = 0, changed: Int = 0, opened: Int = 0, closed: Int = 0 }
+
+pub fn Totals.new() -> Totals { Totals {} }
+
+pub fn Totals.summary(self) -> Text {
+  "{@changed} of {@programs.with_noun("program", "programs")} changed. Counting each territory and "
+    + "outlet, {@opened.with_noun("window", "windows")} opened and {@closed} closed.\n"
+}
+
+pub fn changes(catalog: Catalog, program: Program, before: Span?, edit totals: Totals) -> Text {
+  text = by_market(catalog, market => {
+    found = comparison.differences(program, market, before)
+    totals.opened += found.count(each => each.change is :opened(_))
+    totals.closed += found.count(each => each.change is :closed(_))
+    found.map(each => difference_text(each, market)).join("")
+  })
+
+  totals.programs += 1
+  if not text.is_empty() { totals.changed += 1 }
+
+  old_answer = if before is some(window) { "{window}" } else { "never" }
+  "{heading(program)}  old answer: {old_answer}\n"
+    + if text.is_empty() { "  no change\n" } else { text }
 }
