@@ -1,0 +1,83 @@
+"""Makes up catalogs for the scripts beside this file, and runs the built program on them."""
+import datetime
+import itertools
+import json
+import os
+import subprocess
+
+FIRST_DAY = datetime.date(2027, 12, 20)
+OUTLETS = ["broadcast", "streaming", "cinema"]
+
+
+def date(day):
+    return (FIRST_DAY + datetime.timedelta(days=day)).isoformat()
+
+
+def catalog(rng, programs, territories, days):
+    """Every contract starts within `days` of FIRST_DAY, and ends within it or never."""
+    codes = [f"T{n}" for n in range(territories)]
+    regions = {"north": codes[: territories // 2 + 1], "south": codes[territories // 2 :]}
+    numbers = itertools.count(1)
+
+    def contract(prefix, first):
+        last = rng.randint(first, days)
+        places = rng.choice([["world"], ["world"], ["world"], ["north"], ["south"], rng.sample(codes, 2)])
+        exceptions = rng.choice([[], [], [rng.choice(codes)], ["north"]]) if places == ["world"] else []
+        return last, {
+            "id": f"{prefix}-{next(numbers)}",
+            "party": "Somebody",
+            "territories": places,
+            "except": exceptions,
+            "outlets": rng.choice([["all"], ["all"], rng.sample(OUTLETS, 2)]),
+            "from": date(first),
+            "through": "forever" if rng.random() < 0.2 else date(last),
+        }
+
+    def licenses():
+        found, first = [], rng.randint(0, days // 4)
+        for _ in range(rng.choice([0] + [1, 2, 3, 4] * 5)):
+            last, entry = contract("L", first)
+            found.append(entry)
+            # The next one may overlap this, follow it at once, leave a day's gap or be unrelated.
+            first = min(days, rng.choice([last, last + 1, last + 1, last + 2, rng.randint(0, days)]))
+        rng.shuffle(found)
+        return found
+
+    def exclusives(counts):
+        return [contract("X", rng.randint(0, days))[1] for _ in range(rng.choice(counts))]
+
+    ids = [f"i{n}" for n in range(programs * 2)]
+    return {
+        "territories": codes,
+        "regions": regions,
+        "outlets": OUTLETS,
+        "ingredients": [
+            {
+                "id": id,
+                "kind": rng.choice(["footage", "music", "performance"]),
+                "licenses": licenses(),
+                "exclusives": exclusives([0, 0, 0, 0, 1]),
+            }
+            for id in ids
+        ],
+        "programs": [
+            {
+                "id": f"p{n}",
+                "title": "Untitled",
+                "ingredients": rng.sample(ids, rng.randint(1, 3)),
+                "exclusives": exclusives([0, 0, 1, 2]),
+            }
+            for n in range(programs)
+        ],
+    }
+
+
+def save(contents):
+    with open("catalog.json", "w") as file:
+        json.dump(contents, file)
+
+
+def run(command):
+    """Returns the lines that a command prints for the saved catalog."""
+    arguments = [os.environ["PROGRAM"], command, "catalog.json"]
+    return subprocess.run(arguments, check=True, stdout=subprocess.PIPE, text=True).stdout.splitlines()
