@@ -1,0 +1,35 @@
+#!/usr/bin/env python3
+"""Runs the built program on a large archive, and on one program with a long history."""
+import random
+
+import made_up
+
+made_up.save(made_up.catalog(random.Random(2), programs=10_000, territories=30, days=7000))
+assert sum(not line.startswith(" ") for line in made_up.run("windows")) == 10_000
+assert " of 10000 programs changed" in made_up.run("compare")[-1].replace(",", "")
+
+
+def contract(id, first, last):
+    return {
+        "id": id,
+        "party": "Somebody",
+        "territories": ["world"],
+        "outlets": ["all"],
+        "from": made_up.date(first),
+        "through": made_up.date(last),
+    }
+
+
+# A license is renewed every week, and the last day of each week is sold.
+WEEKS = 5000
+licenses = [contract(f"L-{n}", 7 * n, 7 * n + 6) for n in range(WEEKS)]
+exclusives = [contract(f"X-{n}", 7 * n + 6, 7 * n + 6) for n in range(WEEKS)]
+made_up.save({
+    "territories": ["GB"],
+    "outlets": ["broadcast"],
+    "ingredients": [{"id": "reel", "kind": "footage", "licenses": licenses}],
+    "programs": [{"id": "weekly", "title": "Weekly", "ingredients": ["reel"], "exclusives": exclusives}],
+})
+windows = [f"    {made_up.date(7 * n)} to {made_up.date(7 * n + 5)}" for n in range(WEEKS)]
+assert made_up.run("windows")[2::3] == windows
+assert made_up.run("compare")[-1].replace(",", "").endswith(f" {WEEKS} windows opened and 0 closed.")
