@@ -102,7 +102,7 @@ fn run(command: Command) -> u8 {
 }
 
 fn main() -> u8 {
-  command = cli.read<Command>("cleared") catch e { return cli.report(e) }
+  command = cli.read<Command>("cleared", reject_repeats: true) catch e { return cli.report(e) }
   run(command) catch failure {
     match failure {
       :bad_input(message) => io.report(2, "cleared: {system.unquoted_line(message)}")

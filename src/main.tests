@@ -113,6 +113,8 @@ test "a showing that makes no sense gets no verdict" with scenarios {
       == refused("catalog: there's no territory named ES")
     bad_date = showing("harbor", "FR", "streaming", "2027-02-29")
     expect bad_date.exit_code == 2 and bad_date.stdout == ""
+    two_programs = showing("fair -p fair-silent", "FR", "streaming", "2027-01-08")
+    expect two_programs.exit_code == 2 and two_programs.stdout == ""
   })
 }
 
