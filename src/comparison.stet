@@ -39,6 +39,14 @@ spec fn is_explained(change: Change) -> Bool {
   }
 }
 
+// What the old function is known to do.
+spec fn allows_whenever_all_run(window: Span?, program: Program) -> Bool {
+  every day: DayNumber {
+    allows(window, day)
+      or program.ingredients.any(each => each.licenses.any(license => not license.term.has(day)))
+  }
+}
+
 // Returns the days on which the program's windows differ from `before`, in order.
 pub fn differences(program: Program, market: Market, before: Span?) -> List<Difference> {
   claim if succeeds {
@@ -59,6 +67,16 @@ pub fn differences(program: Program, market: Market, before: Span?) -> List<Diff
     every each in result { is_explained(each.change) }
   }
 
+  claim if succeeds {
+    every each in result {
+      if each.change is :closed(found) {
+        every day in each.days.first..=each.days.last { causes.blocks(found, market, day) }
+      }
+    }
+  }
+
+  claim if allows_whenever_all_run(before, program) { succeeds }
+
   old_windows: List<Span> = if before is some(window) { [window] } else { [] }
   windows = program.windows(market)
   opened = spans.without(windows, old_windows).map(days => {
@@ -71,6 +89,7 @@ pub fn differences(program: Program, market: Market, before: Span?) -> List<Diff
 
   // This can only happen if Python refused days on which every license was running.
   if opened.first_where(each => each.change is :opened([])) is some(odd) {
+    prove is_cleared(program, market, odd.days.first) and not allows(before, odd.days.first)
     fail Trouble { message: "no contract explains why it refused {odd.days}" }
   }
 
