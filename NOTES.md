@@ -23,3 +23,20 @@
 5. Whenever a window opens or closes, we're told which contract did it.
 6. The comparison shows every day on which the old and the new answers differ, and no other.
 7. A slip in the catalog, such as a misspelled territory, is refused, and never read as a right.
+
+## Other rules
+
+- Days are calendar days, with no time of day or time zone, in the years 1 to 9999. A contract
+  through 9999-12-31 is the same as one that runs forever.
+- An exception limits only its own contract. Another license may cover the excepted territory.
+- A contract that grants a territory or a region and also excepts all of it is refused.
+- A contract's id may appear more than once, since one contract can cover several ingredients, or
+  have different terms for different outlets. Other ids and names have to be unique, and their case
+  matters.
+- A program with no ingredients is refused. An ingredient with no licenses is accepted, and its
+  programs are never cleared.
+- One mistake anywhere refuses the whole catalog, even if it isn't in the program that's asked about.
+- A region holds territories, and not other regions. `-t` takes a territory, and not a region.
+- When several contracts open or close a window on the same day, all of them are named.
+- Reports follow the catalog's order, and territories with the same answer share a heading.
+- `compare` exits with 0 whether or not the answers differ.
