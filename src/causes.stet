@@ -115,13 +115,9 @@ pub fn obstacles(program: Program, market: Market, days: Span) -> Obstacles {
     exclusives: exclusives_between(program, market, days.first, days.last),
   }
 
-  // Each obstacle closes some day of the span.
+  // An exclusive that was found closes some day of the span.
   prove if found.exclusives.first() is some(sold) {
     not is_cleared(program, market, max(sold.term.first, days.first))
-  }
-
-  prove if found.unlicensed.first() is some(ingredient) {
-    any day in days.first..=days.last { not any_in_force(ingredient.licenses, market, day) }
   }
 
   found

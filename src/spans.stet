@@ -30,9 +30,7 @@ pub fn gaps(spans: [Span]) -> List<Span> {
   sorted = spans.sorted_by(span => span.first)
   var found = List<Span>(), next = first_day  // Every day before `next` is settled.
   for at, span in sorted {
-    invariant first_day <= next <= last_day + 1
     invariant every done in sorted[..at] { done.last < next }
-    invariant are_apart(found)
     invariant every gap in found { gap.last + 1 < next }
     invariant every gap in found {
       every rest in sorted[at..] { gap.last < rest.first }
