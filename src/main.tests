@@ -1,5 +1,7 @@
 // These tests run the real main on a simulated machine, with the made-up catalog.
+import glue
 import server/scenarios { CommandResult, run_command }
+import ./legacy { Legacy, Term }
 
 const made_up: Str = embed "../examples/catalog.json"
 
@@ -146,4 +148,37 @@ test "the whole made-up catalog is compared" with scenarios {
     expect run_command("compare catalog").stdout.lines().last()
       == "5 of 6 programs changed. Counting each territory and outlet, 26 windows opened and 18 closed."
   })
+}
+
+type Misbehavior = raises | answers_backward | refuses_everything
+
+// An old function that goes wrong on a program with just one license.
+shared type Faulty { misbehavior: Misbehavior }
+
+Faulty is Legacy {
+  fn availability(self, contracts: [Term]) -> Term? {
+    [only] = contracts else return none
+    match @misbehavior {
+      :raises => fail glue.LibraryError { message: "oops" }
+      :answers_backward => Term { start: only.start, end: only.start.plus_days(-1) }
+      :refuses_everything => none
+    }
+  }
+}
+
+test "when the old function misbehaves, the comparison stops with 3 and no summary" with scenarios {
+  (misbehavior, complaint) = each(
+    (Misbehavior.raises, "it failed: oops"),
+    (Misbehavior.answers_backward, "its window ends before it starts"),
+    (Misbehavior.refuses_everything, "no contract explains why it refused 2020-01-01 onward"),
+  )
+
+  with Legacy = Faulty { misbehavior } {
+    with_tool(() => {
+      expect run_command("compare catalog -p fair-silent") == CommandResult {
+        exit_code: 3,
+        stderr: "cleared: the old check, on program fair-silent: {complaint}\n",
+      }
+    })
+  }
 }

@@ -77,7 +77,14 @@ def save(contents):
         json.dump(contents, file)
 
 
-def run(command):
+def attempt(command, *options, stdout=subprocess.PIPE):
+    """Runs a command on the saved catalog, and returns how it ended."""
+    arguments = [os.environ["PROGRAM"], command, "catalog.json", *options]
+    return subprocess.run(arguments, stdout=stdout, stderr=subprocess.PIPE, text=True)
+
+
+def run(command, *options):
     """Returns the lines that a command prints for the saved catalog."""
-    arguments = [os.environ["PROGRAM"], command, "catalog.json"]
-    return subprocess.run(arguments, check=True, stdout=subprocess.PIPE, text=True).stdout.splitlines()
+    result = attempt(command, *options)
+    assert (result.returncode, result.stderr) == (0, ""), (result.args, result.returncode, result.stderr)
+    return result.stdout.splitlines()
