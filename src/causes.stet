@@ -107,6 +107,17 @@ pub fn obstacles(program: Program, market: Market, days: Span) -> Obstacles {
     blocks(result, market, day) == not is_cleared(program, market, day)
   }
 
+  // Nothing is blamed that doesn't close one of the days.
+  claim every sold in result.exclusives {
+    is_exclusive_on(program, sold)
+      and any day in days.first..=days.last { in_force(sold, market, day) }
+  }
+
+  claim every ingredient in result.unlicensed {
+    program.ingredients.has(ingredient)
+      and any day in days.first..=days.last { not any_in_force(ingredient.licenses, market, day) }
+  }
+
   claim result.is_empty()
     == every day in days.first..=days.last { is_cleared(program, market, day) }
 
@@ -116,6 +127,7 @@ pub fn obstacles(program: Program, market: Market, days: Span) -> Obstacles {
   }
 
   // An exclusive that was found closes some day of the span.
+  prove every sold in found.exclusives { in_force(sold, market, max(sold.term.first, days.first)) }
   prove if found.exclusives.first() is some(sold) {
     not is_cleared(program, market, max(sold.term.first, days.first))
   }
@@ -127,7 +139,22 @@ pub fn obstacles(program: Program, market: Market, days: Span) -> Obstacles {
 // isn't running. The old function needed them both.
 pub data Overlooked { license: Contract, other: Contract }
 
+// Both are among `licenses`, and on one of the days the first is in force while the other isn't
+// running.
+pub spec fn is_to_blame(
+  found: Overlooked,
+  licenses: [Contract],
+  market: Market,
+  days: Span,
+) -> Bool {
+  licenses.has(found.license) and licenses.has(found.other) and any day in days.first..=days.last {
+    in_force(found.license, market, day)
+      and (day < found.other.term.first or found.other.term.last < day)
+  }
+}
+
 fn overlooked_among(licenses: [Contract], market: Market, days: Span) -> List<Overlooked> {
+  claim every each in result { is_to_blame(each, licenses, market, days) }
   claim every day in days.first..=days.last {
     if any_in_force(licenses, market, day) and licenses.any(other => not other.term.has(day)) {
       any each in result { in_force(each.license, market, day) }
@@ -139,12 +166,18 @@ fn overlooked_among(licenses: [Contract], market: Market, days: Span) -> List<Ov
     first = max(license.term.first, days.first)
     last = min(license.term.last, days.last)
     other = try licenses.first_where(each => first < each.term.first or each.term.last < last)
+    prove in_force(license, market, first) and in_force(license, market, last)
+    prove is_to_blame(Overlooked { license, other }, licenses, market, days)
     Overlooked { license, other }
   })
 }
 
 // Finds the renewals, and the licenses for other markets, that the old function tripped over.
 pub fn overlooked(program: Program, market: Market, days: Span) -> List<Overlooked> {
+  claim every each in result {
+    any ingredient in program.ingredients { is_to_blame(each, ingredient.licenses, market, days) }
+  }
+
   claim every day in days.first..=days.last {
     if is_cleared(program, market, day)
         and program.ingredients.any(each => each.licenses.any(other => not other.term.has(day))) {

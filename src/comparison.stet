@@ -75,6 +75,18 @@ pub fn differences(program: Program, market: Market, before: Span?) -> List<Diff
     }
   }
 
+  claim if succeeds {
+    every each in result {
+      if each.change is :opened(named) {
+        every found in named {
+          any ingredient in program.ingredients {
+            causes.is_to_blame(found, ingredient.licenses, market, each.days)
+          }
+        }
+      }
+    }
+  }
+
   claim if allows_whenever_all_run(before, program) { succeeds }
 
   old_windows: List<Span> = if before is some(window) { [window] } else { [] }

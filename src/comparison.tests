@@ -38,6 +38,23 @@ test "a short license for somewhere else no longer shortens the window" {
     == [(span(10, 30), "opened by A despite G")]
 }
 
+test "of three licenses, the one that the old check needed is one that wasn't running" {
+  licenses = [contract("long", 0, 30), contract("longer", 0, 40), contract("short", 0, 9)]
+  expect compared(program([ingredient(licenses)]), french_tv)
+    == [(span(10, 40), "opened by long despite short, opened by longer despite long")]
+
+  renewed = [
+    contract("A", 0, 20),
+    contract("A2", 0, 25),
+    contract("A3", 10, 20),
+    contract("A4", 0, 30),
+  ]
+  expect compared(program([ingredient(renewed)]), french_tv) == [
+    (span(0, 9), "opened by A despite A3, opened by A2 despite A3, opened by A4 despite A3"),
+    (span(21, 30), "opened by A2 despite A, opened by A4 despite A"),
+  ]
+}
+
 test "an exception closes the window only where it applies" {
   show = program([ingredient([Contract { ..contract("A", 0, 9), exceptions: ["EU"] }])])
   expect compared(show, french_tv) == [(span(0, 9), "closed for a clip")]
