@@ -3,7 +3,7 @@ import time { DayNumber }
 import ./catalog { Catalog }
 import ./causes { Edge, Obstacles, Overlooked }
 import ./comparison { Difference }
-import ./rights { Contract, Ingredient, Market, Program }
+import ./rights { Contract, Ingredient, Market, Program, lists }
 import ./spans { Span }
 
 // A contract can be listed more than once, with different terms, so two lines may be the same.
@@ -60,15 +60,25 @@ pub fn windows(catalog: Catalog, program: Program) -> Text {
   heading(program) + by_market(catalog, market => market_windows(program, market))
 }
 
+fn only_for(names: [Text]) -> Text { "is only for {names.join(", ")}" }
+
 // Says why a license leaves its ingredient uncovered in this market.
 fn shortfall(license: Contract, market: Market) -> Text {
+  // The reason is a true one, and the dates are blamed only if nothing else is wrong.
+  claim (not lists(license.places, market.territory) and result == only_for(license.places))
+    or (any place in license.exceptions {
+      lists([place], market.territory) and result == "excepts {place}"
+    })
+    or (not license.outlets.has(market.outlet) and result == only_for(license.outlets))
+    or (rights.in_force(license, market, license.term.first) and result == "runs {license.term}")
+
   territory = market.territory
-  if not territory.is_in(license.places) { return "is only for {license.places.join(", ")}" }
+  if not territory.is_in(license.places) { return only_for(license.places) }
   if license.exceptions.first_where(place => territory.is_in([place])) is some(place) {
     return "excepts {place}"
   }
 
-  if not license.outlets.has(market.outlet) { return "is only for {license.outlets.join(", ")}" }
+  if not license.outlets.has(market.outlet) { return only_for(license.outlets) }
   "runs {license.term}"
 }
 
