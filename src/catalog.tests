@@ -20,8 +20,8 @@ const valid = """
   }
   """
 
-fn windows(territory: Size, outlet: Str) -> List<Text> {
-  loaded = read(valid)
+fn windows(territory: Size, outlet: Str, source: Str = valid) -> List<Text> {
+  loaded = read(source)
   market = Market { territory: loaded.territories[territory], outlet }
   loaded.programs[0].windows(market).map(window => "{window}")
 }
@@ -31,6 +31,13 @@ test "regions, exceptions, outlets and ends are read" {
   expect windows(1, "tv") == ["2027-01-01 onward"]
   expect windows(1, "web") == ["2027-01-01 to 2028-01-31", "2028-02-29 onward"]
   expect windows(2, "tv") == []
+}
+
+test "every one of a contract's exceptions is kept" {
+  source = valid.replace(`["DE"]`, each(`["GB", "DE"]`, `["DE", "GB"]`))
+  expect windows(0, "tv", source) == []
+  expect windows(1, "tv", source) == ["2027-01-01 onward"]
+  expect windows(2, "tv", source) == []
 }
 
 // Returns the message for the valid catalog with one piece of it replaced.

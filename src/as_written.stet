@@ -1,0 +1,58 @@
+// What a catalog means, in terms of its file alone. This is what the reader is proved against, so
+// it shares no code or constants with it.
+import ./catalog_file { CatalogFile, ContractEntry, IngredientEntry, Name, ProgramEntry }
+import ./rights { Contract, Ingredient, Market, Program, Territory }
+
+// Whether a name in a contract takes in the territory with this code.
+pub spec fn stands_for(file: CatalogFile, name: Str, code: Str) -> Bool {
+  name == "world" or name == code or (file.regions.get(name) is some(members) and members.has(code))
+}
+
+// What it takes for a value to be a true copy of its entry.
+
+pub spec fn is_territory(file: CatalogFile, territory: Territory) -> Bool {
+  every name: Text {
+    (name == territory.code or territory.regions.has(name))
+      == stands_for(file, name, territory.code)
+  }
+}
+
+pub spec fn is_contract(file: CatalogFile, entry: ContractEntry, contract: Contract) -> Bool {
+  contract.id == entry.id
+    and contract.party == entry.party
+    and contract.places == entry.territories
+    and contract.exceptions == entry.except
+    and contract.outlets == (if entry.outlets.has("all") { file.outlets } else { entry.outlets })
+    and contract.term.first == entry.from.day_number()
+    and contract.term.last == entry.through.date.day_number()
+}
+
+pub spec fn are_contracts(
+  file: CatalogFile,
+  entries: [ContractEntry],
+  contracts: [Contract],
+) -> Bool {
+  contracts.size == entries.size
+    and every at, entry in entries { is_contract(file, entry, contracts[at]) }
+}
+
+pub spec fn is_ingredient(
+  file: CatalogFile,
+  entry: IngredientEntry,
+  ingredient: Ingredient,
+) -> Bool {
+  are_contracts(file, entry.licenses, ingredient.licenses)
+    and are_contracts(file, entry.exclusives, ingredient.exclusives)
+}
+
+pub spec fn is_program(file: CatalogFile, entry: ProgramEntry, program: Program) -> Bool {
+  program.id == entry.id
+    and program.title == entry.title
+    and are_contracts(file, entry.exclusives, program.exclusives)
+    and program.ingredients.size == entry.ingredients.size
+    and every at, id in entry.ingredients {
+      any source in file.ingredients {
+        source.id == id and is_ingredient(file, source, program.ingredients[at].value)
+      }
+    }
+}
