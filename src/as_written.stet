@@ -3,9 +3,20 @@
 import ./catalog_file { CatalogFile, ContractEntry, IngredientEntry, Name, ProgramEntry }
 import ./rights { Contract, Ingredient, Market, Program, Territory }
 
+// Unlike `has`, this takes text that isn't a valid Name.
+pub spec fn is_among(name: Str, names: [Name]) -> Bool {
+  any each in names { each == name }
+}
+
 // Whether a name in a contract takes in the territory with this code.
 pub spec fn stands_for(file: CatalogFile, name: Str, code: Str) -> Bool {
-  name == "world" or name == code or (file.regions.get(name) is some(members) and members.has(code))
+  name == "world"
+    or name == code
+    or (file.regions.get(name) is some(members) and is_among(code, members))
+}
+
+pub spec fn takes_in(file: CatalogFile, names: [Name], code: Str) -> Bool {
+  any name in names { stands_for(file, name, code) }
 }
 
 // What it takes for a value to be a true copy of its entry.

@@ -1,7 +1,8 @@
 // Reads a catalog, and refuses one whose names don't add up.
-import ./as_written { are_contracts, is_ingredient, is_program, is_territory }
+import ./as_written { are_contracts, is_among, is_ingredient, is_program, is_territory, stands_for }
 import ./catalog_file { CatalogFile, ContractEntry, IngredientEntry, Name, ProgramEntry }
 import ./rights { Contract, Ingredient, Program, Territory }
+import ./slips
 import ./spans { Span }
 
 const every_territory: Name = "world"
@@ -12,8 +13,13 @@ pub data Catalog { territories: List<Territory>, outlets: List<Text>, programs: 
 pub data Mistake { message: Text }
 
 fn refuse_repeats(what: Str, names: [Text]) {
+  claim succeeds == slips.has_no_repeats(names)
+
   var seen = Set<Text>()
-  for name in names {
+  for at, name in names {
+    invariant every each: Text { seen.has(each) == names[..at].has(each) }
+    invariant slips.has_no_repeats(names[..at])
+
     if seen.has(name) { fail Mistake { message: "{what} {name} is listed twice" } }
     seen.add(name)
   }
@@ -26,6 +32,22 @@ type Vocabulary {
   outlets: List<Text>,
 }
   claim @outlets == @file.outlets
+  claim every name: Text { @places.has(name) == slips.is_place(@file, name) }
+  claim every name, members in @places { are_members(@file, name, members) }
+
+// These are the territories that the name stands for.
+spec fn are_members(file: CatalogFile, name: Str, members: [Territory]) -> Bool {
+  (every member in members {
+    is_among(member.code, file.territories)
+      and is_territory(file, member)
+      and stands_for(file, name, member.code)
+  })
+    and every code in file.territories {
+      if stands_for(file, name, code) {
+        any member in members { member.code == code }
+      }
+    }
+}
 
 fn read_territory(file: CatalogFile, code: Name) -> Territory {
   claim result.code == code and is_territory(file, result)
@@ -51,6 +73,7 @@ spec fn are_territories(file: CatalogFile, territories: [Territory]) -> Bool {
 }
 
 fn read_territories(file: CatalogFile) -> List<Territory> {
+  claim succeeds == slips.has_sound_places(file)
   claim if succeeds { are_territories(file, result) }
 
   names = file.territories + file.regions.keys()
@@ -68,7 +91,53 @@ fn read_territories(file: CatalogFile) -> List<Territory> {
   file.territories.map(code => read_territory(file, code))
 }
 
+spec fn goes_by(territory: Territory, name: Str) -> Bool {
+  name == territory.code or territory.regions.has(name)
+}
+
+spec fn is_under(places: Map<Text, List<Territory>>, name: Str, territory: Territory) -> Bool {
+  places.get(name) is some(members) and members.has(territory)
+}
+
+// Lists each territory under its code, and under each of its regions.
+fn index_by_name(territories: [Territory]) -> Map<Text, List<Territory>> {
+  claim every _, members in result { members.size > 0 }
+  claim every name: Text {
+    every territory: Territory {
+      is_under(result, name, territory) == (territories.has(territory) and goes_by(territory, name))
+    }
+  }
+
+  var places = Map<Text, List<Territory>>()
+  for at, territory in territories {
+    invariant every _, members in places { members.size > 0 }
+    invariant every name: Text {
+      every each: Territory {
+        is_under(places, name, each) == (territories[..at].has(each) and goes_by(each, name))
+      }
+    }
+
+    names = [territory.code] + territory.regions
+    for done, next in names {
+      invariant every _, members in places { members.size > 0 }
+      invariant every name: Text {
+        every each: Territory {
+          is_under(places, name, each)
+            == ((territories[..at].has(each) and goes_by(each, name))
+              or (each == territory and names[..done].has(name)))
+        }
+      }
+
+      places.get_or_insert(next, []).push(territory)
+    }
+  }
+
+  places
+}
+
 fn Vocabulary.new(file: CatalogFile, territories: [Territory]) -> Vocabulary {
+  proved require slips.has_sound_places(file) and are_territories(file, territories)
+  claim succeeds == slips.has_sound_outlets(file)
   claim if succeeds { identical(result.file, file) }
 
   outlets = file.outlets
@@ -77,16 +146,50 @@ fn Vocabulary.new(file: CatalogFile, territories: [Territory]) -> Vocabulary {
     fail Mistake { message: "{every_outlet} is built in, and means every outlet" }
   }
 
-  var places = Map<Text, List<Territory>>()
-  for territory in territories {
-    places[territory.code] = [territory]
-    for region in territory.regions { places.get_or_insert(region, []).push(territory) }
+  places = index_by_name(territories)
+  prove every territory in territories {
+    is_among(territory.code, file.territories) and is_territory(file, territory)
   }
 
+  prove every at, code in file.territories {
+    territories[at].code == code and territories.has(territories[at])
+  }
+
+  prove every name: Text {
+    every at, code in file.territories {
+      if stands_for(file, name, code) { is_under(places, name, territories[at]) }
+    }
+  }
+
+  prove every name: Text {
+    if slips.is_place(file, name) {
+      any code in file.territories { stands_for(file, name, code) }
+    }
+  }
+
+  prove every name: Text {
+    if slips.is_place(file, name) { places.has(name) }
+  }
+
+  prove every name, members in places {
+    every member in members { is_under(places, name, member) }
+  }
+
+  prove every name, members in places {
+    is_under(places, name, members[0]) and stands_for(file, name, members[0].code)
+  }
+
+  prove every name: Text {
+    if places.has(name) { slips.is_place(file, name) }
+  }
+
+  prove every name, members in places { are_members(file, name, members) }
   Vocabulary { file: proof_only(file), places, outlets }
 }
 
 fn Vocabulary.objection(self, entry: ContractEntry) -> Text? {
+  claim (result is none) == slips.is_sound_contract(@file, entry)
+
   for place in entry.except {
     if not @places.has(place) { return "there's no territory or region named {place}" }
   }
@@ -103,6 +206,7 @@ fn Vocabulary.objection(self, entry: ContractEntry) -> Text? {
 }
 
 fn Vocabulary.contracts(self, subject: Str, entries: [ContractEntry]) -> List<Contract> {
+  claim succeeds == slips.are_sound_contracts(@file, entries)
   claim if succeeds { are_contracts(@file, entries, result) }
 
   entries.map(entry => {
@@ -123,6 +227,7 @@ fn Vocabulary.contracts(self, subject: Str, entries: [ContractEntry]) -> List<Co
 }
 
 fn Vocabulary.ingredient(self, entry: IngredientEntry) -> Ingredient {
+  claim succeeds == slips.is_sound_ingredient(@file, entry)
   claim if succeeds { is_ingredient(@file, entry, result) }
 
   name = "{entry.kind.name} {entry.id}"
@@ -143,6 +248,8 @@ spec fn are_ingredients(file: CatalogFile, known: Map<Text, Frozen<Ingredient>>)
 
 fn Vocabulary.program(self, entry: ProgramEntry, known: Map<Text, Frozen<Ingredient>>) -> Program {
   proved require are_ingredients(@file, known)
+  proved require every source in @file.ingredients { known.has(source.id) }
+  claim succeeds == slips.is_sound_program(@file, entry)
   claim if succeeds { is_program(@file, entry, result) }
 
   name = "program {entry.id}"
@@ -164,6 +271,7 @@ pub spec fn is_reading(file: CatalogFile, loaded: Catalog) -> Bool {
 }
 
 pub fn from_file(file: CatalogFile) -> Catalog {
+  claim succeeds == slips.is_sound(file)
   claim if succeeds { is_reading(file, result) }
 
   refuse_repeats("the ingredient", file.ingredients.map(entry => entry.id))
@@ -172,8 +280,11 @@ pub fn from_file(file: CatalogFile) -> Catalog {
   territories = read_territories(file)
   vocabulary = Vocabulary(file, territories)
   var ingredients = Map<Text, Frozen<Ingredient>>()
-  for entry in file.ingredients {
+  for at, entry in file.ingredients {
     invariant are_ingredients(file, ingredients)
+    invariant every done in file.ingredients[..at] {
+      ingredients.has(done.id) and slips.is_sound_ingredient(file, done)
+    }
 
     ingredients[entry.id] = Frozen.of(vocabulary.ingredient(entry))
   }
@@ -183,6 +294,7 @@ pub fn from_file(file: CatalogFile) -> Catalog {
 }
 
 pub fn read(source: [u8]) -> Catalog {
+  claim if catalog_file.decode(source) returns file { succeeds == slips.is_sound(file) }
   claim if succeeds {
     catalog_file.decode(source) returns file and is_reading(file, result)
   }

@@ -57,6 +57,21 @@ test "a name that isn't declared is refused" {
   expect refusal(`["FR", "DE"]`, `["FR", "ES"]`) == "region EU: there's no territory named ES"
 }
 
+test "a misspelled name is refused wherever it is in a list" {
+  (before, after) = each(("", `, "FR", "GB"`), (`"FR", `, `, "GB"`), (`"FR", "GB", `, ""))
+  places = `[` + before + `"GER"` + after + `]`
+  expect refusal(`["DE"]`, places)
+    == "contract L-1 for music song: there's no territory or region named GER"
+  expect refusal(`["EU"]`, places)
+    == "contract X-1 for program show: there's no territory or region named GER"
+  expect refusal(`["FR", "DE"]`, places) == "region EU: there's no territory named GER"
+}
+
+test "a misspelled outlet is refused, even beside one that's right" {
+  expect refusal(`["web"]`, each(`["web", "wbe"]`, `["all", "wbe"]`, `["wbe", "all"]`))
+    == "contract X-1 for program show: there's no outlet named wbe"
+}
+
 test "a name can't mean two things" {
   expect refusal(`"GB"`, `"FR"`) == "the territory or region FR is listed twice"
   expect refusal(`"GB"`, `"EU"`) == "the territory or region EU is listed twice"
@@ -78,6 +93,9 @@ test "a name can't mean two things" {
 test "a contract can't except all of a place that it grants" {
   expect refusal(`["EU"]`, `["GB", "FR"], "except": ["EU"]`)
     == "contract X-1 for program show: FR is granted, but all of it is excepted"
+  expect refusal(`["EU"]`, `["EU"], "except": ["DE", "FR"]`)
+    == "contract X-1 for program show: EU is granted, but all of it is excepted"
+  expect refusal(`["EU"]`, `["EU"], "except": ["DE", "GB"]`) == "accepted"
 }
 
 test "a slip that would widen a right is refused" {
