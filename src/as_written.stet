@@ -1,5 +1,6 @@
 // What a catalog means, in terms of its file alone. This is what the reader is proved against, so
 // it shares no code or constants with it.
+import time { DayNumber }
 import ./catalog_file { CatalogFile, ContractEntry, IngredientEntry, Name, ProgramEntry }
 import ./rights { Contract, Ingredient, Market, Program, Territory }
 
@@ -17,6 +18,31 @@ pub spec fn stands_for(file: CatalogFile, name: Str, code: Str) -> Bool {
 
 pub spec fn takes_in(file: CatalogFile, names: [Name], code: Str) -> Bool {
   any name in names { stands_for(file, name, code) }
+}
+
+// One territory and outlet on one day.
+pub data Occasion { code: Text, outlet: Text, day: DayNumber }
+
+pub spec fn applies(file: CatalogFile, entry: ContractEntry, occasion: Occasion) -> Bool {
+  takes_in(file, entry.territories, occasion.code)
+    and not takes_in(file, entry.except, occasion.code)
+    and (entry.outlets.has("all") or entry.outlets.has(occasion.outlet))
+    and entry.from.day_number() <= occasion.day <= entry.through.date.day_number()
+}
+
+pub spec fn any_applies(file: CatalogFile, entries: [ContractEntry], occasion: Occasion) -> Bool {
+  any entry in entries { applies(file, entry, occasion) }
+}
+
+pub spec fn is_free(file: CatalogFile, entry: IngredientEntry, occasion: Occasion) -> Bool {
+  any_applies(file, entry.licenses, occasion) and not any_applies(file, entry.exclusives, occasion)
+}
+
+// Every ingredient is licensed, and no exclusive on it or on the program applies.
+pub spec fn allows(file: CatalogFile, program: ProgramEntry, occasion: Occasion) -> Bool {
+  not any_applies(file, program.exclusives, occasion) and every id in program.ingredients {
+    any entry in file.ingredients { entry.id == id and is_free(file, entry, occasion) }
+  }
 }
 
 // What it takes for a value to be a true copy of its entry.

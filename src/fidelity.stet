@@ -1,0 +1,117 @@
+// Ties the windows to the contracts as they were written.
+import time { DayNumber }
+import ./as_written {
+  Occasion, allows, any_applies, applies, are_contracts, is_contract, is_ingredient, is_program,
+  is_territory, takes_in,
+}
+import ./catalog
+import ./catalog_file { CatalogFile, ContractEntry, ProgramEntry }
+import ./rights { Contract, Market, Program, any_in_force, in_force, is_cleared, is_usable, lists }
+import ./slips
+import ./spans { has_day }
+
+spec fn is_market(file: CatalogFile, market: Market) -> Bool {
+  is_territory(file, market.territory) and as_written.is_among(market.outlet, file.outlets)
+}
+
+spec fn occasion(market: Market, day: DayNumber) -> Occasion {
+  Occasion { code: market.territory.code, outlet: market.outlet, day }
+}
+
+proof fn contract_applies(
+  file: CatalogFile,
+  entry: ContractEntry,
+  contract: Contract,
+  market: Market,
+  day: DayNumber,
+) {
+  require is_market(file, market), is_contract(file, entry, contract)
+
+  claim in_force(contract, market, day) == applies(file, entry, occasion(market, day))
+}
+
+proof fn contracts_apply(
+  file: CatalogFile,
+  entries: [ContractEntry],
+  contracts: [Contract],
+  market: Market,
+  day: DayNumber,
+) {
+  require is_market(file, market), are_contracts(file, entries, contracts)
+
+  claim any_in_force(contracts, market, day) == any_applies(file, entries, occasion(market, day))
+
+  prove every at, entry in entries {
+    in_force(contracts[at], market, day) == applies(file, entry, occasion(market, day))
+  } by {
+    contract_applies(file, entry, contracts[at], market, day)
+  }
+}
+
+pub proof fn clearance_follows_the_file(
+  file: CatalogFile,
+  entry: ProgramEntry,
+  program: Program,
+  market: Market,
+  day: DayNumber,
+) {
+  require slips.has_no_repeats(file.ingredients.map(source => source.id))
+  require is_market(file, market), is_program(file, entry, program)
+
+  claim is_cleared(program, market, day) == allows(file, entry, occasion(market, day))
+
+  contracts_apply(file, entry.exclusives, program.exclusives, market, day)
+  prove every ingredient in program.ingredients {
+    every source in file.ingredients {
+      if is_ingredient(file, source, ingredient.value) {
+        is_usable(ingredient.value, market, day)
+          == as_written.is_free(file, source, occasion(market, day))
+      }
+    }
+  } by {
+    contracts_apply(file, source.licenses, ingredient.licenses, market, day)
+    contracts_apply(file, source.exclusives, ingredient.exclusives, market, day)
+  }
+
+  prove every a in file.ingredients {
+    every b in file.ingredients {
+      if a.id == b.id { a == b }
+    }
+  }
+}
+
+// For any file that's accepted, each program's windows in each market are just the days that the
+// file allows.
+pub proof fn windows_follow_the_file(
+  file: CatalogFile,
+  at: Size,
+  territory: Size,
+  outlet: Text,
+  day: DayNumber,
+) {
+  require at < file.programs.size,
+    territory < file.territories.size,
+    as_written.is_among(outlet, file.outlets)
+
+  claim if catalog.from_file(file) returns loaded {
+    has_day(
+      loaded.programs[at].windows(Market { territory: loaded.territories[territory], outlet }),
+      day,
+    )
+      == allows(file, file.programs[at], Occasion {
+        code: file.territories[territory],
+        outlet,
+        day,
+      })
+  }
+
+  if catalog.from_file(file) returns loaded {
+    clearance_follows_the_file(
+      file,
+      file.programs[at],
+      loaded.programs[at],
+      Market { territory: loaded.territories[territory], outlet },
+      day,
+    )
+  }
+}
