@@ -26,7 +26,7 @@ pub data Occasion { code: Text, outlet: Text, day: DayNumber }
 pub spec fn applies(file: CatalogFile, entry: ContractEntry, occasion: Occasion) -> Bool {
   takes_in(file, entry.territories, occasion.code)
     and not takes_in(file, entry.except, occasion.code)
-    and (entry.outlets.has("all") or entry.outlets.has(occasion.outlet))
+    and (entry.outlets.has("all") or is_among(occasion.outlet, entry.outlets))
     and entry.from.day_number() <= occasion.day <= entry.through.date.day_number()
 }
 

@@ -304,6 +304,14 @@ pub fn read(source: [u8]) -> Catalog {
 
 // Keeps the items that are named, in the catalog's order, or all of them if none is.
 fn select<T>(edit items: List<T>, what: Str, wanted: [Text], name: fn(T) -> Text) {
+  claim succeeds == every each in wanted {
+    any item in old items { name(item) == each }
+  }
+
+  claim if succeeds {
+    identical(items, (old items).filter(item => wanted.is_empty() or wanted.has(name(item))))
+  }
+
   for each in wanted {
     if not items.any(item => name(item) == each) {
       fail Mistake { message: "there's no {what} named {each}" }
@@ -315,6 +323,22 @@ fn select<T>(edit items: List<T>, what: Str, wanted: [Text], name: fn(T) -> Text
 
 // Narrows what's reported on. Contracts still apply as they did.
 pub fn Catalog.narrow(edit self, programs: [Text], territories: [Text], outlets: [Text]) {
+  claim succeeds
+    == ((every id in programs {
+      any program in old @programs { program.id == id }
+    })
+      and (every code in territories {
+        any territory in old @territories { territory.code == code }
+      })
+      and every outlet in outlets { (old @outlets).has(outlet) })
+  claim if succeeds {
+    @programs == (old @programs).filter(program => programs.is_empty() or programs.has(program.id))
+      and @territories == (old @territories).filter(
+        territory => territories.is_empty() or territories.has(territory.code)
+      )
+      and @outlets == (old @outlets).filter(outlet => outlets.is_empty() or outlets.has(outlet))
+  }
+
   select(edit @programs, "program", programs, program => program.id)
   select(edit @territories, "territory", territories, territory => territory.code)
   select(edit @outlets, "outlet", outlets, outlet => outlet)

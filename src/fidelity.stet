@@ -4,7 +4,7 @@ import ./as_written {
   Occasion, allows, any_applies, applies, are_contracts, is_contract, is_ingredient, is_program,
   is_territory, takes_in,
 }
-import ./catalog
+import ./catalog { Catalog }
 import ./catalog_file { CatalogFile, ContractEntry, ProgramEntry }
 import ./rights { Contract, Market, Program, any_in_force, in_force, is_cleared, is_usable, lists }
 import ./slips
@@ -113,5 +113,48 @@ pub proof fn windows_follow_the_file(
       Market { territory: loaded.territories[territory], outlet },
       day,
     )
+  }
+}
+
+// All that's in the catalog is from the file, though some of the file may be left out.
+pub spec fn is_excerpt(file: CatalogFile, loaded: Catalog) -> Bool {
+  slips.has_no_repeats(file.ingredients.map(source => source.id))
+    and (every territory in loaded.territories { is_territory(file, territory) })
+    and (every outlet in loaded.outlets { as_written.is_among(outlet, file.outlets) })
+    and every program in loaded.programs {
+      any entry in file.programs { is_program(file, entry, program) }
+    }
+}
+
+// The exit code is 0 if the file allows the program on this occasion, and 1 if it doesn't.
+pub spec fn is_verdict(file: CatalogFile, id: Str, occasion: Occasion, exit_code: u8) -> Bool {
+  any entry in file.programs {
+    entry.id == id and exit_code == if allows(file, entry, occasion) { 0 } else { 1 }
+  }
+}
+
+pub proof fn verdict_follows_the_file(
+  file: CatalogFile,
+  loaded: Catalog,
+  program: Program,
+  market: Market,
+  day: DayNumber,
+) {
+  require is_excerpt(file, loaded), loaded.programs.has(program)
+  require loaded.territories.has(market.territory), loaded.outlets.has(market.outlet)
+
+  claim is_verdict(
+    file,
+    program.id,
+    occasion(market, day),
+    if is_cleared(program, market, day) { 0 } else { 1 },
+  )
+
+  prove every entry in file.programs {
+    if is_program(file, entry, program) {
+      is_cleared(program, market, day) == allows(file, entry, occasion(market, day))
+    }
+  } by {
+    clearance_follows_the_file(file, entry, program, market, day)
   }
 }

@@ -3,8 +3,11 @@ import cli
 import io
 import system
 import time { Date }
+import ./as_written { Occasion }
 import ./catalog { Catalog }
+import ./catalog_file { CatalogFile }
 import ./comparison
+import ./fidelity
 import ./report
 import ./rights { Market }
 
@@ -38,6 +41,24 @@ Selection is cli.Cli {
 type Failure = bad_input(Text) | no_answer(Text)
 
 fn load(file: cli.File, selection: Selection) -> Catalog {
+  claim if succeeds {
+    any io.read(path, _) returned source {
+      path == file.path()
+        and catalog_file.decode(source) returns written
+        and fidelity.is_excerpt(written, result)
+    }
+  }
+
+  claim if succeeds {
+    (every program in result.programs {
+      selection.programs.is_empty() or selection.programs.has(program.id)
+    })
+      and (every territory in result.territories {
+        selection.territories.is_empty() or selection.territories.has(territory.code)
+      })
+      and every outlet in selection.outlets { result.outlets.has(outlet) }
+  }
+
   source = io.read(file.path()) catch e { fail Failure.bad_input("{e}") }
   {
     var loaded = catalog.read(source)
@@ -60,6 +81,21 @@ fn list_windows(loaded: Catalog) -> u8 {
 }
 
 fn check(file: cli.File, showing: Showing) -> u8 {
+  // The exit code is the verdict of the file that was named, on the showing that was asked about.
+  claim if succeeds {
+    asked = Occasion {
+      code: showing.territory,
+      outlet: showing.outlet,
+      day: showing.date.day_number(),
+    }
+
+    any io.read(path, _) returned source {
+      path == file.path()
+        and catalog_file.decode(source) returns written
+        and fidelity.is_verdict(written, showing.program, asked, result)
+    }
+  }
+
   loaded = load(file, Selection {
     programs: [showing.program],
     territories: [showing.territory],
@@ -70,6 +106,19 @@ fn check(file: cli.File, showing: Showing) -> u8 {
   [territory] = loaded.territories else panic("territory codes are unique")
   market = Market { territory, outlet: showing.outlet }
   day = showing.date.day_number()
+  prove every written: CatalogFile {
+    if fidelity.is_excerpt(written, loaded) {
+      fidelity.is_verdict(
+        written,
+        program.id,
+        Occasion { code: territory.code, outlet: showing.outlet, day },
+        if rights.is_cleared(program, market, day) { 0 } else { 1 },
+      )
+    }
+  } by {
+    fidelity.verdict_follows_the_file(written, loaded, program, market, day)
+  }
+
   window = program.window_on(market, day) else {
     print(report.not_cleared(program, market, day))
     return 1
