@@ -9,14 +9,53 @@ import ./spans { Span }
 pub data Trouble { message: Text }
 
 fn as_term(days: Span) -> Term {
+  claim is_same_term(result, days)
+
   Term {
     start: Date.from_day_number(days.first),
     end: if days.last == spans.last_day { none } else { Date.from_day_number(days.last) },
   }
 }
 
+spec fn is_same_term(term: Term, days: Span) -> Bool {
+  term.start == Date.from_day_number(days.first)
+    and if term.end is some(end) {
+      end == Date.from_day_number(days.last)
+    } else {
+      days.last == spans.last_day
+    }
+}
+
 // Asks Python. Its one window stands for every territory and outlet.
 pub fn old_window(program: Program) -> Span? {
+  // Python is given the term of every license, and no other.
+  claim before Legacy.availability(given) {
+    every ingredient in program.ingredients {
+      every license in ingredient.licenses {
+        any term in given { is_same_term(term, license.term) }
+      }
+    }
+  }
+
+  claim before Legacy.availability(given) {
+    every term in given {
+      any ingredient in program.ingredients {
+        any license in ingredient.licenses { is_same_term(term, license.term) }
+      }
+    }
+  }
+
+  // Its answer is passed on as it was given.
+  claim if succeeds {
+    any Legacy.availability(_) returned reply {
+      if reply is some(term) {
+        result is some(days) and is_same_term(term, days)
+      } else {
+        result is none
+      }
+    }
+  }
+
   terms = program.ingredients.flat_map(each => each.licenses.map(license => as_term(license.term)))
   answer = Legacy.availability(terms) catch e { fail Trouble { message: "it failed: {e.message}" } }
   window = try answer
@@ -85,6 +124,10 @@ pub fn differences(program: Program, market: Market, before: Span?) -> List<Diff
         }
       }
     }
+  }
+
+  claim if succeeds {
+    every at in 1..result.size { result[at - 1].days.first <= result[at].days.first }
   }
 
   claim if allows_whenever_all_run(before, program) { succeeds }
