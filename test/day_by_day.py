@@ -1,7 +1,7 @@
 #!/usr/bin/env python3
-"""Compares the built program's reports with a slow reading of the spec, one day at a time.
+"""Compares all that the built program prints with a slow reading of the spec, one day at a time.
 
-This covers what the proofs don't: reading the catalog, calling Python, and printing.
+This covers what the proofs don't: decoding the JSON, calling Python, and the reports' words.
 """
 import collections
 import itertools
@@ -12,47 +12,18 @@ import made_up
 LAST = 24
 # One day before any contract starts, and two after the last one that ends.
 DAYS = [made_up.date(day) for day in range(-1, LAST + 3)]
-catalog = made_up.catalog(random.Random(1), programs=600, territories=4, days=LAST)
+rng = random.Random(1)
+catalog = made_up.catalog(rng, programs=600, territories=4, days=LAST)
 ingredients = {each["id"]: each for each in catalog["ingredients"]}
+seen = collections.Counter()  # How often each of the harder cases came up.
 
 
-def read_report(lines):
-    """Returns, for each program, outlet and territory, its windows and the ids named under each."""
-    report = collections.defaultdict(list)
-    for line in lines:
-        words = line.replace(",", "").split()
-        depth = len(line) - len(line.lstrip())
-        if depth == 0:
-            program = words[0].rstrip(":")
-        elif depth == 2 and words[1] == "in":
-            markets = [(program, words[0], code) for code in words[2:]]
-        elif depth == 4 and words != ["never"]:
-            named = set()
-            for market in markets:
-                report[market].append((line.strip(), named))
-        elif depth == 6 and words[0] in ("opens", "closes"):
-            named.add((words[0], words[3]))
-        elif depth == 6:
-            named.add(words[1])
-    return report
+def takes_in(place, territory):
+    return place in ("world", territory) or territory in catalog["regions"].get(place, [])
 
 
 def is_running(contract, day):
     return contract["from"] <= day and (contract["through"] == "forever" or day <= contract["through"])
-
-
-def in_force(contracts, outlet, territory, day):
-    def is_listed(places):
-        return any(place in ("world", territory) or territory in catalog["regions"].get(place, []) for place in places)
-
-    return {
-        contract["id"]
-        for contract in contracts
-        if is_listed(contract["territories"])
-        and not is_listed(contract["except"])
-        and (contract["outlets"] == ["all"] or outlet in contract["outlets"])
-        and is_running(contract, day)
-    }
 
 
 def runs(label):
@@ -63,56 +34,176 @@ def runs(label):
             yield key, days, f"{days[0]} onward" if days[-1] == DAYS[-1] else f"{days[0]} to {days[-1]}"
 
 
-def expected(program, outlet, territory):
-    parts = [ingredients[id] for id in program["ingredients"]]
-    licenses = [each for part in parts for each in part["licenses"]]
-    exclusives = program["exclusives"] + [each for part in parts for each in part["exclusives"]]
+def term(contract):
+    [(_, _, text)] = runs(lambda day: is_running(contract, day))
+    return text
 
-    def active(contracts, day):
-        return in_force(contracts, outlet, territory, day)
 
-    def uncovered(day):
-        return [part for part in parts if not active(part["licenses"], day)]
+def indented(depth, lines):
+    return ["  " * depth + line for line in dict.fromkeys(lines)]
 
-    def is_cleared(day):
-        return not uncovered(day) and not active(exclusives, day)
 
-    def change(day):
-        was_cleared = bool(licenses) and all(is_running(each, day) for each in licenses)
-        return {(False, True): "opened", (True, False): "closed"}.get((was_cleared, is_cleared(day)))
+def subject(part):
+    return f"{part['kind']} {part['id']}"
 
-    def edge(verb, inside, step):
+
+def license_name(license, part):
+    return f"license {license['id']} from {license['party']} for {subject(part)}"
+
+
+def parts_of(program):
+    return [ingredients[id] for id in program["ingredients"]]
+
+
+def was_cleared(program, day):
+    licenses = [each for part in parts_of(program) for each in part["licenses"]]
+    return bool(licenses) and all(is_running(each, day) for each in licenses)
+
+
+class Model:
+    """What's true of one program in one territory and outlet."""
+
+    def __init__(self, program, territory, outlet):
+        self.program, self.territory, self.outlet = program, territory, outlet
+        self.parts = parts_of(program)
+
+    def misses(self, contract):
+        """Says why the contract isn't for this territory and outlet, or returns None if it is."""
+        if not any(takes_in(place, self.territory) for place in contract["territories"]):
+            return "is only for " + ", ".join(contract["territories"])
+        for place in contract["except"]:
+            if takes_in(place, self.territory):
+                return f"excepts {place}"
+        if not {"all", self.outlet} & set(contract["outlets"]):
+            return "is only for " + ", ".join(contract["outlets"])
+        return None
+
+    def in_force(self, contracts, days):
+        return [each for each in contracts if not self.misses(each) and any(is_running(each, day) for day in days)]
+
+    def uncovered(self, days):
+        return [part for part in self.parts if not all(self.in_force(part["licenses"], [day]) for day in days)]
+
+    def exclusives(self, days):
+        owners = [(f"program {self.program['id']}", self.program)] + [(subject(part), part) for part in self.parts]
+        return [
+            (sold, f"exclusive {sold['id']} sold to {sold['party']} for {name}")
+            for name, owner in owners
+            for sold in self.in_force(owner["exclusives"], days)
+        ]
+
+    def is_cleared(self, day):
+        return not self.uncovered([day]) and not self.exclusives([day])
+
+    def edge(self, inside, step, of_license, of_exclusive):
         outside = DAYS[DAYS.index(inside) + step]
-        ids = active(exclusives, outside).union(*(active(part["licenses"], inside) for part in uncovered(outside)))
-        return {(verb, id) for id in ids}
+        return [
+            f"{of_license} {license_name(license, part)}"
+            for part in self.uncovered([outside])
+            for license in self.in_force(part["licenses"], [inside])
+        ] + [f"{of_exclusive} {name}" for _, name in self.exclusives([outside])]
 
-    def causes(verb, day):
-        if verb == "opened":
-            renewed = [part for part in parts if not all(is_running(each, day) for each in part["licenses"])]
-            return set().union(*(active(part["licenses"], day) for part in renewed))
-        short = {each["id"] for part in uncovered(day) for each in part["licenses"] or [part]}
-        return short | active(exclusives, day)
+    def windows(self):
+        lines, windows = [], list(runs(self.is_cleared))
+        seen["several windows"] += len(windows) > 1
+        for _, days, text in windows:
+            ends = self.edge(days[0], -1, "opens with", "opens after")
+            if days[-1] != DAYS[-1]:
+                ends += self.edge(days[-1], 1, "closes with", "closes before")
+            lines += indented(2, [text]) + indented(3, ends)
+        return lines or indented(2, ["never"])
 
-    windows = [
-        (text, edge("opens", days[0], -1) | (set() if days[-1] == DAYS[-1] else edge("closes", days[-1], 1)))
-        for _, days, text in runs(is_cleared)
-    ]
-    changes = [
-        (f"{verb} {text}", set().union(*(causes(verb, day) for day in days))) for verb, days, text in runs(change)
-    ]
-    return windows, changes
+    def obstacles(self, days):
+        for part in self.uncovered(days):
+            if not part["licenses"]:
+                yield f"{subject(part)} has no license at all"
+            for license in part["licenses"]:
+                reason = self.misses(license) or f"runs {term(license)}"
+                seen["a later exception"] += reason in [f"excepts {place}" for place in license["except"][1:]]
+                yield f"{license_name(license, part)} {reason}"
+        for sold, name in self.exclusives(days):
+            yield f"{name} runs {term(sold)}"
+
+    def overlooked(self, days):
+        for part in self.parts:
+            for license in self.in_force(part["licenses"], days):
+                own_days = [day for day in days if is_running(license, day)]
+                needed = [each for each in part["licenses"] if not all(is_running(each, day) for day in own_days)]
+                if needed:
+                    seen["an innocent third license"] += len(part["licenses"]) > len(needed) + 1
+                    name = license_name(license, part)
+                    yield f"{name} runs {term(license)}, but the old check also needed {needed[0]['id']}"
+
+    def changes(self):
+        verbs, lines = {(False, True): "opened", (True, False): "closed"}, []
+        for verb, days, text in runs(lambda day: verbs.get((was_cleared(self.program, day), self.is_cleared(day)))):
+            seen[verb] += 1
+            causes = self.overlooked(days) if verb == "opened" else self.obstacles(days)
+            lines += indented(2, [f"{verb} {text}"]) + indented(3, causes)
+        return lines
+
+    def check(self, day):
+        for _, days, text in runs(self.is_cleared):
+            if day in days:
+                return 0, [f"cleared, in the window {text}"]
+        return 1, ["not cleared"] + indented(1, self.obstacles([day]))
+
+
+def by_market(program, territories, outlets, answer):
+    lines = []
+    for outlet in outlets:
+        groups = collections.defaultdict(list)
+        for territory in territories:
+            groups[tuple(answer(Model(program, territory, outlet)))].append(territory)
+        for body, codes in groups.items():
+            if body:
+                lines += [f"  {outlet} in {', '.join(codes)}", *body]
+    return lines
+
+
+def windows_report(programs, territories, outlets):
+    for program in programs:
+        yield f"{program['id']}: {program['title']}"
+        yield from by_market(program, territories, outlets, Model.windows)
+
+
+def comparison_report(programs, territories, outlets):
+    earlier, changed = seen.copy(), 0
+    for program in programs:
+        old_answers = [text for _, _, text in runs(lambda day: was_cleared(program, day))]
+        lines = by_market(program, territories, outlets, Model.changes)
+        changed += bool(lines)
+        yield f"{program['id']}: {program['title']}"
+        yield f"  old answer: {', '.join(old_answers) or 'never'}"
+        yield from lines or ["  no change"]
+    totals = seen - earlier
+    yield (
+        f"{changed} of {len(programs)} programs changed. Counting each territory and outlet, "
+        f"{totals['opened']:,} windows opened and {totals['closed']} closed."
+    )
+
+
+def expect_reports(options, *selection):
+    for command, report in [("windows", windows_report), ("compare", comparison_report)]:
+        lines = itertools.zip_longest(made_up.run(command, *options), report(*selection))
+        for number, (printed, expected) in enumerate(lines, 1):
+            assert printed == expected, (command, options, number, printed, expected)
 
 
 made_up.save(catalog)
-printed_windows = read_report(made_up.run("windows"))
-printed_changes = read_report(made_up.run("compare"))
-seen = collections.Counter()
-for program, outlet, territory in itertools.product(catalog["programs"], catalog["outlets"], catalog["territories"]):
-    market = (program["id"], outlet, territory)
-    windows, changes = expected(program, outlet, territory)
-    assert printed_windows[market] == windows, (market, printed_windows[market], windows)
-    assert printed_changes[market] == changes, (market, printed_changes[market], changes)
-    seen.update(text.split()[0] for text, _ in changes)
-    seen["several windows"] += len(windows) > 1
+programs, territories, outlets = catalog["programs"], catalog["territories"], catalog["outlets"]
+expect_reports([], programs, territories, outlets)
 
-assert len(seen) == 3 and min(seen.values()) > 100, f"the made-up catalog is too dull: {seen}"
+# A selection is reported in the catalog's order, and once, however it was asked for.
+options = [f"--program={each['id']}" for each in programs[::-10]] + "-t T3 -t T1 -t T3 -o cinema -o broadcast".split()
+expect_reports(options, programs[9::10], ["T1", "T3"], ["broadcast", "cinema"])
+
+for program in programs[:150]:
+    territory, outlet, day = rng.choice(territories), rng.choice(outlets), rng.choice(DAYS)
+    result = made_up.attempt("check", "-p", program["id"], "-t", territory, "-o", outlet, "-d", day)
+    expected = Model(program, territory, outlet).check(day)
+    assert (result.returncode, result.stdout.splitlines()) == expected and not result.stderr, (result, expected)
+    seen[f"check exits with {result.returncode}"] += 1
+
+checks = [seen.pop(f"check exits with {code}") for code in (0, 1)]
+assert len(seen) == 5 and min(seen.values()) > 100 and min(checks) > 10, f"the made-up catalog is too dull: {seen}"

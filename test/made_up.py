@@ -19,16 +19,25 @@ def catalog(rng, programs, territories, days):
     regions = {"north": codes[: territories // 2 + 1], "south": codes[territories // 2 :]}
     numbers = itertools.count(1)
 
+    members = {"world": codes, **regions, **{code: [code] for code in codes}}
+
+    def places_and_exceptions():
+        places = rng.choice([["world"], ["world"], ["world"], ["north"], ["south"], rng.sample([*codes, *regions], 2)])
+        exceptions = rng.sample([*codes, *regions], rng.choice([0, 0, 0, 1, 2, 2, 3]))
+        # A contract may not except all of a place that it grants.
+        while any(set(members[place]) <= {code for name in exceptions for code in members[name]} for place in places):
+            exceptions.pop()
+        return places, exceptions
+
     def contract(prefix, first):
         last = rng.randint(first, days)
-        places = rng.choice([["world"], ["world"], ["world"], ["north"], ["south"], rng.sample(codes, 2)])
-        exceptions = rng.choice([[], [], [rng.choice(codes)], ["north"]]) if places == ["world"] else []
+        places, exceptions = places_and_exceptions()
         return last, {
             "id": f"{prefix}-{next(numbers)}",
-            "party": "Somebody",
+            "party": rng.choice(["Tern Films", "Gull Music", "Nordlicht"]),
             "territories": places,
             "except": exceptions,
-            "outlets": rng.choice([["all"], ["all"], rng.sample(OUTLETS, 2)]),
+            "outlets": rng.choice([["all"]] * 4 + [rng.sample(OUTLETS, 2), rng.sample([*OUTLETS, "all"], 2), OUTLETS[:1]]),
             "from": date(first),
             "through": "forever" if rng.random() < 0.2 else date(last),
         }
@@ -40,6 +49,9 @@ def catalog(rng, programs, territories, days):
             found.append(entry)
             # The next one may overlap this, follow it at once, leave a day's gap or be unrelated.
             first = min(days, rng.choice([last, last + 1, last + 1, last + 2, rng.randint(0, days)]))
+        if found and rng.random() < 0.1:
+            # One contract may be listed twice, with different terms.
+            found.append({**found[0], "outlets": [rng.choice(OUTLETS)]})
         rng.shuffle(found)
         return found
 
@@ -63,7 +75,7 @@ def catalog(rng, programs, territories, days):
         "programs": [
             {
                 "id": f"p{n}",
-                "title": "Untitled",
+                "title": f"Part {n}",
                 "ingredients": rng.sample(ids, rng.randint(1, 3)),
                 "exclusives": exclusives([0, 0, 1, 2]),
             }
