@@ -110,6 +110,49 @@ test "a slip that would widen a right is refused" {
     == `"ingredients[0].licenses[0].except": appears twice`
 }
 
+test "no field that's needed has a default" {
+  (piece, path) = each(
+    (`"territories": ["GB", "FR", "DE"],`, "territories"),
+    (`"outlets": ["tv", "web"],`, "outlets"),
+    (`"id": "song", `, "ingredients[0].id"),
+    (`"kind": "music", `, "ingredients[0].kind"),
+    (`"id": "L-1", `, "ingredients[0].licenses[0].id"),
+    (`"party": "Tern", `, "ingredients[0].licenses[0].party"),
+    (`"territories": ["world"], `, "ingredients[0].licenses[0].territories"),
+    (`"outlets": ["all"], `, "ingredients[0].licenses[0].outlets"),
+    (`"from": "2027-01-01", `, "ingredients[0].licenses[0].from"),
+    (`"id": "show", `, "programs[0].id"),
+    (`"title": "A Show", `, "programs[0].title"),
+    (`"ingredients": ["song"], `, "programs[0].ingredients"),
+  )
+
+  expect refusal(piece, "") == "\"{path}\": is needed"
+}
+
+test "a null or a repeat can't wipe out exceptions, exclusives or a region" {
+  expect refusal(`["DE"]`, "null") == `"ingredients[0].licenses[0].except": is null`
+  expect refusal(`"kind": "music",`, `"kind": "music", "exclusives": null,`)
+    == `"ingredients[0].exclusives": is null`
+  expect refusal(`"EU": ["FR", "DE"]`, `"EU": ["FR", "DE"], "EU": ["FR"]`)
+    == `"regions.*, line 3": appears twice`
+  expect refusal(`["FR", "DE"]`, "[]") == `"regions.*, line 3": can't be empty`
+  expect refusal(`["EU"]`, "[]") == `"programs[0].exclusives[0].territories": can't be empty`
+}
+
+test "an end that's only nearly forever is refused" {
+  expect refusal(
+    `"forever"`,
+    each(`""`, `"Forever"`, `"forever?"`, `"never"`, `"2027"`, `"10000-01-01"`),
+  ) == `"ingredients[0].licenses[0].through": must be a date such as 2027-12-31, or "forever"`
+}
+
+test "a contract may run for one day, or for the whole calendar" {
+  expect windows(0, "tv", valid.replace("forever", "2027-01-01")) == ["2027-01-01 to 2027-01-01"]
+  expect windows(0, "tv", valid.replace("forever", "9999-12-30")) == ["2027-01-01 to 9999-12-30"]
+  expect windows(0, "tv", valid.replace("forever", "9999-12-31")) == ["2027-01-01 onward"]
+  expect windows(0, "tv", valid.replace("2027-01-01", "0001-01-01")) == ["0001-01-01 onward"]
+}
+
 test "a date or a name that makes no sense is refused" {
   expect refusal("2028-02-28", "2028-01-31") == `"programs[0].exclusives[0]": ends before it starts`
   expect refusal("2028-02-28", "2028-02-30")

@@ -59,6 +59,13 @@ End is FromText {
   misfit = "must be a date such as 2027-12-31, or \"forever\""
 
   fn read(text: Str) -> End? {
+    // Nothing but the word itself, or the last date there is, makes a contract run forever.
+    claim if text == "forever" {
+      result is some(end) and end.date == Date.from_day_number(spans.last_day)
+    } else {
+      result?.date == Date.parse(text)
+    }
+
     if text == "forever" { return End { date: Date.from_day_number(spans.last_day) } }
     End { date: try Date.parse(text) }
   }

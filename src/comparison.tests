@@ -26,6 +26,16 @@ test "a license with no end comes back with none" {
   expect old_window(show) == span(0, spans.last_day)
 }
 
+test "the first and the last dates that a catalog can have get through Python" {
+  year_one = -719_162
+  days = each(
+    span(year_one, year_one),
+    span(year_one, spans.last_day - 1),
+    span(spans.last_day, spans.last_day),
+  )
+  expect old_window(program([ingredient([contract("A", days.first, days.last)])])) == days
+}
+
 test "a renewal opens days, and an ingredient with one license isn't blamed" {
   renewed = ingredient([contract("A", 0, 9), contract("A2", 10, 20)])
   expect compared(program([renewed, ingredient([contract("B", 0, 30)])]), french_tv)

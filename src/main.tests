@@ -72,6 +72,22 @@ test "a bad catalog or an unknown name is refused" with scenarios {
   })
 }
 
+test "a mistake elsewhere in the catalog stops every command" with scenarios {
+  complaint = "bad: contract L-103 for music tide-song: there's no territory or region named USA"
+  with_tool(() => {
+    for command in ["windows bad", "compare bad", "check bad -d 2027-01-08"] {
+      expect run_command("{command} -p fair-silent -t GB -o broadcast") == refused(complaint)
+    }
+  })
+}
+
+test "an unknown name is refused even after a known one" with scenarios {
+  with_tool(() => {
+    expect run_command("compare catalog -t GB -t ES")
+      == refused("catalog: there's no territory named ES")
+  })
+}
+
 fn showing(program: Str, territory: Str, outlet: Str, date: Str) -> CommandResult {
   run_command("check catalog -p {program} -t {territory} -o {outlet} -d {date}")
 }
