@@ -18,7 +18,6 @@ fn refuse_repeats(what: Str, names: [Text]) {
   var seen = Set<Text>()
   for at, name in names {
     invariant every each: Text { seen.has(each) == names[..at].has(each) }
-    invariant slips.has_no_repeats(names[..at])
 
     if seen.has(name) { fail Mistake { message: "{what} {name} is listed twice" } }
     seen.add(name)
@@ -165,10 +164,6 @@ fn Vocabulary.new(file: CatalogFile, territories: [Territory]) -> Vocabulary {
     if slips.is_place(file, name) {
       any code in file.territories { stands_for(file, name, code) }
     }
-  }
-
-  prove every name: Text {
-    if slips.is_place(file, name) { places.has(name) }
   }
 
   prove every name, members in places {

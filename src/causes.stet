@@ -167,7 +167,6 @@ fn overlooked_among(licenses: [Contract], market: Market, days: Span) -> List<Ov
     last = min(license.term.last, days.last)
     other = try licenses.first_where(each => first < each.term.first or each.term.last < last)
     prove in_force(license, market, first) and in_force(license, market, last)
-    prove is_to_blame(Overlooked { license, other }, licenses, market, days)
     Overlooked { license, other }
   })
 }

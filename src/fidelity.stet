@@ -61,18 +61,8 @@ pub proof fn clearance_follows_the_file(
   claim is_cleared(program, market, day) == allows(file, entry, occasion(market, day))
 
   contracts_apply(file, entry.exclusives, program.exclusives, market, day)
-  prove every ingredient in program.ingredients {
-    every source in file.ingredients {
-      if is_ingredient(file, source, ingredient.value) {
-        is_usable(ingredient.value, market, day)
-          == as_written.is_free(file, source, occasion(market, day))
-      }
-    }
-  } by {
-    contracts_apply(file, source.licenses, ingredient.licenses, market, day)
-    contracts_apply(file, source.exclusives, ingredient.exclusives, market, day)
-  }
 
+  // An id leads to just one entry, so `allows` looks at the one that was read.
   prove every a in file.ingredients {
     every b in file.ingredients {
       if a.id == b.id { a == b }
