@@ -1,4 +1,6 @@
 // Reads a catalog, and refuses one whose names don't add up.
+part catalog_proofs
+
 import ./as_written { are_contracts, is_among, is_ingredient, is_program, is_territory, stands_for }
 import ./catalog_file { CatalogFile, ContractEntry, IngredientEntry, Name, ProgramEntry }
 import ./rights { Contract, Ingredient, Program, Territory }
@@ -34,20 +36,6 @@ type Vocabulary {
   claim every name: Text { @places.has(name) == slips.is_place(@file, name) }
   claim every name, members in @places { are_members(@file, name, members) }
 
-// These are the territories that the name stands for.
-spec fn are_members(file: CatalogFile, name: Str, members: [Territory]) -> Bool {
-  (every member in members {
-    is_among(member.code, file.territories)
-      and is_territory(file, member)
-      and stands_for(file, name, member.code)
-  })
-    and every code in file.territories {
-      if stands_for(file, name, code) {
-        any member in members { member.code == code }
-      }
-    }
-}
-
 fn read_territory(file: CatalogFile, code: Name) -> Territory {
   claim result.code == code and is_territory(file, result)
 
@@ -63,12 +51,6 @@ fn read_territory(file: CatalogFile, code: Name) -> Territory {
   }
 
   Territory { code, regions }
-}
-
-spec fn are_territories(file: CatalogFile, territories: [Territory]) -> Bool {
-  territories.size == file.territories.size and every at, territory in territories {
-    territory.code == file.territories[at] and is_territory(file, territory)
-  }
 }
 
 fn read_territories(file: CatalogFile) -> List<Territory> {
@@ -88,14 +70,6 @@ fn read_territories(file: CatalogFile) -> List<Territory> {
   }
 
   file.territories.map(code => read_territory(file, code))
-}
-
-spec fn goes_by(territory: Territory, name: Str) -> Bool {
-  name == territory.code or territory.regions.has(name)
-}
-
-spec fn is_under(places: Map<Text, List<Territory>>, name: Str, territory: Territory) -> Bool {
-  places.get(name) is some(members) and members.has(territory)
 }
 
 // Lists each territory under its code, and under each of its regions.
@@ -146,39 +120,7 @@ fn Vocabulary.new(file: CatalogFile, territories: [Territory]) -> Vocabulary {
   }
 
   places = index_by_name(territories)
-  prove every territory in territories {
-    is_among(territory.code, file.territories) and is_territory(file, territory)
-  }
-
-  prove every at, code in file.territories {
-    territories[at].code == code and territories.has(territories[at])
-  }
-
-  prove every name: Text {
-    every at, code in file.territories {
-      if stands_for(file, name, code) { is_under(places, name, territories[at]) }
-    }
-  }
-
-  prove every name: Text {
-    if slips.is_place(file, name) {
-      any code in file.territories { stands_for(file, name, code) }
-    }
-  }
-
-  prove every name, members in places {
-    every member in members { is_under(places, name, member) }
-  }
-
-  prove every name, members in places {
-    is_under(places, name, members[0]) and stands_for(file, name, members[0].code)
-  }
-
-  prove every name: Text {
-    if places.has(name) { slips.is_place(file, name) }
-  }
-
-  prove every name, members in places { are_members(file, name, members) }
+  proof index_has_every_place(file, territories, places)
   Vocabulary { file: proof_only(file), places, outlets }
 }
 
@@ -230,14 +172,6 @@ fn Vocabulary.ingredient(self, entry: IngredientEntry) -> Ingredient {
     name,
     licenses: @contracts(name, entry.licenses),
     exclusives: @contracts(name, entry.exclusives),
-  }
-}
-
-spec fn are_ingredients(file: CatalogFile, known: Map<Text, Frozen<Ingredient>>) -> Bool {
-  every id, ingredient in known {
-    any source in file.ingredients {
-      source.id == id and is_ingredient(file, source, ingredient.value)
-    }
   }
 }
 

@@ -1,12 +1,11 @@
 // Ties the windows to the contracts as they were written.
 import time { DayNumber }
 import ./as_written {
-  Occasion, allows, any_applies, applies, are_contracts, is_contract, is_ingredient, is_program,
-  is_territory, takes_in,
+  Occasion, allows, any_applies, applies, are_contracts, is_contract, is_program, is_territory,
 }
 import ./catalog { Catalog }
 import ./catalog_file { CatalogFile, ContractEntry, ProgramEntry }
-import ./rights { Contract, Market, Program, any_in_force, in_force, is_cleared, is_usable, lists }
+import ./rights { Contract, Market, Program, any_in_force, in_force, is_cleared }
 import ./slips
 import ./spans { has_day }
 
@@ -84,25 +83,14 @@ pub proof fn windows_follow_the_file(
     as_written.is_among(outlet, file.outlets)
 
   claim if catalog.from_file(file) returns loaded {
-    has_day(
-      loaded.programs[at].windows(Market { territory: loaded.territories[territory], outlet }),
-      day,
-    )
-      == allows(file, file.programs[at], Occasion {
-        code: file.territories[territory],
-        outlet,
-        day,
-      })
+    market = Market { territory: loaded.territories[territory], outlet }
+    asked = Occasion { code: file.territories[territory], outlet, day }
+    has_day(loaded.programs[at].windows(market), day) == allows(file, file.programs[at], asked)
   }
 
   if catalog.from_file(file) returns loaded {
-    clearance_follows_the_file(
-      file,
-      file.programs[at],
-      loaded.programs[at],
-      Market { territory: loaded.territories[territory], outlet },
-      day,
-    )
+    market = Market { territory: loaded.territories[territory], outlet }
+    clearance_follows_the_file(file, file.programs[at], loaded.programs[at], market, day)
   }
 }
 

@@ -1,0 +1,88 @@
+// The terms and the lemma that the reader's helpers are proved with.
+part of catalog
+
+spec fn are_territories(file: CatalogFile, territories: [Territory]) -> Bool {
+  territories.size == file.territories.size and every at, territory in territories {
+    territory.code == file.territories[at] and is_territory(file, territory)
+  }
+}
+
+spec fn are_ingredients(file: CatalogFile, known: Map<Text, Frozen<Ingredient>>) -> Bool {
+  every id, ingredient in known {
+    any source in file.ingredients {
+      source.id == id and is_ingredient(file, source, ingredient.value)
+    }
+  }
+}
+
+// These are the territories that the name stands for.
+spec fn are_members(file: CatalogFile, name: Str, members: [Territory]) -> Bool {
+  (every member in members {
+    is_among(member.code, file.territories)
+      and is_territory(file, member)
+      and stands_for(file, name, member.code)
+  })
+    and every code in file.territories {
+      if stands_for(file, name, code) {
+        any member in members { member.code == code }
+      }
+    }
+}
+
+spec fn goes_by(territory: Territory, name: Str) -> Bool {
+  name == territory.code or territory.regions.has(name)
+}
+
+spec fn is_under(places: Map<Text, List<Territory>>, name: Str, territory: Territory) -> Bool {
+  places.get(name) is some(members) and members.has(territory)
+}
+
+// An index of the territories has just the names that the file declares, each with its members.
+proof fn index_has_every_place(
+  file: CatalogFile,
+  territories: [Territory],
+  places: Map<Text, List<Territory>>,
+) {
+  require slips.has_sound_places(file), are_territories(file, territories)
+  require every _, members in places { members.size > 0 }
+  require every name: Text {
+    every territory: Territory {
+      is_under(places, name, territory) == (territories.has(territory) and goes_by(territory, name))
+    }
+  }
+
+  claim every name: Text { places.has(name) == slips.is_place(file, name) }
+  claim every name, members in places { are_members(file, name, members) }
+
+  prove every territory in territories {
+    is_among(territory.code, file.territories) and is_territory(file, territory)
+  }
+
+  prove every at, code in file.territories {
+    territories[at].code == code and territories.has(territories[at])
+  }
+
+  prove every name: Text {
+    every at, code in file.territories {
+      if stands_for(file, name, code) { is_under(places, name, territories[at]) }
+    }
+  }
+
+  prove every name: Text {
+    if slips.is_place(file, name) {
+      any code in file.territories { stands_for(file, name, code) }
+    }
+  }
+
+  prove every name, members in places {
+    every member in members { is_under(places, name, member) }
+  }
+
+  prove every name, members in places {
+    is_under(places, name, members[0]) and stands_for(file, name, members[0].code)
+  }
+
+  prove every name: Text {
+    if places.has(name) { slips.is_place(file, name) }
+  }
+}
