@@ -129,6 +129,20 @@ test "no field that's needed has a default" {
   expect refusal(piece, "") == "\"{path}\": is needed"
 }
 
+test "a list that's needed isn't taken to be empty" {
+  names = `{"territories": ["GB"], "outlets": ["tv"], `
+  (rest, path) = each(
+    (`"programs": []}`, "ingredients"),
+    (`"ingredients": []}`, "programs"),
+    (
+      `"ingredients": [{"id": "song", "kind": "music"}], "programs": []}`,
+      "ingredients[0].licenses",
+    ),
+  )
+
+  expect refusal(valid, names + rest) == "\"{path}\": is needed"
+}
+
 test "a null or a repeat can't wipe out exceptions, exclusives or a region" {
   expect refusal(`["DE"]`, "null") == `"ingredients[0].licenses[0].except": is null`
   expect refusal(`"kind": "music",`, `"kind": "music", "exclusives": null,`)

@@ -94,9 +94,9 @@ pub proof fn windows_follow_the_file(
   }
 }
 
-// All that's in the catalog is from the file, though some of the file may be left out.
+// The file has no slip, and all that's in the catalog is from it, though some may be left out.
 pub spec fn is_excerpt(file: CatalogFile, loaded: Catalog) -> Bool {
-  slips.has_no_repeats(file.ingredients.map(source => source.id))
+  slips.is_sound(file)
     and (every territory in loaded.territories { is_territory(file, territory) })
     and (every outlet in loaded.outlets { as_written.is_among(outlet, file.outlets) })
     and every program in loaded.programs {

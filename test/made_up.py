@@ -68,7 +68,7 @@ def catalog(rng, programs, territories, days):
                 "id": id,
                 "kind": rng.choice(["footage", "music", "performance"]),
                 "licenses": licenses(),
-                "exclusives": exclusives([0, 0, 0, 0, 1]),
+                "exclusives": exclusives([0] * 8 + [1, 2]),
             }
             for id in ids
         ],
