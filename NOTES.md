@@ -38,5 +38,9 @@
 - One mistake anywhere refuses the whole catalog, even if it isn't in the program that's asked about.
 - A region holds territories, and not other regions. `-t` takes a territory, and not a region.
 - When several contracts open or close a window on the same day, all of them are named.
+- A license that falls short in several ways is given one reason: its territories, or else its first
+  exception that applies, or else its outlets, or else its dates.
+- If the old check needed several other licenses, the first of them in the catalog is named.
+- If the old function misbehaves, `compare` stops at that program, and prints no summary.
 - Reports follow the catalog's order, and territories with the same answer share a heading.
 - `compare` exits with 0 whether or not the answers differ.
