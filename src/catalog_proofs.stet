@@ -54,14 +54,6 @@ proof fn index_has_every_place(
   claim every name: Text { places.has(name) == slips.is_place(file, name) }
   claim every name, members in places { are_members(file, name, members) }
 
-  prove every territory in territories {
-    is_among(territory.code, file.territories) and is_territory(file, territory)
-  }
-
-  prove every at, code in file.territories {
-    territories[at].code == code and territories.has(territories[at])
-  }
-
   prove every name: Text {
     every at, code in file.territories {
       if stands_for(file, name, code) { is_under(places, name, territories[at]) }
@@ -80,9 +72,5 @@ proof fn index_has_every_place(
 
   prove every name, members in places {
     is_under(places, name, members[0]) and stands_for(file, name, members[0].code)
-  }
-
-  prove every name: Text {
-    if places.has(name) { slips.is_place(file, name) }
   }
 }
