@@ -95,6 +95,18 @@ pub spec fn blocks(found: Obstacles, market: Market, day: Int) -> Bool {
     or any ingredient in found.unlicensed { not any_in_force(ingredient.licenses, market, day) }
 }
 
+// Each obstacle is the program's, and closes at least one of the days.
+pub spec fn are_to_blame(found: Obstacles, program: Program, market: Market, days: Span) -> Bool {
+  (every sold in found.exclusives {
+    is_exclusive_on(program, sold)
+      and any day in days.first..=days.last { in_force(sold, market, day) }
+  })
+    and every ingredient in found.unlicensed {
+      program.ingredients.has(ingredient)
+        and any day in days.first..=days.last { not any_in_force(ingredient.licenses, market, day) }
+    }
+}
+
 fn lapses_during(ingredient: Ingredient, market: Market, days: Span) -> Bool {
   claim result
     == any day in days.first..=days.last { not any_in_force(ingredient.licenses, market, day) }
@@ -107,17 +119,7 @@ pub fn obstacles(program: Program, market: Market, days: Span) -> Obstacles {
     blocks(result, market, day) == not is_cleared(program, market, day)
   }
 
-  // Nothing is blamed that doesn't close one of the days.
-  claim every sold in result.exclusives {
-    is_exclusive_on(program, sold)
-      and any day in days.first..=days.last { in_force(sold, market, day) }
-  }
-
-  claim every ingredient in result.unlicensed {
-    program.ingredients.has(ingredient)
-      and any day in days.first..=days.last { not any_in_force(ingredient.licenses, market, day) }
-  }
-
+  claim are_to_blame(result, program, market, days)
   claim result.is_empty()
     == every day in days.first..=days.last { is_cleared(program, market, day) }
 

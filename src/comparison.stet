@@ -109,7 +109,8 @@ pub fn differences(program: Program, market: Market, before: Span?) -> List<Diff
   claim if succeeds {
     every each in result {
       if each.change is :closed(found) {
-        every day in each.days.first..=each.days.last { causes.blocks(found, market, day) }
+        causes.are_to_blame(found, program, market, each.days)
+          and every day in each.days.first..=each.days.last { causes.blocks(found, market, day) }
       }
     }
   }
