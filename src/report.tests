@@ -54,3 +54,64 @@ test "when the old check needed another entry of the same contract, its dates te
     == "license A from Tern Films for a clip runs 1970-01-01 to 1970-01-31, but the old check also "
       + "needed A's entry for 1970-01-01 to 1970-01-10"
 }
+
+table Reach  | places: List<Text> | exceptions: List<Text> {
+  everywhere | ["world"]          | []
+  europe     | ["EU"]             | []
+  britain    | ["GB"]             | []
+  overseas   | ["US", "JP"]       | []
+  not_europe | ["world"]          | ["EU"]
+}
+
+table Means | outlets: List<Text> {
+  tv        | ["tv"]
+  web       | ["web"]
+  other     | ["radio", "disc"]
+}
+
+data Drawn { is_second_contract: Bool, reach: Reach, means: Means, last: u8 }
+
+fn Drawn.entry(self) -> Contract {
+  Contract {
+    ..contract(if @is_second_contract { "B" } else { "A" }, 0, Int(@last)),
+    places: @reach.places,
+    exceptions: @reach.exceptions,
+    outlets: @means.outlets,
+  }
+}
+
+// Reads a reason as a person would: as a statement about the whole contract.
+fn is_true_of(entries: [Contract], reason: Str, market: Market) -> Bool {
+  here = entries.filter(entry => {
+    market.territory.is_in(entry.places) and not market.territory.is_in(entry.exceptions)
+  })
+
+  if reason.strip_prefix("runs ") is some(term) {
+    return here.any(entry => entry.outlets.has(market.outlet) and "{entry.term}" == term)
+  }
+
+  if reason.strip_prefix("excepts ") is some(place) {
+    return here.is_empty() and entries.any(entry => entry.exceptions.has(place))
+  }
+
+  listed = reason.strip_prefix("is only for ") else return false
+  names = listed.trim_suffix(" here").split_text(", ").map(name => "{name}")
+  meant = if listed.ends_with(" here") { here } else { entries }
+  is_exactly = Set.of(names) == Set.of(meant.flat_map(entry => entry.places))
+    or Set.of(names) == Set.of(meant.flat_map(entry => entry.outlets))
+  is_exactly and not names.has(market.outlet) and not market.territory.is_in(names)
+}
+
+test "every reason is true of all of its contract's entries" (first: Drawn, others: List<Drawn>) {
+  market = each(french_tv, french_web, british_tv)
+  entries = [first.entry()] + others.map(drawn => drawn.entry())
+  lines = not_cleared(program([ingredient(entries)]), market, 256).lines()
+  for id, own in entries.group_by(entry => entry.id) {
+    reasons = lines.filter_map(line => {
+      line.strip_prefix("  license {id} from Tern Films for a clip ")
+    })
+
+    expect not reasons.is_empty()
+    for reason in reasons { expect is_true_of(own, reason, market) }
+  }
+}
