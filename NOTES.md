@@ -39,8 +39,11 @@
 - A region holds territories, and not other regions. `-t` takes a territory, and not a region.
 - When several contracts open or close a window on the same day, all of them are named.
 - A license that falls short in several ways is given one reason: its territories, or else its first
-  exception that applies, or else its outlets, or else its dates.
-- If the old check needed several other licenses, the first of them in the catalog is named.
+  exception that applies, or else its outlets, or else its dates. An ingredient's entries with the
+  same id and party are one license, and the reason is about all of them. If some of them are for
+  other territories, its outlets are given as in "is only for broadcast here".
+- If the old check needed several other licenses, the first of them in the catalog is named. If that
+  has the same id, its dates are given too.
 - If the old function misbehaves, `compare` stops at that program, and prints no summary.
 - Reports follow the catalog's order, and territories with the same answer share a heading.
 - `compare` exits with 0 whether or not the answers differ.

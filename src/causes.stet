@@ -1,5 +1,5 @@
 // Finds the contracts that explain an answer.
-import ./rights { Contract, Ingredient, Market, Program, any_in_force, in_force, is_cleared }
+import ./rights { Contract, Ingredient, Market, Program, any_in_force, in_force, is_cleared, lists }
 import ./spans { Span, has_day }
 
 // Whether the contract is in force in this market on any day from `first` to `last`.
@@ -135,6 +135,55 @@ pub fn obstacles(program: Program, market: Market, days: Span) -> Obstacles {
   }
 
   found
+}
+
+// Why a contract leaves its ingredient uncovered in some market.
+pub type Shortfall =
+  | other_territories(List<Text>)  // The places that it does grant.
+  | excepted(Text)
+  | other_outlets(List<Text>)  // The outlets that it does grant in this territory.
+  | other_days(List<Span>)
+
+spec fn takes_in(entry: Contract, market: Market) -> Bool {
+  lists(entry.places, market.territory) and not lists(entry.exceptions, market.territory)
+}
+
+// A contract may have several entries, with different terms, so a reason is about all of them.
+pub fn shortfall(entries: [Contract], market: Market) -> Shortfall {
+  // The reason is a true one, and the dates are blamed only if nothing else is wrong.
+  claim match result {
+    :other_territories(places) => not lists(places, market.territory) and every place: Text {
+      places.has(place) == any entry in entries { entry.places.has(place) }
+    }
+    :excepted(place) => lists([place], market.territory)
+      and (any entry in entries { entry.exceptions.has(place) })
+      and every entry in entries { not takes_in(entry, market) }
+    :other_outlets(outlets) => not outlets.has(market.outlet)
+      and (any entry in entries { takes_in(entry, market) })
+      and every outlet: Text {
+        outlets.has(outlet)
+          == any entry in entries { takes_in(entry, market) and entry.outlets.has(outlet) }
+      }
+    :other_days(terms) => terms.size > 0 and every term: Span {
+      terms.has(term)
+        == any entry in entries { entry.term == term and in_force(entry, market, term.first) }
+    }
+  }
+
+  territory = market.territory
+  granting = entries.first_where(entry => territory.is_in(entry.places))
+    else return :other_territories(entries.flat_map(entry => entry.places))
+
+  here = entries.filter(entry => entry.is_for(territory))
+  if here.is_empty() {
+    place = granting.exceptions.first_where(each => territory.is_in([each]))
+      else panic("only an exception keeps an entry from a territory that it grants")
+    return :excepted(place)
+  }
+
+  reaching = here.filter(entry => entry.outlets.has(market.outlet))
+  if reaching.is_empty() { return :other_outlets(here.flat_map(entry => entry.outlets)) }
+  :other_days(reaching.map(entry => entry.term))
 }
 
 // A license that covers its ingredient at a time when `other`, a license for the same ingredient,

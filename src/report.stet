@@ -3,7 +3,7 @@ import time { DayNumber }
 import ./catalog { Catalog }
 import ./causes { Edge, Obstacles, Overlooked }
 import ./comparison { Difference }
-import ./rights { Contract, Ingredient, Market, Program, lists }
+import ./rights { Contract, Ingredient, Market, Program }
 import ./spans { Span }
 
 // A contract can be listed more than once, with different terms, so two lines may be the same.
@@ -60,31 +60,28 @@ pub fn windows(catalog: Catalog, program: Program) -> Text {
   heading(program) + by_market(catalog, market => market_windows(program, market))
 }
 
-fn only_for(names: [Text]) -> Text { "is only for {names.join(", ")}" }
+fn only_for(names: [Text]) -> Text { "is only for {Set.of(names).keys().join(", ")}" }
 
-// Says why a license leaves its ingredient uncovered in this market.
-fn shortfall(license: Contract, market: Market) -> Text {
-  // The reason is a true one, and the dates are blamed only if nothing else is wrong.
-  claim (not lists(license.places, market.territory) and result == only_for(license.places))
-    or (any place in license.exceptions {
-      lists([place], market.territory) and result == "excepts {place}"
-    })
-    or (not license.outlets.has(market.outlet) and result == only_for(license.outlets))
-    or (rights.in_force(license, market, license.term.first) and result == "runs {license.term}")
-
-  territory = market.territory
-  if not territory.is_in(license.places) { return only_for(license.places) }
-  if license.exceptions.first_where(place => territory.is_in([place])) is some(place) {
-    return "excepts {place}"
+fn reasons(entries: [Contract], market: Market) -> List<Text> {
+  match causes.shortfall(entries, market) {
+    :other_territories(places) => [only_for(places)]
+    :excepted(place) => ["excepts {place}"]
+    :other_outlets(outlets) if entries.all(entry => entry.is_for(market.territory)) => [
+      only_for(outlets),
+    ]
+    :other_outlets(outlets) => ["{only_for(outlets)} here"]
+    :other_days(terms) => terms.map(term => "runs {term}")
   }
-
-  if not license.outlets.has(market.outlet) { return only_for(license.outlets) }
-  "runs {license.term}"
 }
 
 fn unlicensed_lines(ingredient: Ingredient, market: Market) -> List<Text> {
   if ingredient.licenses.is_empty() { return ["{ingredient.name} has no license at all"] }
-  ingredient.licenses.map(license => "{license_name(license)} {shortfall(license, market)}")
+  var lines = List<Text>()
+  for name, entries in ingredient.licenses.group_by(license => license_name(license)) {
+    for reason in reasons(entries, market) { lines.push("{name} {reason}") }
+  }
+
+  lines
 }
 
 fn obstacle_lines(found: Obstacles, market: Market) -> List<Text> {
@@ -98,8 +95,9 @@ pub fn not_cleared(program: Program, market: Market, day: DayNumber) -> Text {
 }
 
 fn overlooked_line(found: Overlooked) -> Text {
-  "{license_name(found.license)} runs {found.license.term}"
-    + ", but the old check also needed {found.other.id}"
+  Overlooked { license, other } = found
+  needed = if other.id == license.id { "{other.id}'s entry for {other.term}" } else { other.id }
+  "{license_name(license)} runs {license.term}, but the old check also needed {needed}"
 }
 
 fn difference_text(difference: Difference, market: Market) -> Text {

@@ -10,8 +10,8 @@ test "a license for somewhere else is named once, though it's listed twice" {
 
 test "of several exceptions, a refusal names the one that applies" {
   license = Contract { ..contract("A", 0, 9), exceptions: ["US", "EU", "GB", "JP"] }
-  expect shortfall(license, french_tv) == "excepts EU"
-  expect shortfall(license, british_tv) == "excepts GB"
+  expect reasons([license], french_tv) == ["excepts EU"]
+  expect reasons([license], british_tv) == ["excepts GB"]
 }
 
 test "a refusal names all of a license's outlets" {
@@ -21,7 +21,7 @@ test "a refusal names all of a license's outlets" {
     outlets: ["web", "radio", "disc"],
   }
 
-  expect shortfall(license, french_tv) == "is only for web, radio, disc"
+  expect reasons([license], french_tv) == ["is only for web, radio, disc"]
 }
 
 test "a license that falls short in several ways is refused for its territory first" {
@@ -32,8 +32,8 @@ test "a license that falls short in several ways is refused for its territory fi
     outlets: ["web"],
   }
 
-  expect shortfall(license, british_tv) == "is only for EU"
-  expect shortfall(license, french_tv) == "excepts FR"
+  expect reasons([license], british_tv) == ["is only for EU"]
+  expect reasons([license], french_tv) == ["excepts FR"]
 }
 
 test "a contract isn't called only for one outlet when another of its entries grants the other" {
@@ -107,11 +107,11 @@ test "every reason is true of all of its contract's entries" (first: Drawn, othe
   entries = [first.entry()] + others.map(drawn => drawn.entry())
   lines = not_cleared(program([ingredient(entries)]), market, 256).lines()
   for id, own in entries.group_by(entry => entry.id) {
-    reasons = lines.filter_map(line => {
+    given = lines.filter_map(line => {
       line.strip_prefix("  license {id} from Tern Films for a clip ")
     })
 
-    expect not reasons.is_empty()
-    for reason in reasons { expect is_true_of(own, reason, market) }
+    expect not given.is_empty()
+    for reason in given { expect is_true_of(own, reason, market) }
   }
 }

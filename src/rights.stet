@@ -63,10 +63,12 @@ pub fn Territory.is_in(self, places: [Text]) -> Bool {
   places.has(@code) or @regions.any(region => places.has(region))
 }
 
+pub fn Contract.is_for(self, territory: Territory) -> Bool {
+  territory.is_in(@places) and not territory.is_in(@exceptions)
+}
+
 pub fn Contract.reaches(self, market: Market) -> Bool {
-  @outlets.has(market.outlet)
-    and market.territory.is_in(@places)
-    and not market.territory.is_in(@exceptions)
+  @outlets.has(market.outlet) and @is_for(market.territory)
 }
 
 fn terms(contracts: [Contract], market: Market) -> List<Span> {

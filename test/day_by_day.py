@@ -113,14 +113,30 @@ class Model:
             lines += indented(2, [text]) + indented(3, ends)
         return lines or indented(2, ["never"])
 
+    def shortfalls(self, entries):
+        """Says why one contract, with all of these entries, isn't enough."""
+        def names(some, field):
+            return ", ".join(dict.fromkeys(name for each in some for name in each[field]))
+
+        if reaching := [each for each in entries if not self.misses(each)]:
+            return [f"runs {term(each)}" for each in reaching]
+        if here := [each for each in entries if not self.misses({**each, "outlets": ["all"]})]:
+            return ["is only for " + names(here, "outlets") + (" here" if here != entries else "")]
+        exceptions = [reason for reason in map(self.misses, entries) if reason.startswith("excepts")]
+        return exceptions[:1] or ["is only for " + names(entries, "territories")]
+
     def obstacles(self, days):
         for part in self.uncovered(days):
             if not part["licenses"]:
                 yield f"{subject(part)} has no license at all"
+            contracts = collections.defaultdict(list)
             for license in part["licenses"]:
-                reason = self.misses(license) or f"runs {term(license)}"
-                seen["a later exception"] += reason in [f"excepts {place}" for place in license["except"][1:]]
-                yield f"{license_name(license, part)} {reason}"
+                contracts[license_name(license, part)].append(license)
+            for name, entries in contracts.items():
+                seen["entries that fall short differently"] += len(set(map(self.misses, entries))) > 1
+                for reason in self.shortfalls(entries):
+                    seen["a later exception"] += reason in [f"excepts {place}" for place in entries[0]["except"][1:]]
+                    yield f"{name} {reason}"
         for sold, name in self.exclusives(days):
             yield f"{name} runs {term(sold)}"
 
@@ -131,8 +147,11 @@ class Model:
                 needed = [each for each in part["licenses"] if not all(is_running(each, day) for day in own_days)]
                 if needed:
                     seen["an innocent third license"] += len(part["licenses"]) > len(needed) + 1
-                    name = license_name(license, part)
-                    yield f"{name} runs {term(license)}, but the old check also needed {needed[0]['id']}"
+                    name, other = license_name(license, part), needed[0]["id"]
+                    if other == license["id"]:
+                        seen["another entry was needed"] += 1
+                        other += f"'s entry for {term(needed[0])}"
+                    yield f"{name} runs {term(license)}, but the old check also needed {other}"
 
     def changes(self):
         verbs, lines = {(False, True): "opened", (True, False): "closed"}, []
@@ -206,4 +225,4 @@ for program in programs[:150]:
     seen[f"check exits with {result.returncode}"] += 1
 
 checks = [seen.pop(f"check exits with {code}") for code in (0, 1)]
-assert len(seen) == 5 and min(seen.values()) > 100 and min(checks) > 10, f"the made-up catalog is too dull: {seen}"
+assert len(seen) == 7 and min(seen.values()) > 100 and min(checks) > 10, f"the made-up catalog is too dull: {seen}"

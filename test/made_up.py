@@ -52,6 +52,11 @@ def catalog(rng, programs, territories, days):
         if found and rng.random() < 0.1:
             # One contract may be listed twice, with different terms.
             found.append({**found[0], "outlets": [rng.choice(OUTLETS)]})
+        if found and rng.random() < 0.4:
+            # Or for other territories too, and perhaps other dates.
+            _, entry = contract("L", rng.randint(0, days))
+            shared = ["id", "party"] + rng.choice([[], ["from", "through"], ["from", "through"]])
+            found.append({**entry, "outlets": [rng.choice(OUTLETS)], **{key: found[0][key] for key in shared}})
         rng.shuffle(found)
         return found
 
