@@ -1,5 +1,6 @@
 // These tests run the real main on a simulated machine, with the made-up catalog.
 import glue
+import sim
 import server/scenarios { CommandResult, run_command }
 import ./legacy { Legacy, Term }
 
@@ -166,7 +167,7 @@ test "the whole made-up catalog is compared" with scenarios {
   })
 }
 
-type Misbehavior = raises | answers_backward | refuses_everything
+type Misbehavior = raises | crashes | answers_backward | refuses_everything
 
 // An old function that goes wrong on a program with just one license.
 shared type Faulty { misbehavior: Misbehavior }
@@ -176,6 +177,7 @@ Faulty is Legacy {
     [only] = contracts else return none
     match @misbehavior {
       :raises => fail glue.LibraryError { message: "oops" }
+      :crashes => panic("its process was lost")
       :answers_backward => Term { start: only.start, end: only.start.plus_days(-1) }
       :refuses_everything => none
     }
@@ -185,10 +187,12 @@ Faulty is Legacy {
 test "when the old function misbehaves, the comparison stops with 3 and no summary" with scenarios {
   (misbehavior, complaint) = each(
     (Misbehavior.raises, "it failed: oops"),
+    (Misbehavior.crashes, "it crashed, or its answer isn't a window"),
     (Misbehavior.answers_backward, "its window ends before it starts"),
     (Misbehavior.refuses_everything, "no contract explains why it refused 2020-01-01 onward"),
   )
 
+  if misbehavior is :crashes { sim.allow_panics(1) }
   with Legacy = Faulty { misbehavior } {
     with_tool(() => {
       expect run_command("compare catalog -p fair-silent") == CommandResult {
