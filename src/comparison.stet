@@ -1,4 +1,5 @@
 // Compares the old function's window with the new ones.
+import tasks
 import time { Date, DayNumber }
 import ./causes { Obstacles, Overlooked }
 import ./legacy { Legacy, Term }
@@ -26,6 +27,18 @@ spec fn is_same_term(term: Term, days: Span) -> Bool {
     }
 }
 
+// The call panics if Python's process is lost or its answer doesn't fit, so it gets its own task.
+fn ask(terms: [Term]) -> Term? {
+  // Without a pause, a development build warns that the work before this held up the new task.
+  _ = tasks.sleep(0s)
+  reply = tasks.isolated(() => Legacy.availability(terms)) catch _ { :malformed }
+  match reply {
+    :ok(answer) => answer
+    :failed(e) => fail Trouble { message: "it failed: {e.message}" }
+    else => fail Trouble { message: "it crashed, or its answer isn't a window" }
+  }
+}
+
 // Asks Python. Its one window stands for every territory and outlet.
 pub fn old_window(program: Program) -> Span? {
   // Python is given the term of every license, and no other.
@@ -47,7 +60,7 @@ pub fn old_window(program: Program) -> Span? {
 
   // Its answer is passed on as it was given.
   claim if succeeds {
-    any Legacy.availability(_) returned reply {
+    any Legacy.availability(_) returned :ok(reply) {
       if reply is some(term) {
         result is some(days) and is_same_term(term, days)
       } else {
@@ -57,8 +70,7 @@ pub fn old_window(program: Program) -> Span? {
   }
 
   terms = program.ingredients.flat_map(each => each.licenses.map(license => as_term(license.term)))
-  answer = Legacy.availability(terms) catch e { fail Trouble { message: "it failed: {e.message}" } }
-  window = try answer
+  window = try ask(terms)
   first = window.start.day_number()
   last = if window.end is some(end) { end.day_number() } else { spans.last_day }
   if last < first { fail Trouble { message: "its window ends before it starts" } }

@@ -83,21 +83,23 @@ test "opened and closed days come in order" {
 type Broken {}
 
 Broken is Legacy {
-  fn availability(self, _contracts: [Term]) -> Term? { fail glue.LibraryError { message: "oops" } }
+  fn availability(self, _contracts: [Term]) -> Legacy.availability {
+    :failed(glue.LibraryError { message: "oops" })
+  }
 }
 
 test "a failure or a senseless answer from Python is reported" with Legacy = Broken {} {
   show = program([ingredient([contract("A", 0, 9)])])
   expect compared(show, french_tv) fails Trouble { message: "it failed: oops" }
 
-  Legacy.availability.answer_next(Term {
+  Legacy.availability.answer_next(:ok(Term {
     start: Date.from_day_number(1),
     end: Date.from_day_number(0),
-  })
+  }))
 
   expect compared(show, french_tv) fails Trouble { message: "its window ends before it starts" }
 
-  Legacy.availability.answer_next(none)
+  Legacy.availability.answer_next(:ok(none))
   expect compared(show, french_tv) fails Trouble {
     message: "no contract explains why it refused 1970-01-01 to 1970-01-10",
   }

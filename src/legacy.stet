@@ -8,5 +8,5 @@ pub data Term { start: time.Date, end: time.Date? }
 
 pub port Legacy {
   // Returns a program's one window, given the terms of all its licenses, or none if it has none.
-  availability(contracts: [Term]) readonly -> Term? fails glue.LibraryError
+  availability(contracts: [Term]) readonly within forever -> ok(Term?) | failed(glue.LibraryError)
 }

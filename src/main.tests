@@ -173,13 +173,13 @@ type Misbehavior = raises | crashes | answers_backward | refuses_everything
 shared type Faulty { misbehavior: Misbehavior }
 
 Faulty is Legacy {
-  fn availability(self, contracts: [Term]) -> Term? {
-    [only] = contracts else return none
+  fn availability(self, contracts: [Term]) -> Legacy.availability {
+    [only] = contracts else return :ok(none)
     match @misbehavior {
-      :raises => fail glue.LibraryError { message: "oops" }
+      :raises => :failed(glue.LibraryError { message: "oops" })
       :crashes => panic("its process was lost")
-      :answers_backward => Term { start: only.start, end: only.start.plus_days(-1) }
-      :refuses_everything => none
+      :answers_backward => :ok(Term { start: only.start, end: only.start.plus_days(-1) })
+      :refuses_everything => :ok(none)
     }
   }
 }
