@@ -115,8 +115,9 @@ pub type Totals { programs: Int = 0, changed: Int = 0, opened: Int = 0, closed: 
 pub fn Totals.new() -> Totals { Totals {} }
 
 pub fn Totals.summary(self) -> Text {
-  "{@changed} of {@programs.with_noun("program", "programs")} changed. Counting each territory and "
-    + "outlet, {@opened.with_noun("window", "windows")} opened and {@closed} closed.\n"
+  "{@changed.with_commas()} of {@programs.with_noun("program", "programs")} changed. Counting each "
+    + "territory and outlet, {@opened.with_noun("window", "windows")} opened and "
+    + "{@closed.with_commas()} closed.\n"
 }
 
 pub fn changes(catalog: Catalog, program: Program, before: Span?, edit totals: Totals) -> Text {

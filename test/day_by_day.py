@@ -197,8 +197,8 @@ def comparison_report(programs, territories, outlets):
         yield from lines or ["  no change"]
     totals = seen - earlier
     yield (
-        f"{changed} of {len(programs)} programs changed. Counting each territory and outlet, "
-        f"{totals['opened']:,} windows opened and {totals['closed']} closed."
+        f"{changed:,} of {len(programs):,} programs changed. Counting each territory and outlet, "
+        f"{totals['opened']:,} windows opened and {totals['closed']:,} closed."
     )
 
 

@@ -6,7 +6,7 @@ import made_up
 
 made_up.save(made_up.catalog(random.Random(2), programs=10_000, territories=30, days=7000))
 assert sum(not line.startswith(" ") for line in made_up.run("windows")) == 10_000
-assert " of 10000 programs changed" in made_up.run("compare")[-1].replace(",", "")
+assert " of 10,000 programs changed" in made_up.run("compare")[-1]
 
 
 def contract(id, first, last):
@@ -32,4 +32,4 @@ made_up.save({
 })
 windows = [f"    {made_up.date(7 * n)} to {made_up.date(7 * n + 5)}" for n in range(WEEKS)]
 assert made_up.run("windows")[2::3] == windows
-assert made_up.run("compare")[-1].replace(",", "").endswith(f" {WEEKS} windows opened and 0 closed.")
+assert made_up.run("compare")[-1].endswith(f" {WEEKS:,} windows opened and 0 closed.")
