@@ -1,5 +1,6 @@
 #!/usr/bin/env python3
 """Checks that a report takes about as long whether contracts list their territories or name a region."""
+import itertools
 import resource
 
 import made_up
@@ -41,8 +42,16 @@ def renewed(scope):
     return yearly("L", 364, scope), []
 
 
+def lapsing(scope):
+    return yearly("L", 300, scope), []
+
+
+def sold(scope):
+    return yearly("L", 365 * 20, {})[:1], yearly("X", 30, scope)
+
+
 slow = []
-for command, contracts in [("compare", renewed)]:
+for command, contracts in itertools.product(["windows", "compare"], [renewed, lapsing, sold]):
     short, expected = seconds(command, *contracts({"territories": ["abroad"]}))
     long, report = seconds(command, *contracts({"territories": CODES}))
     assert report == expected
