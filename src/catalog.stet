@@ -3,7 +3,7 @@ part catalog_proofs
 
 import ./as_written { are_contracts, is_among, is_ingredient, is_program, is_territory, stands_for }
 import ./catalog_file { CatalogFile, ContractEntry, IngredientEntry, Name, ProgramEntry }
-import ./rights { Contract, Ingredient, Program, Territory }
+import ./rights { Contract, Grant, Ingredient, Program, Territory }
 import ./slips
 import ./spans { Span }
 
@@ -151,7 +151,7 @@ fn Vocabulary.contracts(self, subject: Str, entries: [ContractEntry]) -> List<Co
       fail Mistake { message: "contract {entry.id} for {subject}: {reason}" }
     }
 
-    Contract {
+    Frozen.of(Grant {
       id: entry.id,
       party: entry.party,
       subject,
@@ -159,7 +159,7 @@ fn Vocabulary.contracts(self, subject: Str, entries: [ContractEntry]) -> List<Co
       exceptions: entry.except,
       outlets: if entry.outlets.has(every_outlet) { @outlets } else { entry.outlets },
       term: Span { first: entry.from.day_number(), last: entry.through.date.day_number() },
-    }
+    })
   })
 }
 

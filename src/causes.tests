@@ -1,4 +1,5 @@
 import ./fixtures { contract, french_tv, ingredient, program, span }
+import ./rights { Grant }
 
 fn ids(contracts: [Contract]) -> List<Text> { contracts.map(each => each.id) }
 fn named(found: Edge) -> List<Text> { ids(found.licenses + found.exclusives) }
@@ -17,7 +18,7 @@ test "an exclusive closes one window and opens the next" {
 
 test "in a tie all are named, but not a license that was renewed or one for elsewhere" {
   renewed = ingredient([contract("A", 0, 9), contract("A2", 10, 20)])
-  british = Contract { ..contract("G", 0, 9), places: ["GB"] }
+  british = Grant { ..contract("G", 0, 9), places: ["GB"] }
   show = program([renewed, ingredient([contract("B", 0, 9), british], [contract("Y", 10, 11)])])
   expect named(opening(show, french_tv, span(0, 9))) == ["A", "B"]
   expect named(closing(show, french_tv, span(0, 9))) == ["B", "Y"]

@@ -1,6 +1,6 @@
 // Small programs for tests, whose days are plain numbers.
 import time { DayNumber }
-import ./rights { Contract, Ingredient, Market, Program, Territory }
+import ./rights { Contract, Grant, Ingredient, Market, Program, Territory }
 import ./spans { Span }
 
 pub const france = Territory { code: "FR", regions: ["EU", "world"] }
@@ -12,8 +12,8 @@ pub const british_tv = Market { territory: britain, outlet: "tv" }
 pub fn span(first: DayNumber, last: DayNumber) -> Span { Span { first, last } }
 
 // A contract for both outlets, all over the world.
-pub fn contract(id: Str, first: DayNumber, last: DayNumber) -> Contract {
-  Contract {
+pub fn contract(id: Str, first: DayNumber, last: DayNumber) -> Grant {
+  Grant {
     id,
     party: "Tern Films",
     subject: "a clip",
@@ -24,11 +24,13 @@ pub fn contract(id: Str, first: DayNumber, last: DayNumber) -> Contract {
   }
 }
 
-pub fn ingredient(licenses: [Contract], exclusives: [Contract] = []) -> Ingredient {
-  Ingredient { name: "a clip", licenses, exclusives }
+pub fn frozen(grants: [Grant]) -> List<Contract> { grants.map(each => Frozen.of(each)) }
+
+pub fn ingredient(licenses: [Grant], exclusives: [Grant] = []) -> Ingredient {
+  Ingredient { name: "a clip", licenses: frozen(licenses), exclusives: frozen(exclusives) }
 }
 
-pub fn program(ingredients: [Ingredient], exclusives: [Contract] = []) -> Program {
+pub fn program(ingredients: [Ingredient], exclusives: [Grant] = []) -> Program {
   shared_ingredients = ingredients.map(each => Frozen.of(each))
-  Program { id: "p", title: "P", ingredients: shared_ingredients, exclusives }
+  Program { id: "p", title: "P", ingredients: shared_ingredients, exclusives: frozen(exclusives) }
 }

@@ -1,44 +1,40 @@
 import ./fixtures { british_tv, contract, french_tv, french_web, ingredient, program, span }
+import ./rights { Grant }
 
 test "a license for somewhere else is named once, though it's listed twice" {
   licenses = [contract("A", 0, 9), contract("A", 20, 29)]
-  show =
-    program([ingredient(licenses.map(license => Contract { ..license, places: ["EU", "US"] }))])
+  show = program([ingredient(licenses.map(license => Grant { ..license, places: ["EU", "US"] }))])
   expect not_cleared(show, british_tv, 5)
     == "not cleared\n  license A from Tern Films for a clip is only for EU, US\n"
 }
 
 test "of several exceptions, a refusal names the one that applies" {
-  license = Contract { ..contract("A", 0, 9), exceptions: ["US", "EU", "GB", "JP"] }
-  expect reasons([license], french_tv) == ["excepts EU"]
-  expect reasons([license], british_tv) == ["excepts GB"]
+  license = Grant { ..contract("A", 0, 9), exceptions: ["US", "EU", "GB", "JP"] }
+  expect reasons([Frozen.of(license)], french_tv) == ["excepts EU"]
+  expect reasons([Frozen.of(license)], british_tv) == ["excepts GB"]
 }
 
 test "a refusal names all of a license's outlets" {
-  license = Contract {
-    ..contract("A", 0, 9),
-    exceptions: ["US"],
-    outlets: ["web", "radio", "disc"],
-  }
+  license = Grant { ..contract("A", 0, 9), exceptions: ["US"], outlets: ["web", "radio", "disc"] }
 
-  expect reasons([license], french_tv) == ["is only for web, radio, disc"]
+  expect reasons([Frozen.of(license)], french_tv) == ["is only for web, radio, disc"]
 }
 
 test "a license that falls short in several ways is refused for its territory first" {
-  license = Contract {
+  license = Grant {
     ..contract("A", 0, 9),
     places: ["EU"],
     exceptions: ["FR", "GB"],
     outlets: ["web"],
   }
 
-  expect reasons([license], british_tv) == ["is only for EU"]
-  expect reasons([license], french_tv) == ["excepts FR"]
+  expect reasons([Frozen.of(license)], british_tv) == ["is only for EU"]
+  expect reasons([Frozen.of(license)], french_tv) == ["excepts FR"]
 }
 
 test "a contract isn't called only for one outlet when another of its entries grants the other" {
-  on_tv = Contract { ..contract("A", 0, 30), outlets: ["tv"] }
-  on_web = Contract { ..contract("A", 0, 9), outlets: ["web"] }
+  on_tv = Grant { ..contract("A", 0, 30), outlets: ["tv"] }
+  on_web = Grant { ..contract("A", 0, 9), outlets: ["web"] }
   expect not_cleared(program([ingredient([on_tv, on_web])]), french_web, 20)
     == "not cleared\n  license A from Tern Films for a clip runs 1970-01-01 to 1970-01-10\n"
 }
@@ -71,8 +67,8 @@ table Means | outlets: List<Text> {
 
 data Drawn { is_second_contract: Bool, reach: Reach, means: Means, last: u8 }
 
-fn Drawn.entry(self) -> Contract {
-  Contract {
+fn Drawn.entry(self) -> Grant {
+  Grant {
     ..contract(if @is_second_contract { "B" } else { "A" }, 0, Int(@last)),
     places: @reach.places,
     exceptions: @reach.exceptions,
@@ -81,7 +77,7 @@ fn Drawn.entry(self) -> Contract {
 }
 
 // Reads a reason as a person would: as a statement about the whole contract.
-fn is_true_of(entries: [Contract], reason: Str, market: Market) -> Bool {
+fn is_true_of(entries: [Grant], reason: Str, market: Market) -> Bool {
   here = entries.filter(entry => {
     market.territory.is_in(entry.places) and not market.territory.is_in(entry.exceptions)
   })

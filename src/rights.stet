@@ -7,8 +7,11 @@ pub data Territory { code: Text, regions: List<Text> }
 // Where a program is shown, and by what means.
 pub data Market { territory: Territory, outlet: Text }
 
-// A license that the archive holds, or an exclusive that it has sold.
-pub data Contract {
+// A license that the archive holds, or an exclusive that it has sold. It's shared, since each
+// market's answer holds its contracts, and one may list hundreds of territories.
+pub type Contract = Frozen<Grant>
+
+pub data Grant {
   id: Text,
   party: Text,
   subject: Text,           // What it's for, in a report's words, such as "music tide-song".
@@ -63,11 +66,11 @@ pub fn Territory.is_in(self, places: [Text]) -> Bool {
   places.has(@code) or @regions.any(region => places.has(region))
 }
 
-pub fn Contract.is_for(self, territory: Territory) -> Bool {
+pub fn Grant.is_for(self, territory: Territory) -> Bool {
   territory.is_in(@places) and not territory.is_in(@exceptions)
 }
 
-pub fn Contract.reaches(self, market: Market) -> Bool {
+pub fn Grant.reaches(self, market: Market) -> Bool {
   @outlets.has(market.outlet) and @is_for(market.territory)
 }
 
