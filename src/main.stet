@@ -129,6 +129,11 @@ fn check(file: cli.File, showing: Showing) -> u8 {
 }
 
 fn compare(loaded: Catalog) -> u8 {
+  // Each program is compared with the answer that Python gave for it.
+  claim before comparison.differences(compared, _, window) {
+    any comparison.old_window(asked) returned answer { asked == compared and answer == window }
+  }
+
   var totals = report.Totals()
   for program in loaded.programs {
     text = report.changes(loaded, program, comparison.old_window(program), edit totals) catch e {
@@ -143,6 +148,12 @@ fn compare(loaded: Catalog) -> u8 {
 }
 
 fn run(command: Command) -> u8 {
+  claim if succeeds and command is :check(file, showing) {
+    any check(named, asked) returned verdict {
+      named.path() == file.path() and asked == showing and result == verdict
+    }
+  }
+
   match command {
     :windows(file, selection) => list_windows(load(file, selection))
     :check(file, showing) => check(file, showing)
@@ -155,6 +166,9 @@ fn main() -> u8 {
   claim if load failed _ { result == 2 and print never called }
   claim if io.with_stdout failed _ { result == 3 }
   claim if comparison.old_window failed _ or comparison.differences failed _ { result == 3 }
+
+  // A verdict reaches the caller unchanged.
+  claim every run(_) returned exit_code { result == exit_code }
 
   command = cli.read<Command>("cleared", reject_repeats: true) catch e { return cli.report(e) }
   run(command) catch failure {
