@@ -12,6 +12,18 @@
   whatever their territory or outlet, and no exclusives. So it gives one window for everywhere.
 - **Which contract is behind an ingredient that was never licensed?** There's none to name, so the
   ingredient is named.
+- **Should `windows` say why a program is never cleared?** It prints just "never", and `compare`
+  says nothing if the old answer agrees. Only `check` gives the reason, for one day.
+- **Is a repeat inside a list a slip?** A region or a contract that lists `["FR", "FR"]` is accepted
+  as FR alone. If DE was meant, an exclusive or an exception misses DE. It could be refused, as a
+  program's repeated ingredient is.
+- **May different parties' contracts share an id?** They may, and so may a license and an exclusive,
+  so an id that was pasted by mistake goes unnoticed.
+- **Is "world except EU" a slip if the catalog has only EU territories?** It's refused, and the whole
+  catalog with it, since it grants nothing. It could be kept as a license that covers nothing.
+- **Should a title be allowed a text direction mark?** Hebrew and Arabic titles may have one. It's
+  refused, since it can reorder a report's line.
+- **How long may the old function take?** There's no limit, so `compare` waits if it hangs.
 
 ## Rules that must always hold
 
@@ -31,8 +43,8 @@
 - An exception limits only its own contract. Another license may cover the excepted territory.
 - A contract that grants a territory or a region and also excepts all of it is refused.
 - A contract's id may appear more than once, since one contract can cover several ingredients, or
-  have different terms for different outlets. Other ids and names have to be unique, and their case
-  matters.
+  have different terms for different outlets. Other ids and names can be declared only once, and
+  their case and spaces matter.
 - A program with no ingredients is refused. An ingredient with no licenses is accepted, and its
   programs are never cleared.
 - One mistake anywhere refuses the whole catalog, even if it isn't in the program that's asked about.
