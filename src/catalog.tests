@@ -90,6 +90,24 @@ test "a name can't mean two things" {
   ) == "the program show is listed twice"
 }
 
+test "a name that's repeated in a region or a contract is refused" {
+  expect refusal(`["EU"]`, `["FR", "FR"]`)
+    == "contract X-1 for program show: the territory or region FR is listed twice"
+  expect refusal(`["DE"]`, `["DE", "GB", "DE"]`)
+    == "contract L-1 for music song: the exception DE is listed twice"
+  expect refusal(`["web"]`, `["all", "web", "web"]`)
+    == "contract X-1 for program show: the outlet web is listed twice"
+  expect refusal(`["all"]`, `["all", "all"]`)
+    == "contract L-1 for music song: the outlet all is listed twice"
+  expect refusal(`["FR", "DE"]`, `["FR", "FR"]`) == "region EU: the territory FR is listed twice"
+}
+
+test "different names that overlap are accepted" {
+  expect refusal(`["EU"]`, each(`["EU", "FR"]`, `["world", "EU"]`)) == "accepted"
+  expect refusal(`["DE"]`, `["DE", "EU"]`) == "accepted"
+  expect refusal(`["web"]`, `["all", "web"]`) == "accepted"
+}
+
 test "a contract can't except all of a place that it grants" {
   expect refusal(`["EU"]`, `["GB", "FR"], "except": ["EU"]`)
     == "contract X-1 for program show: FR is granted, but all of it is excepted"

@@ -82,6 +82,26 @@ test "a mistake elsewhere in the catalog stops every command" with scenarios {
   })
 }
 
+// Runs the scene on a machine whose only file is this catalog.
+fn with_catalog(source: Str, scene: fn()) {
+  scenarios.run(main, autostart: false, files: [("catalog", source)], scene)
+}
+
+test "an exclusive typed for FR and FR doesn't clear a showing in DE" with scenarios {
+  with_catalog(made_up.replace(`"territories": ["EU"]`, `"territories": ["FR", "FR"]`), () => {
+    expect showing("harbor", "DE", "streaming", "2027-06-01") == refused(
+      "catalog: contract X-105 for program harbor: the territory or region FR is listed twice"
+    )
+  })
+}
+
+test "nor does a region typed as FR and FR open a window there" with scenarios {
+  with_catalog(made_up.replace(`["FR", "DE"]`, `["FR", "FR"]`), () => {
+    expect run_command("windows catalog")
+      == refused("catalog: region EU: the territory FR is listed twice")
+  })
+}
+
 test "an unknown name is refused even after a known one" with scenarios {
   with_tool(() => {
     expect run_command("compare catalog -t GB -t ES")
