@@ -9,13 +9,14 @@ pub spec fn has_no_repeats(names: [Text]) -> Bool {
   }
 }
 
-// No name means two places, and a region holds only territories.
+// No name means two places, and a region holds only territories, each of them once.
 pub spec fn has_sound_places(file: CatalogFile) -> Bool {
   has_no_repeats(file.territories)
     and not file.territories.has("world")
     and every region, members in file.regions {
       region != "world"
         and not file.territories.has(region)
+        and has_no_repeats(members)
         and every member in members { file.territories.has(member) }
     }
 }
@@ -36,7 +37,10 @@ pub spec fn survives(file: CatalogFile, place: Str, exceptions: [Name]) -> Bool 
 }
 
 pub spec fn is_sound_contract(file: CatalogFile, entry: ContractEntry) -> Bool {
-  (every place in entry.except { is_place(file, place) })
+  has_no_repeats(entry.territories)
+    and has_no_repeats(entry.except)
+    and has_no_repeats(entry.outlets)
+    and (every place in entry.except { is_place(file, place) })
     and (every place in entry.territories {
       is_place(file, place) and survives(file, place, entry.except)
     })
