@@ -10,6 +10,7 @@
 5. Whenever a window opens or closes, we're told which contract did it.
 6. The comparison shows every day on which the old and the new answers differ, and no other.
 7. A slip in the catalog, such as a misspelled territory, is refused, and never read as a right.
+8. A name that's repeated in one of the catalog's lists is refused, and never read as a right.
 
 ## Other rules
 

@@ -14,16 +14,38 @@ pub data Catalog { territories: List<Territory>, outlets: List<Text>, programs: 
 
 pub data Mistake { message: Text }
 
-fn refuse_repeats(what: Str, names: [Text]) {
-  claim succeeds == slips.has_no_repeats(names)
+fn first_repeat(names: [Text]) -> Text? {
+  claim (result is none) == slips.has_no_repeats(names)
 
   var seen = Set<Text>()
   for at, name in names {
     invariant every each: Text { seen.has(each) == names[..at].has(each) }
 
-    if seen.has(name) { fail Mistake { message: "{what} {name} is listed twice" } }
+    if seen.has(name) { return name }
     seen.add(name)
   }
+
+  none
+}
+
+fn listed_twice(what: Str, name: Str) -> Text { "{what} {name} is listed twice" }
+
+fn refuse_repeats(what: Str, names: [Text]) {
+  claim succeeds == slips.has_no_repeats(names)
+
+  if first_repeat(names) is some(name) { fail Mistake { message: listed_twice(what, name) } }
+}
+
+// A repeat does no harm by itself, but it stands where some other name was meant.
+fn repeat_in(entry: ContractEntry) -> Text? {
+  claim (result is none) == slips.repeats_no_name(entry)
+
+  if first_repeat(entry.territories) is some(place) {
+    return listed_twice("the territory or region", place)
+  }
+
+  if first_repeat(entry.except) is some(place) { return listed_twice("the exception", place) }
+  listed_twice("the outlet", try first_repeat(entry.outlets))
 }
 
 // The names that a contract may use.
@@ -67,6 +89,8 @@ fn read_territories(file: CatalogFile) -> List<Territory> {
     if members.first_where(member => not file.territories.has(member)) is some(unknown) {
       fail Mistake { message: "region {region}: there's no territory named {unknown}" }
     }
+
+    refuse_repeats("region {region}: the territory", members)
   }
 
   file.territories.map(code => read_territory(file, code))
@@ -133,12 +157,14 @@ fn Vocabulary.objection(self, entry: ContractEntry) -> Text? {
 
   for place in entry.territories {
     members = @places.get(place) else return "there's no territory or region named {place}"
+    proof members_survive(@file, place, members, entry.except)
     if members.all(member => member.is_in(entry.except)) {
       return "{place} is granted, but all of it is excepted"
     }
   }
 
-  unknown = try entry.outlets.first_where(name => name != every_outlet and not @outlets.has(name))
+  unknown = entry.outlets.first_where(name => name != every_outlet and not @outlets.has(name))
+    else return repeat_in(entry)
   "there's no outlet named {unknown}"
 }
 

@@ -1,4 +1,4 @@
-// The terms and the lemma that the reader's helpers are proved with.
+// The terms and the lemmas that the reader's helpers are proved with.
 part of catalog
 
 spec fn are_territories(file: CatalogFile, territories: [Territory]) -> Bool {
@@ -27,6 +27,18 @@ spec fn are_members(file: CatalogFile, name: Str, members: [Territory]) -> Bool 
         any member in members { member.code == code }
       }
     }
+}
+
+// Something is left of a place just when one of its members isn't excepted.
+proof fn members_survive(file: CatalogFile, place: Str, members: [Territory], exceptions: [Name]) {
+  require are_members(file, place, members)
+
+  claim slips.survives(file, place, exceptions)
+    == any member in members { not rights.lists(exceptions, member) }
+
+  prove every member in members {
+    rights.lists(exceptions, member) == as_written.takes_in(file, exceptions, member.code)
+  }
 }
 
 spec fn goes_by(territory: Territory, name: Str) -> Bool {

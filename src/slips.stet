@@ -36,10 +36,15 @@ pub spec fn survives(file: CatalogFile, place: Str, exceptions: [Name]) -> Bool 
   }
 }
 
-pub spec fn is_sound_contract(file: CatalogFile, entry: ContractEntry) -> Bool {
+// Different names may overlap, as a region and one of its territories do.
+pub spec fn repeats_no_name(entry: ContractEntry) -> Bool {
   has_no_repeats(entry.territories)
     and has_no_repeats(entry.except)
     and has_no_repeats(entry.outlets)
+}
+
+pub spec fn is_sound_contract(file: CatalogFile, entry: ContractEntry) -> Bool {
+  repeats_no_name(entry)
     and (every place in entry.except { is_place(file, place) })
     and (every place in entry.territories {
       is_place(file, place) and survives(file, place, entry.except)
