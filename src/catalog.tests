@@ -197,6 +197,14 @@ test "a date or a name that makes no sense is refused" {
     == `"ingredients[0].licenses[0].id": must be one line of printable text, and not blank`
 }
 
+test "a title may have a direction mark, but not only marks and spaces" {
+  mark = each("\u{200e}", "\u{200f}", "\u{61c}")
+  title = "הנמל בלילה (2){mark}"
+  expect read(valid.replace("A Show", title)).programs[0].title == title
+  expect refusal("A Show", each(mark, " {mark} \u{200f}\u{a0}"))
+    == `"programs[0].title": must be one line of printable text, and not blank`
+}
+
 test "a damaged catalog is read or refused, with no panic" (position: u16, byte: u8?) {
   var source = copy valid.bytes
   at = Int(position) % source.size

@@ -102,6 +102,16 @@ test "nor does a region typed as FR and FR open a window there" with scenarios {
   })
 }
 
+test "a Hebrew title is printed with its direction mark" with scenarios {
+  // The mark is a JSON escape in the file.
+  with_catalog(made_up.replace("The County Fair (silent cut)", `הנמל בלילה (2)\u200f`), () => {
+    for command in ["windows", "compare"] {
+      ran = run_command("{command} catalog -p fair-silent")
+      expect ran.exit_code == 0 and ran.stdout.starts_with("fair-silent: הנמל בלילה (2)\u{200f}\n")
+    }
+  })
+}
+
 test "an unknown name is refused even after a known one" with scenarios {
   with_tool(() => {
     expect run_command("compare catalog -t GB -t ES")
