@@ -1,3 +1,4 @@
+import json
 import ./rights { Market }
 
 const valid = """
@@ -203,6 +204,32 @@ test "a title may have a direction mark, but not only marks and spaces" {
   expect read(valid.replace("A Show", title)).programs[0].title == title
   expect refusal("A Show", each(mark, " {mark} \u{200f}\u{a0}"))
     == `"programs[0].title": must be one line of printable text, and not blank`
+}
+
+// Each kind of character that a person might put in a field.
+table Writing | chars: List<Char> {
+  visible     | ['A', '(', 'é', 'ה', 'ع', '港', '🎬']
+  space       | [' ', '\u{a0}', '\u{200b}', '\u{200d}', '\u{3000}']
+  mark        | ['\u{200e}', '\u{200f}', '\u{61c}']
+  embedding   | ['\u{202a}', '\u{202b}', '\u{202c}', '\u{202d}', '\u{202e}']
+  isolate     | ['\u{2066}', '\u{2067}', '\u{2068}', '\u{2069}']
+  control     | ['\t', '\n', '\u{1b}', '\u{7f}', '\u{85}', '\u{2028}', '\u{2029}']
+}
+
+test "a field takes any visible text, with marks only in a title" (drawn: List<(Writing, u8)>) {
+  field = each("A Show", "show", "song", "L-1", "Tern", "X-1", "Rival", "GB", "EU", "tv")
+  text = drawn.map(((kind, at)) => "{kind.chars[Int(at) % kind.chars.size]}").join("")
+  kinds = drawn.map(((kind, _)) => kind)
+  is_fit = kinds.has(:visible)
+    and kinds.all(kind => kind is :visible | :space or (kind is :mark and field == "A Show"))
+
+  loaded = read(valid.replace("\"{field}\"", json.encode(text))) catch e {
+    expect not is_fit and e.message.ends_with("must be one line of printable text, and not blank")
+    return
+  }
+
+  expect is_fit
+  if field == "A Show" { expect loaded.programs[0].title == text }
 }
 
 test "a damaged catalog is read or refused, with no panic" (position: u16, byte: u8?) {
