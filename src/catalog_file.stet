@@ -5,10 +5,17 @@ import time { Date }
 import ./spans
 
 pub type Name = Text where is_name(it), "must be one line of printable text, and not blank"
+pub type Title = Text where is_title(it), "must be one line of printable text, and not blank"
 pub type Names = List<Name> where it.size > 0, "can't be empty"
 
 fn is_name(text: Str) -> Bool {
   not text.is_blank() and not text.chars.any(char => Int(char) < 32 or char.is_unsafe_to_print())
+}
+
+// Hebrew and Arabic titles may need the three direction marks. Unlike the other direction controls,
+// each acts only as an unseen letter would.
+fn is_title(text: Str) -> Bool {
+  is_name(text.replace("\u{200e}", "").replace("\u{200f}", "").replace("\u{61c}", ""))
 }
 
 pub data CatalogFile {
@@ -30,7 +37,7 @@ pub data IngredientEntry {
 
 pub data ProgramEntry {
   id: Name,
-  title: Name,
+  title: Title,
   ingredients: Names,
   exclusives: List<ContractEntry> = [],
 }
