@@ -144,7 +144,7 @@ pub type Shortfall =
   | other_outlets(List<Text>)  // The outlets that it does grant in this territory.
   | other_days(List<Span>)
 
-spec fn takes_in(entry: Contract, market: Market) -> Bool {
+pub spec fn takes_in(entry: Contract, market: Market) -> Bool {
   lists(entry.places, market.territory) and not lists(entry.exceptions, market.territory)
 }
 

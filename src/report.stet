@@ -5,6 +5,7 @@ import ./causes { Edge, Obstacles, Overlooked }
 import ./comparison { Difference }
 import ./rights { Contract, Ingredient, Market, Program }
 import ./spans { Span }
+import ./wording
 
 // A contract can be listed more than once, with different terms, so two lines may be the same.
 fn indented(depth: Size, lines: [Text]) -> Text {
@@ -12,6 +13,8 @@ fn indented(depth: Size, lines: [Text]) -> Text {
 }
 
 fn license_name(license: Contract) -> Text {
+  claim result.bytes == wording.license_name(license)
+
   "license {license.id} from {license.party} for {license.subject}"
 }
 
@@ -60,9 +63,19 @@ pub fn windows(catalog: Catalog, program: Program) -> Text {
   heading(program) + by_market(catalog, market => market_windows(program, market))
 }
 
-fn only_for(names: [Text]) -> Text { "is only for {Set.of(names).keys().join(", ")}" }
+fn only_for(names: [Text]) -> Text {
+  claim any listed: List<Text> {
+    wording.says_only_for(result, listed, "")
+      and every name: Text { listed.has(name) == names.has(name) }
+  }
+
+  "is only for {Set.of(names).keys().join(", ")}"
+}
 
 fn reasons(entries: [Contract], market: Market) -> List<Text> {
+  claim result.size > 0
+  claim every reason in result { wording.is_true_of(reason, entries, market) }
+
   match causes.shortfall(entries, market) {
     :other_territories(places) => [only_for(places)]
     :excepted(place) => ["excepts {place}"]
@@ -74,17 +87,42 @@ fn reasons(entries: [Contract], market: Market) -> List<Text> {
   }
 }
 
+// Gathers the entries of each license under its name, in the order in which the names first appear.
+fn by_license(ingredient: Ingredient) -> Map<Text, List<Contract>> {
+  claim every name, entries in result { wording.is_license(name, entries, ingredient) }
+  claim every license in ingredient.licenses { result.has(license_name(license)) }
+
+  ingredient.licenses.group_by(license => license_name(license))
+}
+
 fn unlicensed_lines(ingredient: Ingredient, market: Market) -> List<Text> {
+  claim every line in result { wording.is_true_line(line, ingredient, market) }
+  claim wording.names_all(result, ingredient)
+
   if ingredient.licenses.is_empty() { return ["{ingredient.name} has no license at all"] }
   var lines = List<Text>()
-  for name, entries in ingredient.licenses.group_by(license => license_name(license)) {
-    for reason in reasons(entries, market) { lines.push("{name} {reason}") }
+  licenses = by_license(ingredient)
+  for name, entries in licenses {
+    invariant every line in lines { wording.is_true_line(line, ingredient, market) }
+    invariant every license in ingredient.licenses {
+      _rest.has(license_name(license)) or any line in lines { wording.is_about(line, license) }
+    }
+
+    own = reasons(entries, market).map(reason => "{name} {reason}")
+    prove every line in own { wording.is_true_line(line, ingredient, market) }
+    prove every license in ingredient.licenses {
+      if license_name(license) == name { wording.is_about(own[0], license) }
+    }
+
+    lines.append(own)
   }
 
   lines
 }
 
 fn obstacle_lines(found: Obstacles, market: Market) -> List<Text> {
+  claim wording.tells_of(result, found, market)
+
   found.unlicensed.flat_map(ingredient => unlicensed_lines(ingredient.value, market))
     + found.exclusives.map(sold => "{exclusive_name(sold)} runs {sold.term}")
 }

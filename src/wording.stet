@@ -1,0 +1,96 @@
+// What a reason's words tell the person who reads them. The reports are proved against this, so it
+// shares no text with them.
+import ./causes { Obstacles, takes_in }
+import ./rights { Contract, Ingredient, Market, in_force, lists }
+
+pub spec fn says_only_for(reason: [u8], names: [Text], ending: [u8]) -> Bool {
+  reason == "is only for " + names.join(", ") + ending
+}
+
+// The names are all of the places that the license grants, and none takes in this territory.
+spec fn are_other_places(names: [Text], entries: [Contract], market: Market) -> Bool {
+  not lists(names, market.territory) and every name: Text {
+    names.has(name) == any entry in entries { entry.places.has(name) }
+  }
+}
+
+// The names are all of the outlets that it grants in this territory, and none is this one.
+spec fn are_other_outlets(names: [Text], entries: [Contract], market: Market) -> Bool {
+  not names.has(market.outlet) and every name: Text {
+    names.has(name) == any entry in entries { takes_in(entry, market) and entry.outlets.has(name) }
+  }
+}
+
+// The reason is true in this market of the license that has these entries.
+pub spec fn is_true_of(reason: Str, entries: [Contract], market: Market) -> Bool {
+  opaque
+  none_is_here = every entry in entries { not takes_in(entry, market) }
+  all_are_here = every entry in entries { takes_in(entry, market) }
+  (any names: List<Text> {
+    (says_only_for(reason, names, "") and are_other_places(names, entries, market))
+      or (says_only_for(reason, names, if all_are_here { "" } else { " here" })
+        and not none_is_here
+        and are_other_outlets(names, entries, market))
+  })
+    or (none_is_here and any entry in entries {
+      any place in entry.exceptions {
+        reason == "excepts {place}" and lists([place], market.territory)
+      }
+    })
+    or any entry in entries {
+      reason == "runs {entry.term}" and in_force(entry, market, entry.term.first)
+    }
+}
+
+pub spec fn license_name(license: Contract) -> [u8] {
+  "license " + license.id.bytes + " from " + license.party.bytes + " for " + license.subject.bytes
+}
+
+// These are all of the ingredient's entries that are printed under this name.
+pub spec fn is_license(name: Str, entries: [Contract], ingredient: Ingredient) -> Bool {
+  entries.size > 0 and every entry: Contract {
+    entries.has(entry) == (ingredient.licenses.has(entry) and name.bytes == license_name(entry))
+  }
+}
+
+// The line gives a reason that's true of all of one license, or says truly that there's none.
+pub spec fn is_true_line(line: Str, ingredient: Ingredient, market: Market) -> Bool {
+  opaque
+  if ingredient.licenses.is_empty() { return line == "{ingredient.name} has no license at all" }
+  any name: Text {
+    any entries: List<Contract> {
+      is_license(name, entries, ingredient) and any reason: Text {
+        line == "{name} {reason}" and is_true_of(reason, entries, market)
+      }
+    }
+  }
+}
+
+pub spec fn is_about(line: Str, license: Contract) -> Bool {
+  opaque
+  line.bytes.starts_with(license_name(license) + " ")
+}
+
+// Each of the ingredient's licenses has a line. If it has none, it has one itself.
+pub spec fn names_all(lines: [Text], ingredient: Ingredient) -> Bool {
+  if ingredient.licenses.is_empty() { return lines.has("{ingredient.name} has no license at all") }
+  every license in ingredient.licenses {
+    any line in lines { is_about(line, license) }
+  }
+}
+
+spec fn gives_exclusive(line: Str, sold: Contract) -> Bool {
+  line == "exclusive {sold.id} sold to {sold.party} for {sold.subject} runs {sold.term}"
+}
+
+// Every line is true of one of the obstacles, and no obstacle is left out.
+pub spec fn tells_of(lines: [Text], found: Obstacles, market: Market) -> Bool {
+  (every line in lines {
+    (any ingredient in found.unlicensed { is_true_line(line, ingredient.value, market) })
+      or any sold in found.exclusives { gives_exclusive(line, sold) }
+  })
+    and (every ingredient in found.unlicensed { names_all(lines, ingredient.value) })
+    and every sold in found.exclusives {
+      any line in lines { gives_exclusive(line, sold) }
+    }
+}
