@@ -11,6 +11,8 @@
 6. The comparison shows every day on which the old and the new answers differ, and no other.
 7. A slip in the catalog, such as a misspelled territory, is refused, and never read as a right.
 8. A name that's repeated in one of the catalog's lists is refused, and never read as a right.
+9. Every "never" in `windows` comes with at least one contract or ingredient, and what's listed is
+   enough to account for it.
 
 ## Other rules
 
@@ -35,10 +37,17 @@
   exception that applies, or else its outlets, or else its dates. An ingredient's entries with the
   same id and party are one license, and the reason is about all of them. If some of them are for
   other territories, its outlets are given as in "is only for broadcast here".
+- Under "never", `windows` gives the first of these that applies, in the words and the order of
+  `check`, and with no line repeated:
+  1. The ingredients that have no license there on any day, with why each of their licenses falls
+     short.
+  2. "no day has every ingredient licensed", and the dates of each license entry for that territory
+     and outlet.
+  3. The dates of each exclusive that closes a day on which every ingredient is licensed there.
 - The old function sees all of a program's licenses, whatever their territory or outlet, and no
   exclusives. It has no time limit, so `compare` waits if it hangs.
 - If the old check needed several other licenses, the first of them in the catalog is named. If that
   has the same id, its dates are given too.
 - If the old function misbehaves, `compare` stops at that program, and prints no summary.
-- Reports follow the catalog's order, and territories with the same answer share a heading.
+- Reports follow the catalog's order, and territories with the same answer and reasons share a heading.
 - `compare` exits with 0 whether or not the answers differ.
