@@ -1,5 +1,8 @@
 // Finds the contracts that explain an answer.
-import ./rights { Contract, Ingredient, Market, Program, any_in_force, in_force, is_cleared, lists }
+import time { DayNumber }
+import ./rights {
+  Contract, Ingredient, Market, Program, any_in_force, in_force, is_cleared, is_licensed, lists,
+}
 import ./spans { Span, has_day }
 
 // Whether the contract is in force in this market on any day from `first` to `last`.
@@ -111,7 +114,7 @@ fn lapses_during(ingredient: Ingredient, market: Market, days: Span) -> Bool {
   claim result
     == any day in days.first..=days.last { not any_in_force(ingredient.licenses, market, day) }
 
-  ingredient.unlicensed(market).any(gap => gap.first <= days.last and days.first <= gap.last)
+  spans.overlaps(ingredient.unlicensed(market), days)
 }
 
 pub fn obstacles(program: Program, market: Market, days: Span) -> Obstacles {
@@ -135,6 +138,64 @@ pub fn obstacles(program: Program, market: Market, days: Span) -> Obstacles {
   }
 
   found
+}
+
+// Why a program is never cleared in some market. The first case that applies is the one given.
+pub type Impasse =
+  | unlicensed(List<Frozen<Ingredient>>)  // These have no license here on any day.
+  | no_common_day
+  | sold(List<Contract>)  // Each closes a day on which every ingredient is licensed.
+
+pub spec fn is_ever_licensed(ingredient: Ingredient, market: Market) -> Bool {
+  any day: DayNumber { any_in_force(ingredient.licenses, market, day) }
+}
+
+pub spec fn closes_a_licensed_day(sold: Contract, program: Program, market: Market) -> Bool {
+  is_exclusive_on(program, sold) and any day: DayNumber {
+    is_licensed(program, market, day) and in_force(sold, market, day)
+  }
+}
+
+fn has_license_for(ingredient: Ingredient, market: Market) -> Bool {
+  claim result == is_ever_licensed(ingredient, market)
+
+  prove every license in ingredient.licenses {
+    license.reaches(market) == in_force(license, market, license.term.first)
+  }
+
+  ingredient.licenses.any(license => license.reaches(market))
+}
+
+pub fn impasse(program: Program, market: Market) -> Impasse {
+  claim match result {
+    :unlicensed(found) => found.size > 0 and every each: Frozen<Ingredient> {
+      found.has(each)
+        == (program.ingredients.has(each) and not is_ever_licensed(each.value, market))
+    }
+    :no_common_day => (every each in program.ingredients { is_ever_licensed(each.value, market) })
+      and every day: DayNumber { not is_licensed(program, market, day) }
+    :sold(found) => (any day: DayNumber { is_licensed(program, market, day) })
+      and every sold: Contract {
+        found.has(sold) == closes_a_licensed_day(sold, program, market)
+      }
+  }
+
+  // No day that's licensed and yet closed is left without an exclusive to take up.
+  claim every day: DayNumber {
+    if is_licensed(program, market, day) and not is_cleared(program, market, day) {
+      result is :sold(found) and any_in_force(found, market, day)
+    }
+  }
+
+  unlicensed = program.ingredients.filter(each => not has_license_for(each.value, market))
+  if not unlicensed.is_empty() { return :unlicensed(unlicensed) }
+
+  licensed = program.licensed(market)
+  if licensed.is_empty() { return :no_common_day }
+
+  prove is_licensed(program, market, licensed[0].first)
+  exclusives = exclusives_between(program, market, spans.first_day, spans.last_day)
+  :sold(exclusives.filter(sold => spans.overlaps(licensed, sold.term)))
 }
 
 // Why a contract leaves its ingredient uncovered in some market.

@@ -23,3 +23,35 @@ test "in a tie all are named, but not a license that was renewed or one for else
   expect named(opening(show, french_tv, span(0, 9))) == ["A", "B"]
   expect named(closing(show, french_tv, span(0, 9))) == ["B", "Y"]
 }
+
+test "ingredients with no license here are blamed for a never, before dates and exclusives" {
+  british = Frozen.of(ingredient([Grant { ..contract("G", 0, 9), places: ["GB"] }]))
+  bare = Frozen.of(ingredient([]))
+  early = ingredient([contract("A", 0, 9)])
+  late = ingredient([contract("B", 10, 19)])
+  show = program([british.value, early, late, bare.value], [contract("X", 0, 19)])
+  expect impasse(show, french_tv) == :unlicensed([british, bare])
+}
+
+test "licenses that miss each other by a day are blamed before exclusives" {
+  parts = [ingredient([contract("A", 0, 9)]), ingredient([contract("B", 10, 19)])]
+  expect impasse(program(parts, [contract("X", 0, 19)]), french_tv) == :no_common_day
+}
+
+test "an exclusive is blamed only if it closes a day that's licensed here" {
+  lapsing = ingredient([contract("A", 10, 19), contract("B", 30, 39)], [contract("all", 0, 50)])
+  show = program(
+    [lapsing],
+    [
+      contract("before", 0, 9),
+      contract("first day", 0, 10),
+      contract("between", 20, 29),
+      contract("last day", 39, 50),
+      contract("after", 40, 50),
+      Grant { ..contract("elsewhere", 0, 50), places: ["GB"] },
+    ],
+  )
+
+  :sold(found) = impasse(show, french_tv) else panic("some days are licensed")
+  expect ids(found) == ["first day", "last day", "all"]
+}

@@ -53,6 +53,11 @@ pub spec fn is_usable(ingredient: Ingredient, market: Market, day: Int) -> Bool 
     and not any_in_force(ingredient.exclusives, market, day)
 }
 
+// Every ingredient has a license, whatever has been sold.
+pub spec fn is_licensed(program: Program, market: Market, day: Int) -> Bool {
+  every ingredient in program.ingredients { any_in_force(ingredient.licenses, market, day) }
+}
+
 pub spec fn is_cleared(program: Program, market: Market, day: Int) -> Bool {
   not any_in_force(program.exclusives, market, day)
     and every ingredient in program.ingredients { is_usable(ingredient.value, market, day) }
@@ -86,6 +91,12 @@ pub fn Ingredient.unlicensed(self, market: Market) -> List<Span> {
   }
 
   gaps(terms(@licenses, market))
+}
+
+pub fn Program.licensed(self, market: Market) -> List<Span> {
+  claim every day: DayNumber { has_day(result, day) == is_licensed(self, market, day) }
+
+  gaps(@ingredients.flat_map(ingredient => ingredient.value.unlicensed(market)))
 }
 
 // Returns the days on which the program may be shown, as the fewest windows, in order.

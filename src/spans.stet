@@ -21,6 +21,12 @@ pub spec fn are_apart(spans: [Span]) -> Bool {
   }
 }
 
+pub fn overlaps(spans: [Span], days: Span) -> Bool {
+  claim result == any day in days.first..=days.last { has_day(spans, day) }
+
+  spans.any(span => span.first <= days.last and days.first <= span.last)
+}
+
 // Returns the days of the calendar that are in none of `spans`, which may overlap and be in any
 // order.
 pub fn gaps(spans: [Span]) -> List<Span> {
