@@ -11,6 +11,11 @@ fn with_tool(scene: fn()) {
   scenarios.run(main, autostart: false, files: [("catalog", made_up), ("bad", misspelled)], scene)
 }
 
+// Runs the scene on a machine whose only file is this catalog.
+fn with_catalog(source: Str, scene: fn()) {
+  scenarios.run(main, autostart: false, files: [("catalog", source)], scene)
+}
+
 fn printed(lines: Str, exit_code: u8 = 0) -> CommandResult {
   CommandResult { exit_code, stdout: "{lines}\n" }
 }
@@ -48,6 +53,7 @@ test "a program may have no window, or one with no end" with scenarios {
     fair: The County Fair
       broadcast in US
         never
+          music steam-organ has no license at all
     fair-silent: The County Fair (silent cut)
       broadcast in US
         2020-01-01 onward
@@ -56,6 +62,107 @@ test "a program may have no window, or one with no end" with scenarios {
   with_tool(() => {
     expect run_command("windows catalog -p fair-silent -p fair -t US -o broadcast")
       == printed(expected)
+  })
+}
+
+// A catalog of one program, which uses the footage reels and any other ingredients that are named.
+fn harbor(ingredients: Str, used: Str, exclusives: Str, reels_exclusives: Str = "") -> Text {
+  """
+    \{"territories": ["GB", "FR", "DE", "US"], "regions": \{"EU": ["FR", "DE"]},
+     "outlets": ["tv", "web"],
+     "ingredients": [{ingredients}
+       \{"id": "reels", "kind": "footage", "exclusives": [{reels_exclusives}], "licenses": [
+         \{"id": "L-1", "party": "Tern Films", "territories": ["world"], "outlets": ["all"],
+          "from": "2026-01-01", "through": "2030-12-31"}]}],
+     "programs": [\{"id": "harbor", "title": "The Harbor at Night", "ingredients": [{used}],
+       "exclusives": [{exclusives}]}]}
+    """
+}
+
+test "a never gives just the ingredients with no license there, and splits headings"
+    with scenarios {
+  song_and_band = """
+    \{"id": "song", "kind": "music", "licenses": [
+      \{"id": "L-2", "party": "Gull Music", "territories": ["world"], "except": ["EU"],
+       "outlets": ["all"], "from": "2026-01-01", "through": "2027-12-31"},
+      \{"id": "L-3", "party": "Gull Music", "territories": ["GB"],
+       "outlets": ["all"], "from": "2028-01-01", "through": "2029-12-31"}]},
+    \{"id": "band", "kind": "performance", "licenses": [
+      \{"id": "L-4", "party": "The Palais Band", "territories": ["world"],
+       "outlets": ["tv"], "from": "2026-01-01", "through": "forever"}]},
+    """
+  sold = """
+    \{"id": "X-1", "party": "Nordlicht", "territories": ["world"],
+     "outlets": ["all"], "from": "2027-01-01", "through": "2027-12-31"}
+    """
+  expected = """
+    harbor: The Harbor at Night
+      web in GB, US
+        never
+          license L-4 from The Palais Band for performance band is only for tv
+      web in FR, DE
+        never
+          license L-2 from Gull Music for music song excepts EU
+          license L-3 from Gull Music for music song is only for GB
+          license L-4 from The Palais Band for performance band is only for tv
+    """
+  with_catalog(harbor(song_and_band, `"reels", "song", "band"`, sold), () => {
+    expect run_command("windows catalog -o web") == printed(expected)
+  })
+}
+
+test "a never with no common day gives the dates of the licenses there" with scenarios {
+  song = """
+    \{"id": "song", "kind": "music", "licenses": [
+      \{"id": "L-2", "party": "Gull Music", "territories": ["world"],
+       "outlets": ["all"], "from": "2020-01-01", "through": "2025-12-31"},
+      \{"id": "L-3", "party": "Gull Music", "territories": ["US"],
+       "outlets": ["all"], "from": "2026-01-01", "through": "2030-12-31"},
+      \{"id": "L-4", "party": "Gull Music", "territories": ["world"],
+       "outlets": ["all"], "from": "2031-01-01", "through": "forever"}]},
+    """
+  sold = """
+    \{"id": "X-1", "party": "Nordlicht", "territories": ["GB"],
+     "outlets": ["all"], "from": "2027-01-01", "through": "2027-12-31"}
+    """
+  expected = """
+    harbor: The Harbor at Night
+      tv in GB, FR
+        never
+          no day has every ingredient licensed
+          license L-1 from Tern Films for footage reels runs 2026-01-01 to 2030-12-31
+          license L-2 from Gull Music for music song runs 2020-01-01 to 2025-12-31
+          license L-4 from Gull Music for music song runs 2031-01-01 onward
+    """
+  with_catalog(harbor(song, `"reels", "song"`, sold), () => {
+    expect run_command("windows catalog -t GB -t FR -o tv") == printed(expected)
+  })
+}
+
+test "any other never gives the exclusives that close a licensed day" with scenarios {
+  on_program = """
+    \{"id": "X-1", "party": "Nordlicht", "territories": ["world"],
+     "outlets": ["all"], "from": "2024-01-01", "through": "2025-12-31"},
+    \{"id": "X-2", "party": "Nordlicht", "territories": ["world"],
+     "outlets": ["web"], "from": "2025-06-01", "through": "2027-12-31"}
+    """
+  on_reels = """
+    \{"id": "X-3", "party": "Peak Plus", "territories": ["EU"],
+     "outlets": ["all"], "from": "2028-01-01", "through": "forever"}
+    """
+  expected = """
+    harbor: The Harbor at Night
+      web in GB
+        2028-01-01 to 2030-12-31
+          opens after exclusive X-2 sold to Nordlicht for program harbor
+          closes with license L-1 from Tern Films for footage reels
+      web in DE
+        never
+          exclusive X-2 sold to Nordlicht for program harbor runs 2025-06-01 to 2027-12-31
+          exclusive X-3 sold to Peak Plus for footage reels runs 2028-01-01 onward
+    """
+  with_catalog(harbor("", `"reels"`, on_program, on_reels), () => {
+    expect run_command("windows catalog -t GB -t DE -o web") == printed(expected)
   })
 }
 
@@ -80,11 +187,6 @@ test "a mistake elsewhere in the catalog stops every command" with scenarios {
       expect run_command("{command} -p fair-silent -t GB -o broadcast") == refused(complaint)
     }
   })
-}
-
-// Runs the scene on a machine whose only file is this catalog.
-fn with_catalog(source: Str, scene: fn()) {
-  scenarios.run(main, autostart: false, files: [("catalog", source)], scene)
 }
 
 test "an exclusive typed for FR and FR doesn't clear a showing in DE" with scenarios {

@@ -56,7 +56,7 @@ fn market_windows(program: Program, market: Market) -> Text {
     }
   }
 
-  if text.is_empty() { "    never\n" } else { text }
+  if text.is_empty() { "    never\n" + indented(3, impasse_lines(program, market)) } else { text }
 }
 
 pub fn windows(catalog: Catalog, program: Program) -> Text {
@@ -125,6 +125,33 @@ fn obstacle_lines(found: Obstacles, market: Market) -> List<Text> {
 
   found.unlicensed.flat_map(ingredient => unlicensed_lines(ingredient.value, market))
     + found.exclusives.map(sold => "{exclusive_name(sold)} runs {sold.term}")
+}
+
+// Gives the dates of each license entry for this market, in the order that `check` would.
+fn running_lines(ingredient: Ingredient, market: Market) -> List<Text> {
+  claim every line: Text {
+    result.has(line) == wording.gives_dates(line, ingredient, market)
+  }
+
+  entries =
+    by_license(ingredient).values().flat_map(own => own.filter(entry => entry.reaches(market)))
+  prove every entry: Contract {
+    entries.has(entry) == (ingredient.licenses.has(entry) and entry.reaches(market))
+  }
+
+  entries.map(entry => "{license_name(entry)} runs {entry.term}")
+}
+
+fn impasse_lines(program: Program, market: Market) -> List<Text> {
+  proved require every day: DayNumber { not rights.is_cleared(program, market, day) }
+  claim wording.accounts_for_never(result, program, market)
+
+  match causes.impasse(program, market) {
+    :unlicensed(unlicensed) => obstacle_lines(Obstacles { unlicensed, exclusives: [] }, market)
+    :no_common_day => ["no day has every ingredient licensed"]
+      + program.ingredients.flat_map(ingredient => running_lines(ingredient.value, market))
+    :sold(exclusives) => obstacle_lines(Obstacles { unlicensed: [], exclusives }, market)
+  }
 }
 
 pub fn not_cleared(program: Program, market: Market, day: DayNumber) -> Text {

@@ -1,7 +1,10 @@
 // What a reason's words tell the person who reads them. The reports are proved against this, so it
 // shares no text with them.
-import ./causes { Obstacles, takes_in }
-import ./rights { Contract, Ingredient, Market, in_force, lists }
+import time { DayNumber }
+import ./causes { Obstacles, closes_a_licensed_day, is_ever_licensed, takes_in }
+import ./rights {
+  Contract, Ingredient, Market, Program, any_in_force, in_force, is_licensed, lists,
+}
 
 pub spec fn says_only_for(reason: [u8], names: [Text], ending: [u8]) -> Bool {
   reason == "is only for " + names.join(", ") + ending
@@ -93,4 +96,42 @@ pub spec fn tells_of(lines: [Text], found: Obstacles, market: Market) -> Bool {
     and every sold in found.exclusives {
       any line in lines { gives_exclusive(line, sold) }
     }
+}
+
+// The line gives the dates of one of the ingredient's license entries for this market.
+pub spec fn gives_dates(line: Str, ingredient: Ingredient, market: Market) -> Bool {
+  any entry in ingredient.licenses {
+    in_force(entry, market, entry.term.first)
+      and line.bytes == license_name(entry) + " runs {entry.term}".bytes
+  }
+}
+
+// The lines say truly that no day is licensed, and give all the dates that show it, and no others.
+spec fn shows_no_common_day(lines: [Text], program: Program, market: Market) -> Bool {
+  (every day: DayNumber { not is_licensed(program, market, day) })
+    and (every each in program.ingredients { is_ever_licensed(each.value, market) })
+    and every line: Text {
+      lines.has(line)
+        == (line == "no day has every ingredient licensed"
+          or any each in program.ingredients { gives_dates(line, each.value, market) })
+    }
+}
+
+// Each obstacle is to blame, and with no others the program would still never be cleared.
+spec fn close_every_day(found: Obstacles, program: Program, market: Market) -> Bool {
+  (every each in found.unlicensed {
+    program.ingredients.has(each) and not is_ever_licensed(each.value, market)
+  })
+    and (every sold in found.exclusives { closes_a_licensed_day(sold, program, market) })
+    and found.unlicensed.size + found.exclusives.size > 0
+    and every day: DayNumber {
+      if is_licensed(program, market, day) { any_in_force(found.exclusives, market, day) }
+    }
+}
+
+// The lines name at least one contract or ingredient, and are enough to account for a "never".
+pub spec fn accounts_for_never(lines: [Text], program: Program, market: Market) -> Bool {
+  shows_no_common_day(lines, program, market) or any found: Obstacles {
+    tells_of(lines, found, market) and close_every_day(found, program, market)
+  }
 }

@@ -111,7 +111,18 @@ class Model:
             if days[-1] != DAYS[-1]:
                 ends += self.edge(days[-1], 1, "closes with", "closes before")
             lines += indented(2, [text]) + indented(3, ends)
-        return lines or indented(2, ["never"])
+        return lines or indented(2, ["never"]) + indented(3, self.never())
+
+    def never(self):
+        if unlicensed := [part for part in self.parts if not self.in_force(part["licenses"], DAYS)]:
+            seen["never, for want of a license"] += 1
+            return self.unlicensed(unlicensed)
+        if licensed_days := [day for day in DAYS if not self.uncovered([day])]:
+            seen["never, for what's sold"] += 1
+            return self.sold(licensed_days)
+        seen["never, for want of a common day"] += 1
+        runs_lines = [line for line in self.unlicensed(self.parts) if " runs " in line]
+        return ["no day has every ingredient licensed", *runs_lines]
 
     def shortfalls(self, entries):
         """Says why one contract, with all of these entries, isn't enough."""
@@ -125,8 +136,8 @@ class Model:
         exceptions = [reason for reason in map(self.misses, entries) if reason.startswith("excepts")]
         return exceptions[:1] or ["is only for " + names(entries, "territories")]
 
-    def obstacles(self, days):
-        for part in self.uncovered(days):
+    def unlicensed(self, parts):
+        for part in parts:
             if not part["licenses"]:
                 yield f"{subject(part)} has no license at all"
             contracts = collections.defaultdict(list)
@@ -137,8 +148,12 @@ class Model:
                 for reason in self.shortfalls(entries):
                     seen["a later exception"] += reason in [f"excepts {place}" for place in entries[0]["except"][1:]]
                     yield f"{name} {reason}"
-        for sold, name in self.exclusives(days):
-            yield f"{name} runs {term(sold)}"
+
+    def sold(self, days):
+        return [f"{name} runs {term(sold)}" for sold, name in self.exclusives(days)]
+
+    def obstacles(self, days):
+        return [*self.unlicensed(self.uncovered(days)), *self.sold(days)]
 
     def overlooked(self, days):
         for part in self.parts:
@@ -225,4 +240,4 @@ for program in programs[:150]:
     seen[f"check exits with {result.returncode}"] += 1
 
 checks = [seen.pop(f"check exits with {code}") for code in (0, 1)]
-assert len(seen) == 7 and min(seen.values()) > 100 and min(checks) > 10, f"the made-up catalog is too dull: {seen}"
+assert len(seen) == 10 and min(seen.values()) > 100 and min(checks) > 10, f"the made-up catalog is too dull: {seen}"
