@@ -107,6 +107,10 @@ test "different names that overlap are accepted" {
   expect refusal(`["EU"]`, each(`["EU", "FR"]`, `["world", "EU"]`)) == "accepted"
   expect refusal(`["DE"]`, `["DE", "EU"]`) == "accepted"
   expect refusal(`["web"]`, `["all", "web"]`) == "accepted"
+
+  source =
+    valid.replace(`["world"], "except": ["DE"]`, `["EU", "FR"]`).replace(`["all"]`, `["all", "tv"]`)
+  expect windows(each(1, 2), "tv", source) == ["2027-01-01 onward"]
 }
 
 test "a contract can't except all of a place that it grants" {
@@ -203,6 +207,11 @@ test "a title may have a direction mark, but not only marks and spaces" {
   title = "הנמל בלילה (2){mark}"
   expect read(valid.replace("A Show", title)).programs[0].title == title
   expect refusal("A Show", each(mark, " {mark} \u{200f}\u{a0}"))
+    == `"programs[0].title": must be one line of printable text, and not blank`
+}
+
+test "a title can't override the direction of its text" {
+  expect refusal("A Show", "The Harbor \u{202e}at Night")
     == `"programs[0].title": must be one line of printable text, and not blank`
 }
 

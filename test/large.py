@@ -20,16 +20,27 @@ def contract(id, first, last):
     }
 
 
+def save_weekly(licenses, exclusives):
+    made_up.save({
+        "territories": ["GB"],
+        "outlets": ["broadcast"],
+        "ingredients": [{"id": "reel", "kind": "footage", "licenses": licenses}],
+        "programs": [{"id": "weekly", "title": "Weekly", "ingredients": ["reel"], "exclusives": exclusives}],
+    })
+
+
 # A license is renewed every week, and the last day of each week is sold.
 WEEKS = 5000
 licenses = [contract(f"L-{n}", 7 * n, 7 * n + 6) for n in range(WEEKS)]
 exclusives = [contract(f"X-{n}", 7 * n + 6, 7 * n + 6) for n in range(WEEKS)]
-made_up.save({
-    "territories": ["GB"],
-    "outlets": ["broadcast"],
-    "ingredients": [{"id": "reel", "kind": "footage", "licenses": licenses}],
-    "programs": [{"id": "weekly", "title": "Weekly", "ingredients": ["reel"], "exclusives": exclusives}],
-})
+save_weekly(licenses, exclusives)
 windows = [f"    {made_up.date(7 * n)} to {made_up.date(7 * n + 5)}" for n in range(WEEKS)]
 assert made_up.run("windows")[2::3] == windows
 assert made_up.run("compare")[-1].endswith(f" {WEEKS:,} windows opened and 0 closed.")
+
+# Only every other one of the days that are sold is licensed, so half of the exclusives are to blame.
+save_weekly([{**sold, "id": f"L-{n}"} for n, sold in enumerate(exclusives[::2])], exclusives)
+assert made_up.run("windows")[2:] == ["    never"] + [
+    f"      exclusive {sold['id']} sold to Somebody for program weekly runs {sold['from']} to {sold['through']}"
+    for sold in exclusives[::2]
+]
