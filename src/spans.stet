@@ -24,6 +24,12 @@ pub spec fn are_apart(spans: [Span]) -> Bool {
 pub fn overlaps(spans: [Span], days: Span) -> Bool {
   claim result == any day in days.first..=days.last { has_day(spans, day) }
 
+  prove every span in spans {
+    if span.first <= days.last and days.first <= span.last {
+      has_day(spans, max(span.first, days.first))
+    }
+  }
+
   spans.any(span => span.first <= days.last and days.first <= span.last)
 }
 
