@@ -236,7 +236,10 @@ pub fn from_file(file: CatalogFile) -> Catalog {
   vocabulary = Vocabulary(file, territories)
   var ingredients = Map<Text, Frozen<Ingredient>>()
   for at, entry in file.ingredients {
+    // The map is a true copy of the entries so far, which is what reading a program relies on.
     invariant are_ingredients(file, ingredients)
+
+    // None of those was left out, or had a slip.
     invariant every done in file.ingredients[..at] {
       ingredients.has(done.id) and slips.is_sound_ingredient(file, done)
     }

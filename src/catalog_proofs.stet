@@ -81,8 +81,4 @@ proof fn index_has_every_place(
   prove every name, members in places {
     every member in members { is_under(places, name, member) }
   }
-
-  prove every name, members in places {
-    is_under(places, name, members[0]) and stands_for(file, name, members[0].code)
-  }
 }

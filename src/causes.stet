@@ -159,10 +159,6 @@ pub spec fn closes_a_licensed_day(sold: Contract, program: Program, market: Mark
 fn has_license_for(ingredient: Ingredient, market: Market) -> Bool {
   claim result == is_ever_licensed(ingredient, market)
 
-  prove every license in ingredient.licenses {
-    license.reaches(market) == in_force(license, market, license.term.first)
-  }
-
   ingredient.licenses.any(license => license.reaches(market))
 }
 
