@@ -1,5 +1,5 @@
-// What a reason's words tell the person who reads them. The reports are proved against this, so it
-// shares no text with them.
+// What a reason's words tell the person who reads them. The reports' lines are proved against this,
+// so it spells the words out for itself.
 import time { DayNumber }
 import ./causes { Obstacles, closes_a_licensed_day, is_ever_licensed, takes_in }
 import ./rights {
@@ -117,12 +117,15 @@ spec fn shows_no_common_day(lines: [Text], program: Program, market: Market) -> 
     }
 }
 
-// Each obstacle is to blame, and with no others the program would still never be cleared.
+// These are just the obstacles that are to blame, and with no others it would still be "never".
 spec fn close_every_day(found: Obstacles, program: Program, market: Market) -> Bool {
-  (every each in found.unlicensed {
-    program.ingredients.has(each) and not is_ever_licensed(each.value, market)
+  (every each: Frozen<Ingredient> {
+    found.unlicensed.has(each)
+      == (program.ingredients.has(each) and not is_ever_licensed(each.value, market))
   })
-    and (every sold in found.exclusives { closes_a_licensed_day(sold, program, market) })
+    and (every sold: Contract {
+      found.exclusives.has(sold) == closes_a_licensed_day(sold, program, market)
+    })
     and found.unlicensed.size + found.exclusives.size > 0
     and every day: DayNumber {
       if is_licensed(program, market, day) { any_in_force(found.exclusives, market, day) }
