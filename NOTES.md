@@ -13,6 +13,12 @@
 8. A name that's repeated in one of the catalog's lists is refused, and never read as a right.
 9. Every "never" in `windows` comes with at least one contract or ingredient, and what's listed is
    enough to account for it.
+10. If we obtain every license and release that `plan` lists, for just the days, territories and
+    outlets listed, the whole request is cleared.
+11. Nothing that `plan` lists can be left out: we're never sent to pay for a day that we already
+    hold or didn't ask about.
+12. Without `--buyer`, `plan` calls a day cleared everywhere exactly when `check` clears it in every
+    territory and outlet asked for.
 
 ## Other rules
 
@@ -30,7 +36,8 @@
 - A program with no ingredients is refused. An ingredient with no licenses is accepted, and its
   programs are never cleared. It has no contract to name, so it's named itself.
 - One mistake anywhere refuses the whole catalog, even if it isn't in the program that's asked about.
-- A region holds territories, and not other regions. `-t` takes a territory, and not a region.
+- A region holds territories, and not other regions. `-t` takes a territory, and not a region, except
+  in `plan`.
 - Contracts are named for both ends of a window, and for the days that a comparison opens or closes.
   When several open or close a window on the same day, all of them are named.
 - A license that falls short in several ways is given one reason: its territories, or else its first
@@ -51,3 +58,18 @@
 - If the old function misbehaves, `compare` stops at that program, and prints no summary.
 - Reports follow the catalog's order, and territories with the same answer and reasons share a heading.
 - `compare` exits with 0 whether or not the answers differ.
+- A request to `plan` is refused for whatever a contract would be, which includes a date in the year
+  0 and a `--buyer` that's blank or unprintable. With no `-t` it's for `world`, so `--except` can be
+  given alone, but can't except every territory. `-p` may name a program twice, as in `windows`.
+- The buyer's name has to match a party exactly, in its case and spaces too. The buyer's exclusives
+  don't stand in for a license, or lift anyone else's exclusive.
+- `plan` lists a gap even where another gap or an exclusive closes the same days, and an exclusive's
+  days whether or not they're licensed. Every span is as long as it can be within the period.
+- A license bears on a gap if one of its entries runs on a day of the gap, for any territory or
+  outlet, or if it has the entry for this territory and outlet that ends last before the gap or starts
+  first after it. Ties all count, and so do entries outside the period. Such a license gets all of
+  its lines from `check`, even those for its other entries. If none bears on the gap, all get theirs.
+- In `plan`, entries with the same id and party, on the same program or ingredient, are one exclusive.
+  Ingredients are listed in the order of their first use by a requested program. Exclusives go program
+  by program, the program's own and then its ingredients', each in the place of its first entry in
+  the catalog, even if only a later entry is in the way.
