@@ -251,13 +251,37 @@ pub fn from_file(file: CatalogFile) -> Catalog {
   Catalog { territories, outlets: file.outlets, programs }
 }
 
+fn decode(source: [u8]) -> CatalogFile {
+  catalog_file.decode(source) catch e { fail Mistake { message: "{e}" } }
+}
+
 pub fn read(source: [u8]) -> Catalog {
   claim if catalog_file.decode(source) returns file { succeeds == slips.is_sound(file) }
   claim if succeeds {
     catalog_file.decode(source) returns file and is_reading(file, result)
   }
 
-  from_file(catalog_file.decode(source) catch e { fail Mistake { message: "{e}" } })
+  from_file(decode(source))
+}
+
+// Keeps just the territories and outlets that a request covers. It's written as a contract is, and
+// is refused for the same slips.
+pub fn read_for(source: [u8], request: ContractEntry) -> Catalog {
+  file = decode(source)
+  var loaded = from_file(file)
+  if Vocabulary(file, loaded.territories).objection(request) is some(reason) {
+    fail Mistake { message: "the request: {reason}" }
+  }
+
+  loaded.territories.retain(territory => {
+    territory.is_in(request.territories) and not territory.is_in(request.except)
+  })
+
+  if not request.outlets.has(every_outlet) {
+    loaded.outlets.retain(outlet => request.outlets.has(outlet))
+  }
+
+  loaded
 }
 
 // Keeps the items that are named, in the catalog's order, or all of them if none is.

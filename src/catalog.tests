@@ -1,4 +1,6 @@
 import json
+import time { Date }
+import ./catalog_file { End, Names }
 import ./rights { Market }
 
 const valid = """
@@ -246,4 +248,40 @@ test "a damaged catalog is read or refused, with no panic" (position: u16, byte:
   at = Int(position) % source.size
   if byte is some(replacement) { source[at] = replacement } else { source.truncate(at) }
   _ = read(source) catch _ { return }
+}
+
+// Returns the territories and outlets that a request covers, or else why it's refused.
+fn covered(territories: Names, except: List<Name>, outlets: Names) -> Text {
+  date = Date.from_day_number(0)
+  request = ContractEntry {
+    id: "R",
+    party: "Buyer",
+    territories,
+    except,
+    outlets,
+    from: date,
+    through: End { date },
+  }
+
+  loaded = read_for(valid, request) catch e { return e.message }
+  "{loaded.outlets.join(", ")} in {loaded.territories.map(each => each.code).join(", ")}"
+}
+
+test "a request covers what a contract would, in the catalog's order" {
+  expect covered(["world"], [], ["all"]) == "tv, web in GB, FR, DE"
+  expect covered(["DE", "EU"], [], ["web", "tv"]) == "tv, web in FR, DE"
+  expect covered(["world"], ["FR"], ["web"]) == "web in GB, DE"
+  expect covered(["GB"], ["EU"], ["web", "all"]) == "tv, web in GB"
+}
+
+test "a request is refused for a contract's slips" {
+  expect covered(["UE"], [], ["tv"]) == "the request: there's no territory or region named UE"
+  expect covered(["EU"], ["de"], ["tv"]) == "the request: there's no territory or region named de"
+  expect covered(["EU"], [], ["all", "radio"]) == "the request: there's no outlet named radio"
+  expect covered(["EU", "EU"], [], ["tv"])
+    == "the request: the territory or region EU is listed twice"
+  expect covered(["EU"], ["DE", "DE"], ["tv"]) == "the request: the exception DE is listed twice"
+  expect covered(["EU"], [], ["tv", "tv"]) == "the request: the outlet tv is listed twice"
+  expect covered(["GB", "FR"], ["EU"], ["tv"])
+    == "the request: FR is granted, but all of it is excepted"
 }
