@@ -3,12 +3,12 @@ part catalog_proofs
 
 import ./as_written { are_contracts, is_among, is_ingredient, is_program, is_territory, stands_for }
 import ./catalog_file { CatalogFile, ContractEntry, IngredientEntry, Name, ProgramEntry }
-import ./rights { Contract, Grant, Ingredient, Program, Territory }
+import ./rights { Contract, Grant, Ingredient, Market, Program, Territory }
 import ./slips
 import ./spans { Span }
 
-const every_territory: Name = "world"
-const every_outlet: Name = "all"
+pub const every_territory: Name = "world"
+pub const every_outlet: Name = "all"
 
 pub data Catalog { territories: List<Territory>, outlets: List<Text>, programs: List<Program> }
 
@@ -282,6 +282,10 @@ pub fn read_for(source: [u8], request: ContractEntry) -> Catalog {
   }
 
   loaded
+}
+
+pub fn Catalog.markets(self) -> List<Market> {
+  @outlets.flat_map(outlet => @territories.map(territory => Market { territory, outlet }))
 }
 
 // Keeps the items that are named, in the catalog's order, or all of them if none is.

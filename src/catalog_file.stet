@@ -62,7 +62,7 @@ End is Shown {
   fn text(self) -> Text { "{@date}" }
 }
 
-End is FromText {
+pub End is FromText {
   misfit = "must be a date such as 2027-12-31, or \"forever\""
 
   fn read(text: Str) -> End? {

@@ -5,17 +5,20 @@ import system
 import time { Date }
 import ./as_written { Occasion }
 import ./catalog { Catalog }
-import ./catalog_file { CatalogFile }
+import ./catalog_file { CatalogFile, ContractEntry, End, Name, Start }
 import ./comparison
 import ./fidelity
+import ./planning { Request }
 import ./report
 import ./rights { Market }
+import ./spans { Span }
 
 // Says where and when an archive's programs may be shown.
 type Command =
   | windows(catalog: cli.File, Selection)  // list each window, and the contracts at its ends
   | check(catalog: cli.File, Showing)      // say whether one showing is cleared, and why not
   | compare(catalog: cli.File, Selection)  // show what the old Python check got wrong, and why
+  | plan(catalog: cli.File, Order)         // list what a run or a sale still needs
 
 data Selection {
   programs: List<Text>,     // only this program
@@ -24,6 +27,16 @@ data Selection {
 }
 
 data Showing { program: Text, territory: Text, outlet: Text, date: Date }
+
+data Order {
+  programs: List<Text>,     // only this program
+  territories: List<Name>,  // only this territory or region
+  except: List<Name>,       // not this territory or region
+  outlets: List<Name>,      // only this outlet
+  from: Start,              // the first day
+  through: End,             // the last day, or forever
+  buyer: Name?,             // this party's exclusives are no obstacle
+} where from <= through.date, "the request ends before it starts"
 
 Command is cli.Cli
 
@@ -36,6 +49,29 @@ Showing is cli.Cli {
 
 Selection is cli.Cli {
   programs as "-p --program ID", territories as "-t --territory CODE", outlets as "-o --outlet NAME"
+}
+
+Order is cli.Cli {
+  programs as "-p --program ID",
+  territories as "-t --territory PLACE",
+  except as "--except PLACE",
+  outlets as "-o --outlet NAME",
+  from as "--from YYYY-MM-DD",
+  through as "--through YYYY-MM-DD",
+  buyer as "--buyer PARTY"
+}
+
+// The order as a contract would be written. Nothing reads its id or its party.
+fn Order.entry(self) -> ContractEntry {
+  ContractEntry {
+    id: "request",
+    party: "buyer",
+    territories: if @territories.is_empty() { [catalog.every_territory] } else { @territories },
+    except: @except,
+    outlets: if @outlets.is_empty() { [catalog.every_outlet] } else { @outlets },
+    from: @from,
+    through: @through,
+  }
 }
 
 type Failure = bad_input(Text) | no_answer(Text)
@@ -63,6 +99,17 @@ fn load(file: cli.File, selection: Selection) -> Catalog {
   {
     var loaded = catalog.read(source)
     loaded.narrow(selection.programs, selection.territories, selection.outlets)
+    loaded
+  } catch e {
+    fail Failure.bad_input("{file}: {e.message}")
+  }
+}
+
+fn load_for(file: cli.File, order: Order) -> Catalog {
+  source = io.read(file.path()) catch e { fail Failure.bad_input("{e}") }
+  {
+    var loaded = catalog.read_for(source, order.entry())
+    loaded.narrow(order.programs, [], [])
     loaded
   } catch e {
     fail Failure.bad_input("{file}: {e.message}")
@@ -147,6 +194,20 @@ fn compare(loaded: Catalog) -> u8 {
   0
 }
 
+fn plan(file: cli.File, order: Order) -> u8 {
+  loaded = load_for(file, order)
+  period = Span { first: order.from.day_number(), last: order.through.date.day_number() }
+  request = Request { markets: loaded.markets(), period, buyer: order.buyer }
+  var ready = 0
+  for program in loaded.programs {
+    cleared = request.cleared(program)
+    if cleared == [period] { ready += 1 }
+    print(report.outlook(program, cleared, period))
+  }
+
+  if ready == loaded.programs.size { 0 } else { 1 }
+}
+
 fn run(command: Command) -> u8 {
   claim if succeeds and command is :check(file, showing) {
     any check(named, asked) returned verdict {
@@ -158,6 +219,7 @@ fn run(command: Command) -> u8 {
     :windows(file, selection) => list_windows(load(file, selection))
     :check(file, showing) => check(file, showing)
     :compare(file, selection) => compare(load(file, selection))
+    :plan(file, order) => plan(file, order)
   }
 }
 

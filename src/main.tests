@@ -334,3 +334,56 @@ test "when the old function misbehaves, the comparison stops with 3 and no summa
     })
   }
 }
+
+test "a plan gives the days that are cleared everywhere, and exits with 0 if that's all of them"
+    with scenarios {
+  request = "-t EU -o streaming --from 2027-01-01 --through 2027-12-31"
+  expected = """
+    harbor: The Harbor at Night
+      cleared everywhere 2027-01-01 to 2027-03-31
+      cleared everywhere 2027-10-01 to 2027-12-31
+    fair: The County Fair
+      no day is cleared everywhere
+    """
+  with_tool(() => {
+    expect run_command("plan catalog -p fair -p harbor -p fair {request}")
+      == printed(expected, exit_code: 1)
+    expect run_command("plan catalog -p harbor --buyer Nordlicht {request}")
+      == printed("harbor: The Harbor at Night\n  cleared throughout")
+  })
+}
+
+test "a request with a slip in it gets no plan" with scenarios {
+  year = "--from 2027-01-01 --through 2027-12-31"
+  with_tool(() => {
+    expect run_command("plan catalog -t GB -t FR --except EU {year}")
+      == refused("catalog: the request: FR is granted, but all of it is excepted")
+    expect run_command("plan catalog --except world {year}")
+      == refused("catalog: the request: world is granted, but all of it is excepted")
+    expect run_command("plan catalog -t FR -t FR {year}")
+      == refused("catalog: the request: the territory or region FR is listed twice")
+    expect run_command("plan catalog -o radio {year}")
+      == refused("catalog: the request: there's no outlet named radio")
+    expect run_command("plan catalog -p pier {year}")
+      == refused("catalog: there's no program named pier")
+    expect run_command("plan catalog --buyer= {year}")
+      == refused("--buyer: must be one line of printable text, and not blank (see --help)")
+    expect run_command("plan missing {year}") == refused(`"missing": no such file or folder`)
+    expect run_command("plan bad -p fair {year}") == run_command("windows bad")
+  })
+}
+
+test "nor does one whose dates make no sense" with scenarios {
+  with_tool(() => {
+    expect run_command("plan catalog --from 2027-02-29 --through forever")
+      == refused("--from must be a date, such as 2026-01-02 (see --help)")
+    expect run_command("plan catalog --from 0000-12-31 --through forever")
+      == refused("--from: must be in the year 1 or later (see --help)")
+    expect run_command("plan catalog --from 2027-01-01 --through never")
+      == refused(`--through must be a date such as 2027-12-31, or "forever" (see --help)`)
+    expect run_command("plan catalog --from 2027-01-02 --through 2027-01-01")
+      == refused("the request ends before it starts (see --help)")
+    expect run_command("plan catalog --from 2027-01-01")
+      == refused("--through is needed (see --help)")
+  })
+}

@@ -200,3 +200,11 @@ pub fn changes(catalog: Catalog, program: Program, before: Span?, edit totals: T
   "{heading(program)}  old answer: {old_answer}\n"
     + if text.is_empty() { "  no change\n" } else { text }
 }
+
+pub fn outlook(program: Program, cleared: [Span], period: Span) -> Text {
+  heading(program) + match cleared {
+    [] => "  no day is cleared everywhere\n"
+    [days] if days == period => "  cleared throughout\n"
+    else => indented(1, cleared.map(days => "cleared everywhere {days}"))
+  }
+}

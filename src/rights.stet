@@ -79,7 +79,7 @@ pub fn Grant.reaches(self, market: Market) -> Bool {
   @outlets.has(market.outlet) and @is_for(market.territory)
 }
 
-fn terms(contracts: [Contract], market: Market) -> List<Span> {
+pub fn terms(contracts: [Contract], market: Market) -> List<Span> {
   claim every day: DayNumber { has_day(result, day) == any_in_force(contracts, market, day) }
 
   contracts.filter_map(contract => if contract.reaches(market) { contract.term } else { none })

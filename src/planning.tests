@@ -1,0 +1,21 @@
+import ./fixtures { british_tv, contract, french_tv, ingredient, program, span }
+import ./rights { Grant }
+
+const request = Request { markets: [french_tv, british_tv], period: span(10, 39), buyer: none }
+
+test "a day is cleared everywhere only if it's asked for, and no market is closed" {
+  french = Grant { ..contract("X", 15, 16), places: ["FR"] }
+  on_web = Grant { ..contract("Y", 0, 50), outlets: ["web"] }
+  renewal = Grant { ..contract("B", 20, 29), exceptions: ["GB"] }
+  parts = [ingredient([contract("A", 0, 19), renewal, contract("C", 30, 50)])]
+  expect request.cleared(program(parts, [french, on_web]))
+    == [span(10, 14), span(17, 19), span(30, 39)]
+}
+
+test "the buyer's exclusives close nothing, and open nothing" {
+  own = Grant { ..contract("X", 0, 50), party: "Nordlicht" }
+  near_miss = Grant { ..contract("X", 20, 21), party: "nordlicht" }
+  show = program([ingredient([contract("A", 0, 29)], [own])], [own, near_miss])
+  expect request.cleared(show) == []
+  expect Request { ..request, buyer: "Nordlicht" }.cleared(show) == [span(10, 19), span(22, 29)]
+}
