@@ -195,6 +195,7 @@ fn Vocabulary.ingredient(self, entry: IngredientEntry) -> Ingredient {
 
   name = "{entry.kind.name} {entry.id}"
   Ingredient {
+    id: entry.id,
     name,
     licenses: @contracts(name, entry.licenses),
     exclusives: @contracts(name, entry.exclusives),

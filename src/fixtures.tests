@@ -27,7 +27,12 @@ pub fn contract(id: Str, first: DayNumber, last: DayNumber) -> Grant {
 pub fn frozen(grants: [Grant]) -> List<Contract> { grants.map(each => Frozen.of(each)) }
 
 pub fn ingredient(licenses: [Grant], exclusives: [Grant] = []) -> Ingredient {
-  Ingredient { name: "a clip", licenses: frozen(licenses), exclusives: frozen(exclusives) }
+  Ingredient {
+    id: "clip",
+    name: "a clip",
+    licenses: frozen(licenses),
+    exclusives: frozen(exclusives),
+  }
 }
 
 pub fn program(ingredients: [Ingredient], exclusives: [Grant] = []) -> Program {

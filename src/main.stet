@@ -205,6 +205,9 @@ fn plan(file: cli.File, order: Order) -> u8 {
     print(report.outlook(program, cleared, period))
   }
 
+  to_license = request.to_license(loaded.programs)
+  for use in to_license { print(report.to_license(loaded, request, use)) }
+
   if ready == loaded.programs.size { 0 } else { 1 }
 }
 

@@ -344,6 +344,10 @@ test "a plan gives the days that are cleared everywhere, and exits with 0 if tha
       cleared everywhere 2027-10-01 to 2027-12-31
     fair: The County Fair
       no day is cleared everywhere
+    to license: music steam-organ (fair)
+      streaming in FR, DE
+        2027-01-01 to 2027-12-31
+          music steam-organ has no license at all
     """
   with_tool(() => {
     expect run_command("plan catalog -p fair -p harbor -p fair {request}")

@@ -1,5 +1,5 @@
 // Works out what a run or a sale still needs.
-import ./rights { Contract, Market, Program, terms }
+import ./rights { Contract, Ingredient, Market, Program, terms }
 import ./spans { Span, without }
 
 // Where and when some programs are wanted, and by whom.
@@ -20,4 +20,45 @@ pub fn Request.cleared(self, program: Program) -> List<Span> {
   })
 
   without([@period], closed)
+}
+
+// An ingredient, and the ids of the requested programs that use it.
+pub data Use { ingredient: Frozen<Ingredient>, programs: List<Text> }
+
+// Lists each ingredient under its id, in the order of first use.
+fn uses_of(programs: [Program]) -> Map<Text, Use> {
+  var found = Map<Text, Use>()
+  for program in programs {
+    for ingredient in program.ingredients {
+      edit use = found.get_or_insert(ingredient.id, Use { ingredient, programs: [] })
+      use.programs.push(program.id)
+    }
+  }
+
+  found
+}
+
+// Some days of the period that have no license. `whole` runs on past the period, as far as the
+// licenses on either side.
+pub data Gap { days: Span, whole: Span }
+
+pub fn Request.gaps(self, ingredient: Ingredient, market: Market) -> List<Gap> {
+  ingredient.unlicensed(market).filter_map(whole => {
+    first = max(whole.first, @period.first)
+    last = min(whole.last, @period.last)
+    if first <= last { Gap { days: Span { first, last }, whole } } else { none }
+  })
+}
+
+// The entry runs somewhere during the gap, or is the nearest one to it in this market.
+pub fn bears_on(entry: Contract, gap: Gap, market: Market) -> Bool {
+  (entry.term.first <= gap.days.last and gap.days.first <= entry.term.last)
+    or ((entry.term.last + 1 == gap.whole.first or entry.term.first - 1 == gap.whole.last)
+      and entry.reaches(market))
+}
+
+pub fn Request.to_license(self, programs: [Program]) -> List<Use> {
+  uses_of(programs).values().filter(use => {
+    @markets.any(market => not @gaps(use.ingredient.value, market).is_empty())
+  })
 }

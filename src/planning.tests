@@ -19,3 +19,31 @@ test "the buyer's exclusives close nothing, and open nothing" {
   expect request.cleared(show) == []
   expect Request { ..request, buyer: "Nordlicht" }.cleared(show) == [span(10, 19), span(22, 29)]
 }
+
+fn named(id: Str, parts: [Ingredient], exclusives: [Grant] = []) -> Program {
+  Program { ..program(parts, exclusives), id }
+}
+
+test "an ingredient with a gap is listed once, in the order of first use, with its programs" {
+  held = Ingredient { ..ingredient([contract("A", 10, 39)]), id: "held" }
+  short = Ingredient { ..ingredient([contract("B", 10, 38)]), id: "short" }
+  french = Ingredient {
+    ..ingredient([Grant { ..contract("C", 0, 50), places: ["FR"] }]),
+    id: "french",
+  }
+
+  shows = [named("p", [held, short]), named("q", [french, short]), named("r", [held])]
+  expect request.to_license(shows).map(use => "{use.ingredient.id}: {use.programs.join(" ")}")
+    == ["short: p q", "french: q"]
+}
+
+test "gaps stop at the ends of the period, and don't depend on what's sold" {
+  licenses = [
+    contract("A", 0, 2),
+    contract("B", 12, 19),
+    contract("C", 20, 24),
+    contract("D", 26, 38),
+  ]
+  gaps = request.gaps(ingredient(licenses, [contract("X", 0, 50)]), french_tv)
+  expect gaps.map(gap => gap.days) == [span(10, 11), span(25, 25), span(39, 39)]
+}

@@ -3,6 +3,7 @@ import time { DayNumber }
 import ./catalog { Catalog }
 import ./causes { Edge, Obstacles, Overlooked }
 import ./comparison { Difference }
+import ./planning { Gap, Request, Use }
 import ./rights { Contract, Ingredient, Market, Program }
 import ./spans { Span }
 import ./wording
@@ -95,6 +96,10 @@ fn by_license(ingredient: Ingredient) -> Map<Text, List<Contract>> {
   ingredient.licenses.group_by(license => license_name(license))
 }
 
+fn license_lines(name: Str, entries: [Contract], market: Market) -> List<Text> {
+  reasons(entries, market).map(reason => "{name} {reason}")
+}
+
 fn unlicensed_lines(ingredient: Ingredient, market: Market) -> List<Text> {
   claim every line in result { wording.is_true_line(line, ingredient, market) }
   claim wording.names_all(result, ingredient)
@@ -108,7 +113,7 @@ fn unlicensed_lines(ingredient: Ingredient, market: Market) -> List<Text> {
       _rest.has(license_name(license)) or any line in lines { wording.is_about(line, license) }
     }
 
-    own = reasons(entries, market).map(reason => "{name} {reason}")
+    own = license_lines(name, entries, market)
     prove every line in own { wording.is_true_line(line, ingredient, market) }
     prove every license in ingredient.licenses {
       if license_name(license) == name { wording.is_about(own[0], license) }
@@ -207,4 +212,34 @@ pub fn outlook(program: Program, cleared: [Span], period: Span) -> Text {
     [days] if days == period => "  cleared throughout\n"
     else => indented(1, cleared.map(days => "cleared everywhere {days}"))
   }
+}
+
+// Gives `check`'s lines for the licenses that bear on the gap, or for all of them if none does.
+fn gap_lines(
+  ingredient: Ingredient,
+  licenses: Map<Text, List<Contract>>,
+  gap: Gap,
+  market: Market,
+) -> List<Text> {
+  var lines = List<Text>()
+  for name, entries in licenses {
+    if entries.any(entry => planning.bears_on(entry, gap, market)) {
+      lines.append(license_lines(name, entries, market))
+    }
+  }
+
+  if lines.is_empty() { unlicensed_lines(ingredient, market) } else { lines }
+}
+
+pub fn to_license(catalog: Catalog, request: Request, use: Use) -> Text {
+  ingredient = use.ingredient.value
+  licenses = by_license(ingredient)
+  "to license: {ingredient.name} ({use.programs.join(", ")})\n" + by_market(catalog, market => {
+    var text = ""
+    for gap in request.gaps(ingredient, market) {
+      text.add("    {gap.days}\n{indented(3, gap_lines(ingredient, licenses, gap, market))}")
+    }
+
+    text
+  })
 }

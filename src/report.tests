@@ -132,3 +132,33 @@ test "with no common day, a license's entries stay together, as they do for chec
     "      license C from Tern Films for a clip runs 1970-01-07 to 1970-01-10",
   ]
 }
+
+// Returns the ids in the lines for French TV's one gap from day 20 to day 29.
+fn bearing(licenses: [Grant]) -> List<Text> {
+  clip = ingredient(licenses)
+  request = Request { markets: [french_tv], period: span(20, 29), buyer: none }
+  [gap] = request.gaps(clip, french_tv) else panic("the licenses leave one gap")
+  gap_lines(clip, by_license(clip), gap, french_tv).map(line => "{line.words().get(1) else ""}")
+}
+
+fn for_britain(id: Str, first: DayNumber, last: DayNumber) -> Grant {
+  Grant { ..contract(id, first, last), places: ["GB"] }
+}
+
+test "the nearest licenses here bear on a gap, in a tie and outside the period too" {
+  before = [contract("earlier", 0, 8), contract("A", 0, 9), contract("B", 9, 9)]
+  after = [contract("later", 41, 50), contract("C", 40, 40)]
+  expect bearing(after[..] + before) == ["C", "A", "B"]
+}
+
+test "a license for elsewhere bears on a gap only if it runs on one of its days" {
+  beside = [for_britain("tied", 0, 9), for_britain("eve", 0, 19), for_britain("morrow", 30, 39)]
+  during = [for_britain("first", 0, 20), for_britain("last", 29, 39)]
+  expect bearing(beside[..] + during + [contract("A", 0, 9)]) == ["first", "last", "A"]
+  expect bearing(beside) == ["tied", "eve", "morrow"]
+}
+
+test "a license that bears on a gap gets the lines for all of its entries" {
+  firsts = [contract("A", 0, 1), contract("B", 2, 3), contract("C", 4, 5)]
+  expect bearing(firsts[..] + [for_britain("A", 25, 25), contract("C", 0, 0)]) == ["A", "C", "C"]
+}

@@ -21,7 +21,7 @@ pub data Grant {
   term: Span,
 }
 
-pub data Ingredient { name: Text, licenses: List<Contract>, exclusives: List<Contract> }
+pub data Ingredient { id: Text, name: Text, licenses: List<Contract>, exclusives: List<Contract> }
 
 // With no ingredients, a program would be cleared everywhere and forever.
 pub data Program {
