@@ -208,6 +208,10 @@ fn plan(file: cli.File, order: Order) -> u8 {
   to_license = request.to_license(loaded.programs)
   for use in to_license { print(report.to_license(loaded, request, use)) }
 
+  to_release = request.to_release(loaded.programs)
+  for release in to_release { print(report.to_release(loaded, request, release)) }
+
+  print(report.plan_summary(ready, loaded.programs.size, to_license.size, to_release.size))
   if ready == loaded.programs.size { 0 } else { 1 }
 }
 

@@ -348,12 +348,20 @@ test "a plan gives the days that are cleared everywhere, and exits with 0 if tha
       streaming in FR, DE
         2027-01-01 to 2027-12-31
           music steam-organ has no license at all
+    to release: exclusive X-105 sold to Nordlicht for program harbor (harbor)
+      streaming in FR, DE
+        2027-04-01 to 2027-09-30
+    0 of 2 programs cleared throughout. 1 ingredient to license and 1 exclusive to release.
+    """
+  for_buyer = """
+    harbor: The Harbor at Night
+      cleared throughout
+    1 of 1 program cleared throughout. 0 ingredients to license and 0 exclusives to release.
     """
   with_tool(() => {
     expect run_command("plan catalog -p fair -p harbor -p fair {request}")
       == printed(expected, exit_code: 1)
-    expect run_command("plan catalog -p harbor --buyer Nordlicht {request}")
-      == printed("harbor: The Harbor at Night\n  cleared throughout")
+    expect run_command("plan catalog -p harbor --buyer Nordlicht {request}") == printed(for_buyer)
   })
 }
 

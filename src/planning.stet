@@ -1,6 +1,6 @@
 // Works out what a run or a sale still needs.
 import ./rights { Contract, Ingredient, Market, Program, terms }
-import ./spans { Span, without }
+import ./spans { Span, gaps, without }
 
 // Where and when some programs are wanted, and by whom.
 pub data Request { markets: List<Market>, period: Span, buyer: Text? }
@@ -61,4 +61,35 @@ pub fn Request.to_license(self, programs: [Program]) -> List<Use> {
   uses_of(programs).values().filter(use => {
     @markets.any(market => not @gaps(use.ingredient.value, market).is_empty())
   })
+}
+
+// The entries of one exclusive, and the ids of the requested programs that it closes.
+pub data Release { entries: List<Contract>, programs: List<Text> } where entries.size > 0
+
+// Returns the days of the period that an exclusive's entries close, whether or not they're
+// licensed.
+pub fn Request.closed(self, entries: [Contract], market: Market) -> List<Span> {
+  without([@period], gaps(terms(entries, market)))
+}
+
+// Finds the exclusives that are in the way, among those on one program or ingredient.
+fn Request.releases(self, exclusives: [Contract], programs: [Text]) -> List<Release> {
+  grouped = @sold_to_others(exclusives).group_by(sold => (sold.id, sold.party)).values()
+  grouped
+    .filter(entries => @markets.any(market => not @closed(entries, market).is_empty()))
+    .map(entries => Release { entries, programs })
+}
+
+pub fn Request.to_release(self, programs: [Program]) -> List<Release> {
+  var found = List<Release>(), unlisted = uses_of(programs)
+  for program in programs {
+    found.append(@releases(program.exclusives, [program.id]))
+    for ingredient in program.ingredients {
+      if unlisted.swap_remove(ingredient.id) is some(use) {
+        found.append(@releases(ingredient.exclusives, use.programs))
+      }
+    }
+  }
+
+  found
 }

@@ -44,6 +44,37 @@ test "gaps stop at the ends of the period, and don't depend on what's sold" {
     contract("C", 20, 24),
     contract("D", 26, 38),
   ]
-  gaps = request.gaps(ingredient(licenses, [contract("X", 0, 50)]), french_tv)
-  expect gaps.map(gap => gap.days) == [span(10, 11), span(25, 25), span(39, 39)]
+  found = request.gaps(ingredient(licenses, [contract("X", 0, 50)]), french_tv)
+  expect found.map(gap => gap.days) == [span(10, 11), span(25, 25), span(39, 39)]
+}
+
+fn released(shows: [Program], buyer: Text? = none) -> List<Text> {
+  Request { ..request, buyer }.to_release(shows).map(release => {
+    "{release.entries[0].id} x{release.entries.size}: {release.programs.join(" ")}"
+  })
+}
+
+test "exclusives are listed once each, a program's own before its ingredients'" {
+  clip = ingredient([], [contract("Z", 10, 10)])
+  shows = [named("p", [clip], [contract("X", 39, 39)]), named("q", [clip], [contract("X", 0, 50)])]
+  expect released(shows) == ["X x1: p", "Z x1: p q", "X x1: q"]
+}
+
+test "an exclusive takes the place of its first entry, even if that one isn't in the way" {
+  sold = [contract("X", 0, 9), contract("Y", 20, 20), contract("X", 30, 30)]
+  expect released([program([ingredient([])], sold)]) == ["X x2: p", "Y x1: p"]
+}
+
+test "an exclusive isn't listed if it's the buyer's, or for other days or markets" {
+  rival = Grant { ..contract("X", 0, 50), party: "Nordlicht" }
+  on_web = Grant { ..contract("W", 0, 50), outlets: ["web"] }
+  sold = [contract("X", 0, 50), rival, on_web, contract("Y", 0, 9), contract("Y", 40, 50)]
+  shows = [program([ingredient([])], sold)]
+  expect released(shows) == ["X x1: p", "X x1: p"]
+  expect released(shows, buyer: "Nordlicht") == ["X x1: p"]
+}
+
+test "an exclusive's entries are joined, and stop at the ends of the period" {
+  entries = fixtures.frozen([contract("X", 30, 50), contract("X", 15, 19), contract("X", 0, 14)])
+  expect request.closed(entries, french_tv) == [span(10, 19), span(30, 39)]
 }

@@ -3,7 +3,7 @@ import time { DayNumber }
 import ./catalog { Catalog }
 import ./causes { Edge, Obstacles, Overlooked }
 import ./comparison { Difference }
-import ./planning { Gap, Request, Use }
+import ./planning { Gap, Release, Request, Use }
 import ./rights { Contract, Ingredient, Market, Program }
 import ./spans { Span }
 import ./wording
@@ -242,4 +242,17 @@ pub fn to_license(catalog: Catalog, request: Request, use: Use) -> Text {
 
     text
   })
+}
+
+pub fn to_release(catalog: Catalog, request: Request, release: Release) -> Text {
+  "to release: {exclusive_name(release.entries[0])} ({release.programs.join(", ")})\n"
+    + by_market(catalog, market => {
+      request.closed(release.entries, market).map(days => "    {days}\n").join("")
+    })
+}
+
+pub fn plan_summary(ready: Size, programs: Size, ingredients: Size, exclusives: Size) -> Text {
+  "{ready.with_commas()} of {programs.with_noun("program", "programs")} cleared throughout. "
+    + "{ingredients.with_noun("ingredient", "ingredients")} to license and "
+    + "{exclusives.with_noun("exclusive", "exclusives")} to release.\n"
 }

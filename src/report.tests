@@ -162,3 +162,7 @@ test "a license that bears on a gap gets the lines for all of its entries" {
   firsts = [contract("A", 0, 1), contract("B", 2, 3), contract("C", 4, 5)]
   expect bearing(firsts[..] + [for_britain("A", 25, 25), contract("C", 0, 0)]) == ["A", "C", "C"]
 }
+
+expect plan_summary(1000, 2000, 3000, 4000)
+  == "1,000 of 2,000 programs cleared throughout. "
+    + "3,000 ingredients to license and 4,000 exclusives to release.\n"
