@@ -241,3 +241,117 @@ for program in programs[:150]:
 
 checks = [seen.pop(f"check exits with {code}") for code in (0, 1)]
 assert len(seen) == 10 and min(seen.values()) > 100 and min(checks) > 10, f"the made-up catalog is too dull: {seen}"
+
+
+def counted(number, noun):
+    return f"{number:,} {noun}{'' if number == 1 else 's'}"
+
+
+def bearing(model, part, gap):
+    """Returns the ingredient with just the licenses that bear on the gap, or as it is if none does."""
+    here = model.in_force(part["licenses"], DAYS)
+    before = [each for each in here if each["through"] != "forever" and each["through"] < gap[0]]
+    after = [each for each in here if each["from"] > gap[-1]]
+    last = [each for each in before if all(each["through"] >= other["through"] for other in before)]
+    first = [each for each in after if all(each["from"] <= other["from"] for other in after)]
+    during = [each for each in part["licenses"] if any(is_running(each, day) for day in gap)]
+    names = {license_name(each, part) for each in last + first + during}
+    kept = [each for each in part["licenses"] if license_name(each, part) in names]
+    seen["a tie"] += len(last) > 1 or len(first) > 1
+    seen["a license that doesn't bear on a gap"] += 0 < len(kept) < len(part["licenses"])
+    seen["none that does"] += len(kept) == 0 < len(part["licenses"])
+    return {**part, "licenses": kept or part["licenses"]}
+
+
+def plan_report(programs, territories, outlets, period, buyer):
+    """Returns the exit code and the lines."""
+    lines, ready = [], 0
+    for program in programs:
+        models = [Model(program, territory, outlet) for territory in territories for outlet in outlets]
+        cleared = list(runs(lambda day: day in period and all(
+            not model.uncovered([day]) and all(sold["party"] == buyer for sold, _ in model.exclusives([day]))
+            for model in models
+        )))
+        lines.append(f"{program['id']}: {program['title']}")
+        if [days for _, days, _ in cleared] == [period]:
+            ready += 1
+            lines.append("  cleared throughout")
+        else:
+            lines += [f"  cleared everywhere {text}" for _, _, text in cleared] or ["  no day is cleared everywhere"]
+            seen["several spans cleared everywhere"] += len(cleared) > 1
+
+    parts, exclusives, users = {}, {}, collections.defaultdict(list)
+    for program in programs:
+        parts.update((subject(part), part) for part in parts_of(program))
+        for name, owner in [(f"program {program['id']}", program)] + [(subject(part), part) for part in parts_of(program)]:
+            users[name].append(program["id"])
+            for sold in owner["exclusives"]:
+                exclusives[sold["id"], sold["party"], name] = [
+                    each for each in owner["exclusives"] if (each["id"], each["party"]) == (sold["id"], sold["party"])
+                ]
+
+    def section(title, name, answer):
+        body = by_market(programs[0], territories, outlets, answer)
+        lines.extend([f"{title} {name} ({', '.join(users[name])})", *body] if body else [])
+        seen["a need that programs share"] += bool(body) and len(users[name]) > 1
+        return bool(body)
+
+    def gaps(model, part):
+        for _, days, text in runs(lambda day: day in period and not model.in_force(part["licenses"], [day])):
+            yield from indented(2, [text]) + indented(3, model.unlicensed([bearing(model, part, days)]))
+
+    def closed(model, entries):
+        seen["an exclusive with several entries in the way"] += len(model.in_force(entries, period)) > 1
+        return indented(2, [text for _, _, text in runs(lambda day: day in period and bool(model.in_force(entries, [day])))])
+
+    to_license = sum(section("to license:", name, lambda model: gaps(model, part)) for name, part in parts.items())
+    to_release = sum(
+        section(f"to release: exclusive {id} sold to {party} for", name, lambda model: closed(model, entries))
+        for (id, party, name), entries in exclusives.items()
+        if party != buyer
+    )
+    return int(ready < len(programs)), lines + [
+        f"{ready:,} of {counted(len(programs), 'program')} cleared throughout. "
+        f"{counted(to_license, 'ingredient')} to license and {counted(to_release, 'exclusive')} to release."
+    ]
+
+
+# Give the exclusives more entries, under a few ids that programs, ingredients and parties all reuse.
+owners = programs + catalog["ingredients"]
+all_sold = [sold for owner in owners for sold in owner["exclusives"]]
+for owner in owners:
+    if owner["exclusives"]:
+        entries = owner["exclusives"] + rng.sample(all_sold, rng.randint(0, 4))
+        owner["exclusives"] = [{**sold, "id": rng.choice(["X-1", "X-2"])} for sold in entries]
+made_up.save(catalog)
+
+seen.clear()
+for size in [0] * 2 + [1] * 40 + [30] * 40:
+    # A request is written as a contract is, so it borrows one's territories and outlets, or is small.
+    small = {"territories": [rng.choice(territories)], "except": [], "outlets": [rng.choice(outlets)]}
+    scope, buyer = rng.choice([rng.choice(all_sold), small]), rng.choice([None, None, "Nordlicht", "nordlicht"])
+    codes = [each for each in territories if not Model(programs[0], each, "all").misses({**scope, "outlets": ["all"]})]
+    means = [each for each in outlets if {"all", each} & set(scope["outlets"])]
+    first = rng.randrange(len(DAYS))
+    period = DAYS[first : first + rng.choice([1, 3, 10, len(DAYS)])]
+
+    # Few programs are cleared on any given day, so favor those that start well.
+    weights = [30 if Model(each, codes[0], means[0]).is_cleared(period[0]) else 1 for each in programs]
+    named = [each["id"] for each in rng.choices(programs, weights, k=size)]
+    wanted = [each for each in programs if each["id"] in named or not named]
+
+    options = [f"--from={period[0]}", f"--through={'forever' if period[-1] == DAYS[-1] else period[-1]}"]
+    options += [f"--program={id}" for id in named] + [f"--buyer={buyer}"] * bool(buyer)
+    for option, field, default in [("-t", "territories", ["world"]), ("--except", "except", []), ("-o", "outlets", ["all"])]:
+        if scope[field] != default or rng.random() < 0.5:
+            options += [word for name in scope[field] for word in (option, name)]
+
+    result = made_up.attempt("plan", *options)
+    exit_code, lines = plan_report(wanted, codes, means, period, buyer)
+    assert (result.returncode, result.stderr) == (exit_code, ""), (options, result.returncode, result.stderr)
+    for number, (printed, expected) in enumerate(itertools.zip_longest(result.stdout.splitlines(), lines), 1):
+        assert printed == expected, (options, number, printed, expected)
+    seen[f"plan exits with {exit_code}"] += 1
+
+plans = [seen.pop(f"plan exits with {code}") for code in (0, 1)]
+assert len(seen) == 8 and min(seen.values()) > 20 and min(plans) > 3, f"the requests are too dull: {seen}"

@@ -15,7 +15,8 @@ showings = [
 verdicts = {made_up.attempt(*showing).returncode: showing for showing in showings}
 assert verdicts.keys() == {0, 1}, verdicts
 
-for command in [["windows"], ["compare"], *verdicts.values()]:
+plan = ["plan", "--from", made_up.date(0), "--through", "forever"]
+for command in [["windows"], ["compare"], plan, *verdicts.values()]:
     with open("/dev/full", "w") as full_disk:
         result = made_up.attempt(*command, stdout=full_disk)
     assert result.returncode == 3, result
