@@ -51,10 +51,25 @@ pub fn Request.gaps(self, ingredient: Ingredient, market: Market) -> List<Gap> {
 }
 
 // The entry runs somewhere during the gap, or is the nearest one to it in this market.
-pub fn bears_on(entry: Contract, gap: Gap, market: Market) -> Bool {
+fn bears_on(entry: Contract, gap: Gap, market: Market) -> Bool {
   (entry.term.first <= gap.days.last and gap.days.first <= entry.term.last)
     or ((entry.term.last + 1 == gap.whole.first or entry.term.first - 1 == gap.whole.last)
       and entry.reaches(market))
+}
+
+// Returns the positions of the gaps that a license with these entries bears on. A long history has
+// as many gaps as licenses, so each entry tries only those that it touches.
+pub fn borne_on(entries: [Contract], found: [Gap], market: Market) -> Set<Int> {
+  var positions = Set<Int>()
+  for entry in entries {
+    start = found.partition_point(gap => gap.whole.last < entry.term.first - 1)
+    end = found.partition_point(gap => gap.whole.first <= entry.term.last + 1)
+    for at in start..end {
+      if bears_on(entry, found[at], market) { positions.add(at) }
+    }
+  }
+
+  positions
 }
 
 pub fn Request.to_license(self, programs: [Program]) -> List<Use> {

@@ -214,30 +214,36 @@ pub fn outlook(program: Program, cleared: [Span], period: Span) -> Text {
   }
 }
 
-// Gives `check`'s lines for the licenses that bear on the gap, or for all of them if none does.
+// Gives each gap `check`'s lines for the licenses that bear on it, or for all of them if none does.
 fn gap_lines(
   ingredient: Ingredient,
   licenses: Map<Text, List<Contract>>,
-  gap: Gap,
+  gaps: [Gap],
   market: Market,
-) -> List<Text> {
-  var lines = List<Text>()
+) -> List<List<Text>> {
+  var lines = List.filled(gaps.size, List<Text>())
   for name, entries in licenses {
-    if entries.any(entry => planning.bears_on(entry, gap, market)) {
-      lines.append(license_lines(name, entries, market))
-    }
+    positions = planning.borne_on(entries, gaps, market)
+    if positions.is_empty() { continue }
+    own = license_lines(name, entries, market)
+    for at in positions { lines[at].extend(own) }
   }
 
-  if lines.is_empty() { unlicensed_lines(ingredient, market) } else { lines }
+  for edit each in lines {
+    if each.is_empty() { each = unlicensed_lines(ingredient, market) }
+  }
+
+  lines
 }
 
 pub fn to_license(catalog: Catalog, request: Request, use: Use) -> Text {
   ingredient = use.ingredient.value
   licenses = by_license(ingredient)
   "to license: {ingredient.name} ({use.programs.join(", ")})\n" + by_market(catalog, market => {
+    gaps = request.gaps(ingredient, market)
     var text = ""
-    for gap in request.gaps(ingredient, market) {
-      text.add("    {gap.days}\n{indented(3, gap_lines(ingredient, licenses, gap, market))}")
+    for at, lines in gap_lines(ingredient, licenses, gaps, market) {
+      text.add("    {gaps[at].days}\n{indented(3, lines)}")
     }
 
     text

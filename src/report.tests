@@ -137,8 +137,9 @@ test "with no common day, a license's entries stay together, as they do for chec
 fn bearing(licenses: [Grant]) -> List<Text> {
   clip = ingredient(licenses)
   request = Request { markets: [french_tv], period: span(20, 29), buyer: none }
-  [gap] = request.gaps(clip, french_tv) else panic("the licenses leave one gap")
-  gap_lines(clip, by_license(clip), gap, french_tv).map(line => "{line.words().get(1) else ""}")
+  [lines] = gap_lines(clip, by_license(clip), request.gaps(clip, french_tv), french_tv)
+    else panic("the licenses leave one gap")
+  lines.map(line => "{line.words().get(1) else ""}")
 }
 
 fn for_britain(id: Str, first: DayNumber, last: DayNumber) -> Grant {

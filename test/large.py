@@ -9,6 +9,15 @@ assert sum(not line.startswith(" ") for line in made_up.run("windows")) == 10_00
 assert " of 10,000 programs changed" in made_up.run("compare")[-1]
 
 
+def plan():
+    result = made_up.attempt("plan", "--from", made_up.date(0), "--through", "forever")
+    assert (result.returncode, result.stderr) == (1, ""), (result.returncode, result.stderr)
+    return result.stdout.splitlines()
+
+
+assert " of 10,000 programs cleared throughout" in plan()[-1]
+
+
 def contract(id, first, last):
     return {
         "id": id,
@@ -37,6 +46,7 @@ save_weekly(licenses, exclusives)
 windows = [f"    {made_up.date(7 * n)} to {made_up.date(7 * n + 5)}" for n in range(WEEKS)]
 assert made_up.run("windows")[2::3] == windows
 assert made_up.run("compare")[-1].endswith(f" {WEEKS:,} windows opened and 0 closed.")
+assert plan()[-1] == f"0 of 1 program cleared throughout. 1 ingredient to license and {WEEKS:,} exclusives to release."
 
 # Only every other one of the days that are sold is licensed, so half of the exclusives are to blame.
 save_weekly([{**sold, "id": f"L-{n}"} for n, sold in enumerate(exclusives[::2])], exclusives)
@@ -44,3 +54,11 @@ assert made_up.run("windows")[2:] == ["    never"] + [
     f"      exclusive {sold['id']} sold to Somebody for program weekly runs {sold['from']} to {sold['through']}"
     for sold in exclusives[::2]
 ]
+
+# Each renewal is a day late, so there are as many gaps as licenses. Each names the two beside it.
+licenses = [contract(f"L-{n}", 7 * n, 7 * n + 5) for n in range(10 * WEEKS)]
+save_weekly(licenses, [])
+runs = [f"      license {each['id']} from Somebody for footage reel runs {each['from']} to {each['through']}" for each in licenses]
+gaps = [f"    {made_up.date(7 * n + 6)} to {made_up.date(7 * n + 6)}" for n in range(len(licenses) - 1)]
+expected = [line for n, gap in enumerate(gaps) for line in (gap, runs[n], runs[n + 1])]
+assert plan()[len(licenses) + 3 : -3] == expected
