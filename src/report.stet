@@ -239,14 +239,22 @@ fn gap_lines(
 pub fn to_license(catalog: Catalog, request: Request, use: Use) -> Text {
   ingredient = use.ingredient.value
   licenses = by_license(ingredient)
-  "to license: {ingredient.name} ({use.programs.join(", ")})\n" + by_market(catalog, market => {
-    gaps = request.gaps(ingredient, market)
-    var text = ""
-    for at, lines in gap_lines(ingredient, licenses, gaps, market) {
-      text.add("    {gaps[at].days}\n{indented(3, lines)}")
-    }
 
-    text
+  // Licenses tell territories apart only by the places that they name, so most answers are the same
+  // as an earlier one, and aren't written again.
+  named = Set.of(ingredient.licenses.flat_map(entry => entry.places + entry.exceptions))
+  var answers = Map<(Text, List<Text>), Text>()
+  "to license: {ingredient.name} ({use.programs.join(", ")})\n" + by_market(catalog, market => {
+    names = ([market.territory.code] + market.territory.regions).filter(name => named.has(name))
+    answers.get_or_insert_by((market.outlet, names), () => {
+      gaps = request.gaps(ingredient, market)
+      var text = ""
+      for at, lines in gap_lines(ingredient, licenses, gaps, market) {
+        text.add("    {gaps[at].days}\n{indented(3, lines)}")
+      }
+
+      text
+    })
   })
 }
 
