@@ -265,27 +265,53 @@ pub fn read(source: [u8]) -> Catalog {
   from_file(decode(source))
 }
 
+// The catalog has all of the file's programs, and just the territories and outlets that are
+// covered.
+pub spec fn is_reading_for(file: CatalogFile, request: ContractEntry, loaded: Catalog) -> Bool {
+  are_covered_territories(file, request, loaded.territories)
+    and (every outlet: Text {
+      loaded.outlets.has(outlet)
+        == (is_among(outlet, file.outlets)
+          and (request.outlets.has("all") or is_among(outlet, request.outlets)))
+    })
+    and loaded.programs.size == file.programs.size
+    and every at, entry in file.programs { is_program(file, entry, loaded.programs[at]) }
+}
+
 // Keeps just the territories and outlets that a request covers. It's written as a contract is, and
 // is refused for the same slips.
 pub fn read_for(source: [u8], request: ContractEntry) -> Catalog {
+  claim if catalog_file.decode(source) returns file {
+    succeeds == (slips.is_sound(file) and slips.is_sound_contract(file, request))
+  }
+
+  claim if succeeds {
+    catalog_file.decode(source) returns file and is_reading_for(file, request, result)
+  }
+
   file = decode(source)
   var loaded = from_file(file)
   if Vocabulary(file, loaded.territories).objection(request) is some(reason) {
     fail Mistake { message: "the request: {reason}" }
   }
 
+  proof covered_territories(file, request, loaded.territories)
   loaded.territories.retain(territory => {
     territory.is_in(request.territories) and not territory.is_in(request.except)
   })
 
   if not request.outlets.has(every_outlet) {
-    loaded.outlets.retain(outlet => request.outlets.has(outlet))
+    loaded.outlets.retain(outlet => request.outlets.any(name => name == outlet))
   }
 
   loaded
 }
 
 pub fn Catalog.markets(self) -> List<Market> {
+  claim every market: Market {
+    result.has(market) == (@territories.has(market.territory) and @outlets.has(market.outlet))
+  }
+
   @outlets.flat_map(outlet => @territories.map(territory => Market { territory, outlet }))
 }
 

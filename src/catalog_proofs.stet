@@ -82,3 +82,32 @@ proof fn index_has_every_place(
     every member in members { is_under(places, name, member) }
   }
 }
+
+// These are just the territories that the request takes in.
+spec fn are_covered_territories(
+  file: CatalogFile,
+  request: ContractEntry,
+  territories: [Territory],
+) -> Bool {
+  (every territory in territories { is_territory(file, territory) }) and every code: Text {
+    (any territory in territories { territory.code == code })
+      == (is_among(code, file.territories)
+        and as_written.takes_in(file, request.territories, code)
+        and not as_written.takes_in(file, request.except, code))
+  }
+}
+
+proof fn covered_territories(file: CatalogFile, request: ContractEntry, territories: [Territory]) {
+  require are_territories(file, territories)
+
+  claim every territory in territories {
+    territory.is_in(request.territories)
+        == as_written.takes_in(file, request.territories, territory.code)
+      and territory.is_in(request.except)
+        == as_written.takes_in(file, request.except, territory.code)
+  }
+
+  claim every code: Text {
+    is_among(code, file.territories) == any territory in territories { territory.code == code }
+  }
+}

@@ -232,7 +232,7 @@ fn run(command: Command) -> u8 {
 
 fn main() -> u8 {
   // No answer that's incomplete, or that rests on a bad catalog, exits as if it were a verdict.
-  claim if load failed _ { result == 2 and print never called }
+  claim if load failed _ or load_for failed _ { result == 2 and print never called }
   claim if io.with_stdout failed _ { result == 3 }
   claim if comparison.old_window failed _ or comparison.differences failed _ { result == 3 }
 

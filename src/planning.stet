@@ -1,25 +1,74 @@
 // Works out what a run or a sale still needs.
-import ./rights { Contract, Ingredient, Market, Program, terms }
-import ./spans { Span, gaps, without }
+import time { DayNumber }
+import ./rights {
+  Contract, Ingredient, Market, Program, any_in_force, in_force, is_licensed, terms,
+}
+import ./spans { Span, are_apart, gaps, has_day, without }
 
 // Where and when some programs are wanted, and by whom.
 pub data Request { markets: List<Market>, period: Span, buyer: Text? }
+
+// Every ingredient is licensed, and any exclusive that's in force is the buyer's own.
+pub spec fn is_cleared_for(buyer: Text?, program: Program, market: Market, day: Int) -> Bool {
+  is_licensed(program, market, day)
+    and not any_rival(buyer, program.exclusives, market, day)
+    and every ingredient in program.ingredients {
+      not any_rival(buyer, ingredient.exclusives, market, day)
+    }
+}
+
+spec fn any_rival(buyer: Text?, exclusives: [Contract], market: Market, day: Int) -> Bool {
+  any sold in exclusives { in_force(sold, market, day) and buyer != sold.party }
+}
 
 // The buyer's own exclusives are no obstacle.
 fn Request.sold_to_others(self, exclusives: [Contract]) -> List<Contract> {
   exclusives.filter(sold => @buyer != sold.party)
 }
 
+fn Request.rival_terms(self, exclusives: [Contract], market: Market) -> List<Span> {
+  claim every day: DayNumber {
+    has_day(result, day) == any_rival(@buyer, exclusives, market, day)
+  }
+
+  terms(@sold_to_others(exclusives), market)
+}
+
+// Returns spans that cover the days that aren't cleared here. They may overlap.
+fn Request.blocked(self, program: Program, market: Market) -> List<Span> {
+  claim every day: DayNumber {
+    has_day(result, day) == not is_cleared_for(@buyer, program, market, day)
+  }
+
+  var found = @rival_terms(program.exclusives, market)
+  for at, ingredient in program.ingredients {
+    invariant every day: DayNumber {
+      has_day(found, day)
+        == (any_rival(@buyer, program.exclusives, market, day)
+          or any done in program.ingredients[..at] {
+            not any_in_force(done.licenses, market, day)
+              or any_rival(@buyer, done.exclusives, market, day)
+          })
+    }
+
+    found.append(ingredient.value.unlicensed(market))
+    found.append(@rival_terms(ingredient.exclusives, market))
+  }
+
+  found
+}
+
 // Returns the days of the period on which the program is cleared in all of the markets.
 pub fn Request.cleared(self, program: Program) -> List<Span> {
-  exclusives = @sold_to_others(program.exclusives)
-    + program.ingredients.flat_map(ingredient => @sold_to_others(ingredient.exclusives))
-  closed = @markets.flat_map(market => {
-    program.ingredients.flat_map(ingredient => ingredient.value.unlicensed(market))
-      + terms(exclusives, market)
-  })
+  claim every day: DayNumber {
+    has_day(result, day)
+      == (@period.has(day)
+        and every market in @markets { is_cleared_for(@buyer, program, market, day) })
+  }
 
-  without([@period], closed)
+  claim are_apart(result)
+
+  without([@period], @markets.flat_map(market => @blocked(program, market)))
 }
 
 // An ingredient, and the ids of the requested programs that use it.
@@ -43,6 +92,11 @@ fn uses_of(programs: [Program]) -> Map<Text, Use> {
 pub data Gap { days: Span, whole: Span }
 
 pub fn Request.gaps(self, ingredient: Ingredient, market: Market) -> List<Gap> {
+  claim every day: DayNumber {
+    (any gap in result { gap.days.has(day) })
+      == (@period.has(day) and not any_in_force(ingredient.licenses, market, day))
+  }
+
   ingredient.unlicensed(market).filter_map(whole => {
     first = max(whole.first, @period.first)
     last = min(whole.last, @period.last)
@@ -84,6 +138,12 @@ pub data Release { entries: List<Contract>, programs: List<Text> } where entries
 // Returns the days of the period that an exclusive's entries close, whether or not they're
 // licensed.
 pub fn Request.closed(self, entries: [Contract], market: Market) -> List<Span> {
+  claim every day: DayNumber {
+    has_day(result, day) == (@period.has(day) and any_in_force(entries, market, day))
+  }
+
+  claim are_apart(result)
+
   without([@period], gaps(terms(entries, market)))
 }
 

@@ -1,5 +1,6 @@
-// The spec's three promises, stated about the windows that the command prints.
+// The owner's promises, stated about the windows and the plans that the command prints.
 import time { DayNumber }
+import ./planning { Request }
 import ./rights { Contract, Ingredient, Market, Program, any_in_force, in_force, is_cleared }
 import ./spans { Span, are_apart, has_day }
 
@@ -55,4 +56,12 @@ pub proof fn exclusives_open_nothing(
   }
 
   claim if has_day(after.windows(market), day) { has_day(before.windows(market), day) }
+}
+
+// Without a buyer, a plan clears a day everywhere just when `check`'s rule does in every market.
+pub proof fn plans_agree_with_check(request: Request, program: Program, day: DayNumber) {
+  require request.buyer is none, request.period.has(day)
+
+  claim has_day(request.cleared(program), day)
+    == every market in request.markets { is_cleared(program, market, day) }
 }

@@ -63,6 +63,8 @@ pub fn without(spans: [Span], removed: [Span]) -> List<Span> {
     has_day(result, day) == (has_day(spans, day) and not has_day(removed, day))
   }
 
+  claim are_apart(result)
+
   gaps(gaps(spans) + removed)
 }
 
