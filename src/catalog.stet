@@ -191,7 +191,9 @@ fn Vocabulary.contracts(self, subject: Str, entries: [ContractEntry]) -> List<Co
 
 fn Vocabulary.ingredient(self, entry: IngredientEntry) -> Ingredient {
   claim succeeds == slips.is_sound_ingredient(@file, entry)
-  claim if succeeds { is_ingredient(@file, entry, result) }
+  claim if succeeds {
+    result.id == entry.id and is_ingredient(@file, entry, result)
+  }
 
   name = "{entry.kind.name} {entry.id}"
   Ingredient {
@@ -207,6 +209,11 @@ fn Vocabulary.program(self, entry: ProgramEntry, known: Map<Text, Frozen<Ingredi
   proved require every source in @file.ingredients { known.has(source.id) }
   claim succeeds == slips.is_sound_program(@file, entry)
   claim if succeeds { is_program(@file, entry, result) }
+  claim if succeeds {
+    every ingredient in result.ingredients {
+      known.get(ingredient.id) is some(same) and same == ingredient
+    }
+  }
 
   name = "program {entry.id}"
   refuse_repeats("{name}: the ingredient", entry.ingredients)
@@ -229,6 +236,7 @@ pub spec fn is_reading(file: CatalogFile, loaded: Catalog) -> Bool {
 pub fn from_file(file: CatalogFile) -> Catalog {
   claim succeeds == slips.is_sound(file)
   claim if succeeds { is_reading(file, result) }
+  claim if succeeds { rights.agree_on_ids(result.programs) }
 
   refuse_repeats("the ingredient", file.ingredients.map(entry => entry.id))
   refuse_repeats("the program", file.programs.map(entry => entry.id))
@@ -288,6 +296,8 @@ pub fn read_for(source: [u8], request: ContractEntry) -> Catalog {
   claim if succeeds {
     catalog_file.decode(source) returns file and is_reading_for(file, request, result)
   }
+
+  claim if succeeds { rights.agree_on_ids(result.programs) }
 
   file = decode(source)
   var loaded = from_file(file)

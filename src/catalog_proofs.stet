@@ -9,7 +9,7 @@ spec fn are_territories(file: CatalogFile, territories: [Territory]) -> Bool {
 
 spec fn are_ingredients(file: CatalogFile, known: Map<Text, Frozen<Ingredient>>) -> Bool {
   every id, ingredient in known {
-    any source in file.ingredients {
+    ingredient.id == id and any source in file.ingredients {
       source.id == id and is_ingredient(file, source, ingredient.value)
     }
   }

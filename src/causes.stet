@@ -10,7 +10,7 @@ fn applies(contract: Contract, market: Market, first: Int, last: Int) -> Bool {
   contract.term.first <= last and first <= contract.term.last and contract.reaches(market)
 }
 
-spec fn is_exclusive_on(program: Program, contract: Contract) -> Bool {
+pub spec fn is_exclusive_on(program: Program, contract: Contract) -> Bool {
   program.exclusives.has(contract)
     or any ingredient in program.ingredients { ingredient.exclusives.has(contract) }
 }

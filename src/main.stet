@@ -106,6 +106,8 @@ fn load(file: cli.File, selection: Selection) -> Catalog {
 }
 
 fn load_for(file: cli.File, order: Order) -> Catalog {
+  claim if succeeds { rights.agree_on_ids(result.programs) }
+
   source = io.read(file.path()) catch e { fail Failure.bad_input("{e}") }
   {
     var loaded = catalog.read_for(source, order.entry())

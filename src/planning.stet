@@ -1,7 +1,8 @@
 // Works out what a run or a sale still needs.
 import time { DayNumber }
+import ./causes { is_exclusive_on }
 import ./rights {
-  Contract, Ingredient, Market, Program, any_in_force, in_force, is_licensed, terms,
+  Contract, Ingredient, Market, Program, agree_on_ids, any_in_force, in_force, is_licensed, terms,
 }
 import ./spans { Span, are_apart, gaps, has_day, without }
 
@@ -74,11 +75,44 @@ pub fn Request.cleared(self, program: Program) -> List<Span> {
 // An ingredient, and the ids of the requested programs that use it.
 pub data Use { ingredient: Frozen<Ingredient>, programs: List<Text> }
 
+pub spec fn is_used(ingredient: Frozen<Ingredient>, programs: [Program]) -> Bool {
+  any program in programs { program.ingredients.has(ingredient) }
+}
+
 // Lists each ingredient under its id, in the order of first use.
 fn uses_of(programs: [Program]) -> Map<Text, Use> {
+  proved require agree_on_ids(programs)
+  claim every id, use in result {
+    use.ingredient.id == id and is_used(use.ingredient, programs)
+  }
+
+  claim every program in programs {
+    every ingredient in program.ingredients {
+      result.get(ingredient.id) is some(use) and use.ingredient == ingredient
+    }
+  }
+
   var found = Map<Text, Use>()
-  for program in programs {
-    for ingredient in program.ingredients {
+  for at, program in programs {
+    invariant every id, use in found {
+      use.ingredient.id == id and is_used(use.ingredient, programs)
+    }
+
+    invariant every done in programs[..at] {
+      every each in done.ingredients { found.has(each.id) }
+    }
+
+    for next, ingredient in program.ingredients {
+      invariant every id, use in found {
+        use.ingredient.id == id and is_used(use.ingredient, programs)
+      }
+
+      invariant every done in programs[..at] {
+        every each in done.ingredients { found.has(each.id) }
+      }
+
+      invariant every each in program.ingredients[..next] { found.has(each.id) }
+
       edit use = found.get_or_insert(ingredient.id, Use { ingredient, programs: [] })
       use.programs.push(program.id)
     }
@@ -126,10 +160,29 @@ pub fn borne_on(entries: [Contract], found: [Gap], market: Market) -> Set<Int> {
   positions
 }
 
+// The ingredient has no license on some day, in some market, that's asked for.
+pub spec fn is_lacking(request: Request, ingredient: Ingredient) -> Bool {
+  any market in request.markets {
+    any day: DayNumber {
+      request.period.has(day) and not any_in_force(ingredient.licenses, market, day)
+    }
+  }
+}
+
+fn Request.lacks(self, ingredient: Ingredient) -> Bool {
+  claim result == is_lacking(self, ingredient)
+
+  @markets.any(market => spans.overlaps(ingredient.unlicensed(market), @period))
+}
+
 pub fn Request.to_license(self, programs: [Program]) -> List<Use> {
-  uses_of(programs).values().filter(use => {
-    @markets.any(market => not @gaps(use.ingredient.value, market).is_empty())
-  })
+  proved require agree_on_ids(programs)
+  claim every ingredient: Frozen<Ingredient> {
+    (any use in result { use.ingredient == ingredient })
+      == (is_used(ingredient, programs) and is_lacking(self, ingredient.value))
+  }
+
+  uses_of(programs).values().filter(use => @lacks(use.ingredient.value))
 }
 
 // The entries of one exclusive, and the ids of the requested programs that it closes.
@@ -147,19 +200,106 @@ pub fn Request.closed(self, entries: [Contract], market: Market) -> List<Span> {
   without([@period], gaps(terms(entries, market)))
 }
 
+// The entry is someone else's, and closes some day, in some market, that's asked for.
+pub spec fn is_in_the_way(request: Request, sold: Contract) -> Bool {
+  request.buyer != sold.party and any market in request.markets {
+    any day: DayNumber { request.period.has(day) and in_force(sold, market, day) }
+  }
+}
+
+// The entries are one party's, under one id, and at least one is in the way.
+pub spec fn is_needed(request: Request, entries: [Contract]) -> Bool {
+  any sold in entries {
+    is_in_the_way(request, sold)
+      and every other in entries { other.id == sold.id and other.party == sold.party }
+  }
+}
+
+pub spec fn is_listed(sold: Contract, releases: [Release]) -> Bool {
+  any release in releases { release.entries.has(sold) }
+}
+
+fn Request.is_blocked_by(self, sold: Contract) -> Bool {
+  claim result == is_in_the_way(self, sold)
+
+  first = max(sold.term.first, @period.first)
+  prove every market in @markets {
+    if sold.reaches(market) and first <= sold.term.last { in_force(sold, market, first) }
+  }
+
+  @buyer != sold.party
+    and first <= min(sold.term.last, @period.last)
+    and @markets.any(market => sold.reaches(market))
+}
+
 // Finds the exclusives that are in the way, among those on one program or ingredient.
 fn Request.releases(self, exclusives: [Contract], programs: [Text]) -> List<Release> {
-  grouped = @sold_to_others(exclusives).group_by(sold => (sold.id, sold.party)).values()
-  grouped
-    .filter(entries => @markets.any(market => not @closed(entries, market).is_empty()))
-    .map(entries => Release { entries, programs })
+  claim every sold in exclusives {
+    if is_in_the_way(self, sold) { is_listed(sold, result) }
+  }
+
+  claim every release in result {
+    is_needed(self, release.entries) and every sold in release.entries { exclusives.has(sold) }
+  }
+
+  grouped = exclusives.group_by(sold => (sold.id, sold.party)).values()
+  needed = grouped.filter(entries => entries.any(sold => @is_blocked_by(sold)))
+  needed.map(entries => Release { entries, programs })
+}
+
+// Each release is needed, and is of an exclusive on one of the programs or its ingredients.
+pub spec fn are_needed(request: Request, releases: [Release], programs: [Program]) -> Bool {
+  every release in releases {
+    is_needed(request, release.entries) and any program in programs {
+      every sold in release.entries { is_exclusive_on(program, sold) }
+    }
+  }
+}
+
+spec fn lists_all(request: Request, releases: [Release], exclusives: [Contract]) -> Bool {
+  every sold in exclusives {
+    if is_in_the_way(request, sold) { is_listed(sold, releases) }
+  }
 }
 
 pub fn Request.to_release(self, programs: [Program]) -> List<Release> {
+  proved require agree_on_ids(programs)
+  claim are_needed(self, result, programs)
+  claim every program in programs {
+    lists_all(self, result, program.exclusives)
+      and every ingredient in program.ingredients { lists_all(self, result, ingredient.exclusives) }
+  }
+
   var found = List<Release>(), unlisted = uses_of(programs)
-  for program in programs {
+  for at, program in programs {
+    invariant are_needed(self, found, programs)
+    invariant every done in programs[..at] {
+      lists_all(self, found, done.exclusives)
+        and every each in done.ingredients { not unlisted.has(each.id) }
+    }
+
+    invariant every any_program in programs {
+      every each in any_program.ingredients {
+        unlisted.has(each.id) or lists_all(self, found, each.exclusives)
+      }
+    }
+
     found.append(@releases(program.exclusives, [program.id]))
-    for ingredient in program.ingredients {
+    for next, ingredient in program.ingredients {
+      invariant are_needed(self, found, programs)
+      invariant lists_all(self, found, program.exclusives)
+      invariant every done in programs[..at] {
+        lists_all(self, found, done.exclusives)
+          and every each in done.ingredients { not unlisted.has(each.id) }
+      }
+
+      invariant every each in program.ingredients[..next] { not unlisted.has(each.id) }
+      invariant every any_program in programs {
+        every each in any_program.ingredients {
+          unlisted.has(each.id) or lists_all(self, found, each.exclusives)
+        }
+      }
+
       if unlisted.swap_remove(ingredient.id) is some(use) {
         found.append(@releases(ingredient.exclusives, use.programs))
       }

@@ -125,3 +125,16 @@ pub fn Program.window_on(self, market: Market, day: DayNumber) -> Span? {
 
   @windows(market).first_where(window => window.has(day))
 }
+
+// Programs that use the same id use the same ingredient.
+pub spec fn agree_on_ids(programs: [Program]) -> Bool {
+  every program in programs {
+    every other in programs {
+      every a in program.ingredients {
+        every b in other.ingredients {
+          if a.id == b.id { a == b }
+        }
+      }
+    }
+  }
+}
