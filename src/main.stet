@@ -106,6 +106,18 @@ fn load(file: cli.File, selection: Selection) -> Catalog {
 }
 
 fn load_for(file: cli.File, order: Order) -> Catalog {
+  claim if succeeds {
+    any io.read(path, _) returned source {
+      path == file.path()
+        and catalog.read_for(source, order.entry()) returns whole
+        and result.territories == whole.territories
+        and result.outlets == whole.outlets
+        and result.programs == whole.programs.filter(
+          program => order.programs.is_empty() or order.programs.has(program.id)
+        )
+    }
+  }
+
   claim if succeeds { rights.agree_on_ids(result.programs) }
 
   source = io.read(file.path()) catch e { fail Failure.bad_input("{e}") }
@@ -196,12 +208,37 @@ fn compare(loaded: Catalog) -> u8 {
   0
 }
 
+spec fn is_met(order: Order, loaded: Catalog) -> Bool {
+  every program in loaded.programs {
+    every day in order.from.day_number()..=order.through.date.day_number() {
+      every territory in loaded.territories {
+        every outlet in loaded.outlets {
+          planning.is_cleared_for(order.buyer, program, Market { territory, outlet }, day)
+        }
+      }
+    }
+  }
+}
+
 fn plan(file: cli.File, order: Order) -> u8 {
+  // The exit code is 0 just if every program is cleared on every day and in every market asked for.
+  claim if succeeds {
+    any load_for(named, asked) returned loaded {
+      named.path() == file.path()
+        and asked == order
+        and result == if is_met(order, loaded) { 0 } else { 1 }
+    }
+  }
+
   loaded = load_for(file, order)
   period = Span { first: order.from.day_number(), last: order.through.date.day_number() }
   request = Request { markets: loaded.markets(), period, buyer: order.buyer }
   var ready = 0
-  for program in loaded.programs {
+  for at, program in loaded.programs {
+    invariant ready <= at
+    invariant (ready == at)
+      == every done in loaded.programs[..at] { planning.is_cleared_throughout(request, done) }
+
     cleared = request.cleared(program)
     if cleared == [period] { ready += 1 }
     print(report.outlook(program, cleared, period))
@@ -221,6 +258,12 @@ fn run(command: Command) -> u8 {
   claim if succeeds and command is :check(file, showing) {
     any check(named, asked) returned verdict {
       named.path() == file.path() and asked == showing and result == verdict
+    }
+  }
+
+  claim if succeeds and command is :plan(file, order) {
+    any plan(named, asked) returned verdict {
+      named.path() == file.path() and asked == order and result == verdict
     }
   }
 

@@ -59,6 +59,12 @@ fn Request.blocked(self, program: Program, market: Market) -> List<Span> {
   found
 }
 
+pub spec fn is_cleared_throughout(request: Request, program: Program) -> Bool {
+  every day in request.period.first..=request.period.last {
+    every market in request.markets { is_cleared_for(request.buyer, program, market, day) }
+  }
+}
+
 // Returns the days of the period on which the program is cleared in all of the markets.
 pub fn Request.cleared(self, program: Program) -> List<Span> {
   claim every day: DayNumber {
@@ -68,8 +74,11 @@ pub fn Request.cleared(self, program: Program) -> List<Span> {
   }
 
   claim are_apart(result)
+  claim (result == [@period]) == is_cleared_throughout(self, program)
 
-  without([@period], @markets.flat_map(market => @blocked(program, market)))
+  found = without([@period], @markets.flat_map(market => @blocked(program, market)))
+  proof spans.one_span(found, @period)
+  found
 }
 
 // An ingredient, and the ids of the requested programs that use it.
@@ -129,6 +138,14 @@ pub fn Request.gaps(self, ingredient: Ingredient, market: Market) -> List<Gap> {
   claim every day: DayNumber {
     (any gap in result { gap.days.has(day) })
       == (@period.has(day) and not any_in_force(ingredient.licenses, market, day))
+  }
+
+  // No gap could be longer within the period.
+  claim every gap in result {
+    (gap.days.first == @period.first
+        or any_in_force(ingredient.licenses, market, gap.days.first - 1))
+      and (gap.days.last == @period.last
+        or any_in_force(ingredient.licenses, market, gap.days.last + 1))
   }
 
   ingredient.unlicensed(market).filter_map(whole => {

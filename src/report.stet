@@ -214,6 +214,12 @@ pub fn outlook(program: Program, cleared: [Span], period: Span) -> Text {
   }
 }
 
+spec fn are_true(groups: [List<Text>], ingredient: Ingredient, market: Market) -> Bool {
+  every lines in groups {
+    every line in lines { wording.is_true_line(line, ingredient, market) }
+  }
+}
+
 // Gives each gap `check`'s lines for the licenses that bear on it, or for all of them if none does.
 fn gap_lines(
   ingredient: Ingredient,
@@ -221,19 +227,26 @@ fn gap_lines(
   gaps: [Gap],
   market: Market,
 ) -> List<List<Text>> {
+  proved require every name, entries in licenses { wording.is_license(name, entries, ingredient) }
+  claim result.size == gaps.size
+  claim are_true(result, ingredient, market)
+
   var lines = List.filled(gaps.size, List<Text>())
   for name, entries in licenses {
+    invariant lines.size == gaps.size and are_true(lines, ingredient, market)
+
     positions = planning.borne_on(entries, gaps, market)
     if positions.is_empty() { continue }
     own = license_lines(name, entries, market)
-    for at in positions { lines[at].extend(own) }
+    prove every line in own { wording.is_true_line(line, ingredient, market) }
+    for at in positions {
+      invariant lines.size == gaps.size and are_true(lines, ingredient, market)
+
+      lines[at].extend(own)
+    }
   }
 
-  for edit each in lines {
-    if each.is_empty() { each = unlicensed_lines(ingredient, market) }
-  }
-
-  lines
+  lines.map(each => if each.is_empty() { unlicensed_lines(ingredient, market) } else { each })
 }
 
 pub fn to_license(catalog: Catalog, request: Request, use: Use) -> Text {

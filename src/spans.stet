@@ -68,6 +68,26 @@ pub fn without(spans: [Span], removed: [Span]) -> List<Span> {
   gaps(gaps(spans) + removed)
 }
 
+// Spans that are apart have only one way to hold just these days.
+pub proof fn one_span(spans: [Span], days: Span) {
+  require are_apart(spans),
+    every day: DayNumber {
+      if has_day(spans, day) { days.has(day) }
+    }
+
+  claim (spans == [days]) == every day in days.first..=days.last { has_day(spans, day) }
+
+  prove every span in spans { has_day(spans, span.first) and has_day(spans, span.last) }
+
+  if every day in days.first..=days.last { has_day(spans, day) } {
+    prove has_day(spans, days.first)
+    prove spans[0].first == days.first
+    prove not has_day(spans, spans[0].last + 1)
+    prove spans[0].last == days.last
+    prove spans.size == 1
+  }
+}
+
 Span is Shown {
   fn text(self) -> Text {
     first = Date.from_day_number(@first)
