@@ -23,16 +23,12 @@ spec fn any_rival(buyer: Text?, exclusives: [Contract], market: Market, day: Int
 }
 
 // The buyer's own exclusives are no obstacle.
-fn Request.sold_to_others(self, exclusives: [Contract]) -> List<Contract> {
-  exclusives.filter(sold => @buyer != sold.party)
-}
-
 fn Request.rival_terms(self, exclusives: [Contract], market: Market) -> List<Span> {
   claim every day: DayNumber {
     has_day(result, day) == any_rival(@buyer, exclusives, market, day)
   }
 
-  terms(@sold_to_others(exclusives), market)
+  terms(exclusives.filter(sold => @buyer != sold.party), market)
 }
 
 // Returns spans that cover the days that aren't cleared here. They may overlap.
@@ -239,13 +235,8 @@ pub spec fn is_listed(sold: Contract, releases: [Release]) -> Bool {
 fn Request.is_blocked_by(self, sold: Contract) -> Bool {
   claim result == is_in_the_way(self, sold)
 
-  first = max(sold.term.first, @period.first)
-  prove every market in @markets {
-    if sold.reaches(market) and first <= sold.term.last { in_force(sold, market, first) }
-  }
-
   @buyer != sold.party
-    and first <= min(sold.term.last, @period.last)
+    and max(sold.term.first, @period.first) <= min(sold.term.last, @period.last)
     and @markets.any(market => sold.reaches(market))
 }
 
@@ -279,6 +270,7 @@ spec fn lists_all(request: Request, releases: [Release], exclusives: [Contract])
   }
 }
 
+// Goes through the programs in `check`'s order. An ingredient's exclusives come at its first use.
 pub fn Request.to_release(self, programs: [Program]) -> List<Release> {
   proved require agree_on_ids(programs)
   claim are_needed(self, result, programs)
@@ -295,8 +287,9 @@ pub fn Request.to_release(self, programs: [Program]) -> List<Release> {
         and every each in done.ingredients { not unlisted.has(each.id) }
     }
 
-    invariant every any_program in programs {
-      every each in any_program.ingredients {
+    // An ingredient leaves the map only when its exclusives are listed.
+    invariant every other in programs {
+      every each in other.ingredients {
         unlisted.has(each.id) or lists_all(self, found, each.exclusives)
       }
     }
@@ -311,8 +304,8 @@ pub fn Request.to_release(self, programs: [Program]) -> List<Release> {
       }
 
       invariant every each in program.ingredients[..next] { not unlisted.has(each.id) }
-      invariant every any_program in programs {
-        every each in any_program.ingredients {
+      invariant every other in programs {
+        every each in other.ingredients {
           unlisted.has(each.id) or lists_all(self, found, each.exclusives)
         }
       }

@@ -77,14 +77,9 @@ pub proof fn one_span(spans: [Span], days: Span) {
 
   claim (spans == [days]) == every day in days.first..=days.last { has_day(spans, day) }
 
-  prove every span in spans { has_day(spans, span.first) and has_day(spans, span.last) }
-
   if every day in days.first..=days.last { has_day(spans, day) } {
-    prove has_day(spans, days.first)
-    prove spans[0].first == days.first
+    // A day is missing after the first span, so that has to be the end of `days`.
     prove not has_day(spans, spans[0].last + 1)
-    prove spans[0].last == days.last
-    prove spans.size == 1
   }
 }
 
