@@ -1,5 +1,11 @@
 # Notes
 
+## Open questions
+
+- Should `plan` give only the entries that bear on a gap, and not all of their license's lines? Today
+  it gives them all, as asked. So one license with 1,000 separate entries has all 1,000 dates listed
+  under each of its 1,000 gaps, which is far more than `windows` prints for it.
+
 ## Rules that must always hold
 
 1. We never show a program on a day when one of its ingredients isn't licensed for that territory
