@@ -230,9 +230,16 @@ fn plan(file: cli.File, order: Order) -> u8 {
     }
   }
 
+  claim if io.with_stdout failed _ { fails Failure.no_answer(_) }
+
   loaded = load_for(file, order)
   period = Span { first: order.from.day_number(), last: order.through.date.day_number() }
   request = Request { markets: loaded.markets(), period, buyer: order.buyer }
+
+  // Settling this before anything is printed keeps the proof short.
+  prove is_met(order, loaded)
+    == every program in loaded.programs { planning.is_cleared_throughout(request, program) }
+
   var ready = 0
   for at, program in loaded.programs {
     invariant ready <= at
