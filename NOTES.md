@@ -2,9 +2,9 @@
 
 ## Open questions
 
-- Should `plan` give only the entries that bear on a gap, and not all of their license's lines? Today
-  it gives them all, as asked. So one license with 1,000 separate entries has all 1,000 dates listed
-  under each of its 1,000 gaps, which is far more than `windows` prints for it.
+- What should stand under a "never" when `windows --from` has left out every window? The ticket
+  doesn't say, but rule 9 needs reasons, and the usual ones would be missing or false there. Today
+  it gives the reasons for the days from that date on, as described below.
 
 ## Rules that must always hold
 
@@ -25,6 +25,7 @@
     hold or didn't ask about.
 12. Without `--buyer`, `plan` calls a day cleared everywhere exactly when `check` clears it in every
     territory and outlet asked for.
+13. From the date of `windows --from` on, a day is in a listed window exactly when `check` clears it.
 
 ## Other rules
 
@@ -57,6 +58,11 @@
   2. "no day has every ingredient licensed", and the dates of each license entry for that territory
      and outlet.
   3. The dates of each exclusive that closes a day on which every ingredient is licensed there.
+- With `--from`, a "never" keeps those reasons if no day, past or future, has every ingredient
+  licensed there. Otherwise the same three are tried on just the days from that date on. So an
+  ingredient whose licenses have all ended is named with each of them, and an exclusive that has
+  ended isn't named. The second then reads "no day from 2027-01-08 on has every ingredient
+  licensed", and leaves out the entries that have ended.
 - The old function sees all of a program's licenses, whatever their territory or outlet, and no
   exclusives. It has no time limit, so `compare` waits if it hangs.
 - If the old check needed several other licenses, the first of them in the catalog is named. If that
