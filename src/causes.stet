@@ -140,57 +140,68 @@ pub fn obstacles(program: Program, market: Market, days: Span) -> Obstacles {
   found
 }
 
-// Why a program is never cleared in some market. The first case that applies is the one given.
+// Why a program is never cleared in some market, counting only the days from some day on. The first
+// case that applies is the one given.
 pub type Impasse =
-  | unlicensed(List<Frozen<Ingredient>>)  // These have no license here on any day.
+  | unlicensed(List<Frozen<Ingredient>>)  // These have no license here on any of the days.
   | no_common_day
-  | sold(List<Contract>)  // Each closes a day on which every ingredient is licensed.
+  | sold(List<Contract>)  // Each closes one of the days on which every ingredient is licensed.
 
-pub spec fn is_ever_licensed(ingredient: Ingredient, market: Market) -> Bool {
-  any day: DayNumber { any_in_force(ingredient.licenses, market, day) }
-}
-
-pub spec fn closes_a_licensed_day(sold: Contract, program: Program, market: Market) -> Bool {
-  is_exclusive_on(program, sold) and any day: DayNumber {
-    is_licensed(program, market, day) and in_force(sold, market, day)
+pub spec fn is_ever_licensed(ingredient: Ingredient, market: Market, from: DayNumber) -> Bool {
+  any day: DayNumber {
+    from <= day and any_in_force(ingredient.licenses, market, day)
   }
 }
 
-fn has_license_for(ingredient: Ingredient, market: Market) -> Bool {
-  claim result == is_ever_licensed(ingredient, market)
-
-  ingredient.licenses.any(license => license.reaches(market))
+pub spec fn has_common_day(program: Program, market: Market, from: DayNumber) -> Bool {
+  any day: DayNumber { from <= day and is_licensed(program, market, day) }
 }
 
-pub fn impasse(program: Program, market: Market) -> Impasse {
+pub spec fn closes_a_licensed_day(
+  sold: Contract,
+  program: Program,
+  market: Market,
+  from: DayNumber,
+) -> Bool {
+  is_exclusive_on(program, sold) and any day: DayNumber {
+    from <= day and is_licensed(program, market, day) and in_force(sold, market, day)
+  }
+}
+
+fn has_license_for(ingredient: Ingredient, market: Market, from: DayNumber) -> Bool {
+  claim result == is_ever_licensed(ingredient, market, from)
+
+  ingredient.licenses.any(license => applies(license, market, from, spans.last_day))
+}
+
+pub fn impasse(program: Program, market: Market, from: DayNumber) -> Impasse {
   claim match result {
     :unlicensed(found) => found.size > 0 and every each: Frozen<Ingredient> {
       found.has(each)
-        == (program.ingredients.has(each) and not is_ever_licensed(each.value, market))
+        == (program.ingredients.has(each) and not is_ever_licensed(each.value, market, from))
     }
-    :no_common_day => (every each in program.ingredients { is_ever_licensed(each.value, market) })
-      and every day: DayNumber { not is_licensed(program, market, day) }
-    :sold(found) => (any day: DayNumber { is_licensed(program, market, day) })
-      and every sold: Contract {
-        found.has(sold) == closes_a_licensed_day(sold, program, market)
-      }
+    :no_common_day => not has_common_day(program, market, from)
+      and every each in program.ingredients { is_ever_licensed(each.value, market, from) }
+    :sold(found) => has_common_day(program, market, from) and every sold: Contract {
+      found.has(sold) == closes_a_licensed_day(sold, program, market, from)
+    }
   }
 
   // No day that's licensed and yet closed is left without an exclusive to take up.
   claim every day: DayNumber {
-    if is_licensed(program, market, day) and not is_cleared(program, market, day) {
+    if from <= day and is_licensed(program, market, day) and not is_cleared(program, market, day) {
       result is :sold(found) and any_in_force(found, market, day)
     }
   }
 
-  unlicensed = program.ingredients.filter(each => not has_license_for(each.value, market))
+  unlicensed = program.ingredients.filter(each => not has_license_for(each.value, market, from))
   if not unlicensed.is_empty() { return :unlicensed(unlicensed) }
 
-  licensed = program.licensed(market)
+  licensed = spans.ending_from(program.licensed(market), from)
   if licensed.is_empty() { return :no_common_day }
 
-  prove is_licensed(program, market, licensed[0].first)
-  exclusives = exclusives_between(program, market, spans.first_day, spans.last_day)
+  prove is_licensed(program, market, licensed[0].last)
+  exclusives = exclusives_between(program, market, from, spans.last_day)
   :sold(exclusives.filter(sold => spans.overlaps(licensed, sold.term)))
 }
 

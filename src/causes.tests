@@ -30,12 +30,13 @@ test "ingredients with no license here are blamed for a never, before dates and 
   early = ingredient([contract("A", 0, 9)])
   late = ingredient([contract("B", 10, 19)])
   show = program([british.value, early, late, bare.value], [contract("X", 0, 19)])
-  expect impasse(show, french_tv) == :unlicensed([british, bare])
+  expect impasse(show, french_tv, spans.first_day) == :unlicensed([british, bare])
 }
 
 test "licenses that miss each other by a day are blamed before exclusives" {
   parts = [ingredient([contract("A", 0, 9)]), ingredient([contract("B", 10, 19)])]
-  expect impasse(program(parts, [contract("X", 0, 19)]), french_tv) == :no_common_day
+  expect impasse(program(parts, [contract("X", 0, 19)]), french_tv, spans.first_day)
+    == :no_common_day
 }
 
 test "an exclusive is blamed only if it closes a day that's licensed here" {
@@ -52,6 +53,23 @@ test "an exclusive is blamed only if it closes a day that's licensed here" {
     ],
   )
 
-  :sold(found) = impasse(show, french_tv) else panic("some days are licensed")
+  :sold(found) = impasse(show, french_tv, spans.first_day) else panic("some days are licensed")
   expect ids(found) == ["first day", "last day", "all"]
+}
+
+test "from a given day, what's to blame changes as each contract ends" {
+  early = ingredient([contract("A", 0, 19), contract("A2", 30, 39)])
+  late = ingredient([contract("B", 0, 29), contract("B2", 40, 49)])
+  show = program([early, late], [contract("X", 5, 9), contract("Y", 10, 50)])
+  expect impasse(show, french_tv, 9) is :sold(both) and ids(both) == ["X", "Y"]
+  expect impasse(show, french_tv, each(10, 19)) is :sold(one) and ids(one) == ["Y"]
+  expect impasse(show, french_tv, each(20, 39)) == :no_common_day
+  expect impasse(show, french_tv, each(40, 49)) == :unlicensed([Frozen.of(early)])
+  expect impasse(show, french_tv, 50) == :unlicensed(show.ingredients)
+}
+
+test "an exclusive that still runs isn't blamed for the licensed days that it closed earlier" {
+  lapsing = ingredient([contract("A", 0, 9), contract("B", 30, 39)])
+  show = program([lapsing], [contract("X", 5, 29), contract("Y", 30, 39)])
+  expect impasse(show, french_tv, 10) is :sold(found) and ids(found) == ["Y"]
 }

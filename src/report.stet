@@ -1,5 +1,5 @@
 // Puts the answers into words.
-import time { DayNumber }
+import time { Date, DayNumber }
 import ./catalog { Catalog }
 import ./causes { Edge, Obstacles, Overlooked }
 import ./comparison { Difference }
@@ -57,7 +57,11 @@ fn market_windows(program: Program, market: Market) -> Text {
     }
   }
 
-  if text.is_empty() { "    never\n" + indented(3, impasse_lines(program, market)) } else { text }
+  if text.is_empty() {
+    "    never\n" + indented(3, impasse_lines(program, market, spans.first_day))
+  } else {
+    text
+  }
 }
 
 pub fn windows(catalog: Catalog, program: Program) -> Text {
@@ -132,29 +136,41 @@ fn obstacle_lines(found: Obstacles, market: Market) -> List<Text> {
     + found.exclusives.map(sold => "{exclusive_name(sold)} runs {sold.term}")
 }
 
-// Gives the dates of each license entry for this market, in the order that `check` would.
-fn running_lines(ingredient: Ingredient, market: Market) -> List<Text> {
+// Gives the dates of each license entry for this market that hasn't ended before `from`, in the
+// order that `check` would.
+fn running_lines(ingredient: Ingredient, market: Market, from: DayNumber) -> List<Text> {
   claim every line: Text {
-    result.has(line) == wording.gives_dates(line, ingredient, market)
+    result.has(line) == wording.gives_dates(line, ingredient, market, from)
   }
 
-  entries =
-    by_license(ingredient).values().flat_map(own => own.filter(entry => entry.reaches(market)))
+  entries = by_license(ingredient).values().flat_map(own => {
+    own.filter(entry => from <= entry.term.last and entry.reaches(market))
+  })
+
   prove every entry: Contract {
-    entries.has(entry) == (ingredient.licenses.has(entry) and entry.reaches(market))
+    entries.has(entry)
+      == (ingredient.licenses.has(entry) and from <= entry.term.last and entry.reaches(market))
   }
 
   entries.map(entry => "{license_name(entry)} runs {entry.term}")
 }
 
-fn impasse_lines(program: Program, market: Market) -> List<Text> {
-  proved require every day: DayNumber { not rights.is_cleared(program, market, day) }
-  claim wording.accounts_for_never(result, program, market)
+fn no_common_day_line(from: DayNumber) -> Text {
+  if from == spans.first_day { return "no day has every ingredient licensed" }
+  "no day from {Date.from_day_number(from)} on has every ingredient licensed"
+}
 
-  match causes.impasse(program, market) {
+fn impasse_lines(program: Program, market: Market, from: DayNumber) -> List<Text> {
+  proved require every day: DayNumber {
+    if from <= day { not rights.is_cleared(program, market, day) }
+  }
+
+  claim wording.accounts_for_never(result, program, market, from)
+
+  match causes.impasse(program, market, from) {
     :unlicensed(unlicensed) => obstacle_lines(Obstacles { unlicensed, exclusives: [] }, market)
-    :no_common_day => ["no day has every ingredient licensed"]
-      + program.ingredients.flat_map(ingredient => running_lines(ingredient.value, market))
+    :no_common_day => [no_common_day_line(from)]
+      + program.ingredients.flat_map(ingredient => running_lines(ingredient.value, market, from))
     :sold(exclusives) => obstacle_lines(Obstacles { unlicensed: [], exclusives }, market)
   }
 }

@@ -133,6 +133,16 @@ test "with no common day, a license's entries stay together, as they do for chec
   ]
 }
 
+test "with no common day left, the words give the date, and entries that ended are left out" {
+  early = ingredient([contract("A", 0, 3), contract("A", 6, 7)])
+  show = program([early, ingredient([contract("B", 0, 4)])])
+  expect impasse_lines(show, french_tv, 4) == [
+    "no day from 1970-01-05 on has every ingredient licensed",
+    "license A from Tern Films for a clip runs 1970-01-07 to 1970-01-08",
+    "license B from Tern Films for a clip runs 1970-01-01 to 1970-01-05",
+  ]
+}
+
 // Returns the ids in the lines for French TV's one gap from day 20 to day 29.
 fn bearing(licenses: [Grant]) -> List<Text> {
   clip = ingredient(licenses)

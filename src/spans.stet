@@ -68,6 +68,11 @@ pub fn without(spans: [Span], removed: [Span]) -> List<Span> {
   gaps(gaps(spans) + removed)
 }
 
+// Leaves out the spans that end before `from`, and keeps the others whole.
+pub fn ending_from(spans: [Span], from: DayNumber) -> List<Span> {
+  spans.filter(span => from <= span.last)
+}
+
 // Spans that are apart have only one way to hold just these days.
 pub proof fn one_span(spans: [Span], days: Span) {
   require are_apart(spans),

@@ -1,10 +1,11 @@
 // What a reason's words tell the person who reads them. The reports' lines are proved against this,
 // so it spells the words out for itself.
-import time { DayNumber }
-import ./causes { Obstacles, closes_a_licensed_day, is_ever_licensed, takes_in }
+import time { Date, DayNumber }
+import ./causes { Obstacles, closes_a_licensed_day, has_common_day, is_ever_licensed, takes_in }
 import ./rights {
   Contract, Ingredient, Market, Program, any_in_force, in_force, is_licensed, lists,
 }
+import ./spans
 
 pub spec fn says_only_for(reason: [u8], names: [Text], ending: [u8]) -> Bool {
   reason == "is only for " + names.join(", ") + ending
@@ -98,43 +99,74 @@ pub spec fn tells_of(lines: [Text], found: Obstacles, market: Market) -> Bool {
     }
 }
 
-// The line gives the dates of one of the ingredient's license entries for this market.
-pub spec fn gives_dates(line: Str, ingredient: Ingredient, market: Market) -> Bool {
+// The line gives the dates of one of the ingredient's license entries for this market, and that
+// hasn't ended before `from`.
+pub spec fn gives_dates(
+  line: Str,
+  ingredient: Ingredient,
+  market: Market,
+  from: DayNumber,
+) -> Bool {
   any entry in ingredient.licenses {
     in_force(entry, market, entry.term.first)
+      and from <= entry.term.last
       and line.bytes == license_name(entry) + " runs {entry.term}".bytes
   }
 }
 
+// With no date, the words are about the whole calendar.
+spec fn says_no_common_day(line: Str, from: DayNumber) -> Bool {
+  if from == spans.first_day { return line == "no day has every ingredient licensed" }
+  line == "no day from {Date.from_day_number(from)} on has every ingredient licensed"
+}
+
 // The lines say truly that no day is licensed, and give all the dates that show it, and no others.
-spec fn shows_no_common_day(lines: [Text], program: Program, market: Market) -> Bool {
-  (every day: DayNumber { not is_licensed(program, market, day) })
-    and (every each in program.ingredients { is_ever_licensed(each.value, market) })
+spec fn shows_no_common_day(
+  lines: [Text],
+  program: Program,
+  market: Market,
+  from: DayNumber,
+) -> Bool {
+  not has_common_day(program, market, from)
+    and (every each in program.ingredients { is_ever_licensed(each.value, market, from) })
     and every line: Text {
       lines.has(line)
-        == (line == "no day has every ingredient licensed"
-          or any each in program.ingredients { gives_dates(line, each.value, market) })
+        == (says_no_common_day(line, from)
+          or any each in program.ingredients { gives_dates(line, each.value, market, from) })
     }
 }
 
 // These are just the obstacles that are to blame, and with no others it would still be "never".
-spec fn close_every_day(found: Obstacles, program: Program, market: Market) -> Bool {
+spec fn close_every_day(
+  found: Obstacles,
+  program: Program,
+  market: Market,
+  from: DayNumber,
+) -> Bool {
   (every each: Frozen<Ingredient> {
     found.unlicensed.has(each)
-      == (program.ingredients.has(each) and not is_ever_licensed(each.value, market))
+      == (program.ingredients.has(each) and not is_ever_licensed(each.value, market, from))
   })
     and (every sold: Contract {
-      found.exclusives.has(sold) == closes_a_licensed_day(sold, program, market)
+      found.exclusives.has(sold) == closes_a_licensed_day(sold, program, market, from)
     })
     and found.unlicensed.size + found.exclusives.size > 0
     and every day: DayNumber {
-      if is_licensed(program, market, day) { any_in_force(found.exclusives, market, day) }
+      if from <= day and is_licensed(program, market, day) {
+        any_in_force(found.exclusives, market, day)
+      }
     }
 }
 
-// The lines name at least one contract or ingredient, and are enough to account for a "never".
-pub spec fn accounts_for_never(lines: [Text], program: Program, market: Market) -> Bool {
-  shows_no_common_day(lines, program, market) or any found: Obstacles {
-    tells_of(lines, found, market) and close_every_day(found, program, market)
+// The lines name at least one contract or ingredient, and are enough to account for a "never" on
+// the days from `from` on.
+pub spec fn accounts_for_never(
+  lines: [Text],
+  program: Program,
+  market: Market,
+  from: DayNumber,
+) -> Bool {
+  shows_no_common_day(lines, program, market, from) or any found: Obstacles {
+    tells_of(lines, found, market) and close_every_day(found, program, market, from)
   }
 }
