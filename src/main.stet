@@ -15,7 +15,8 @@ import ./spans { Span }
 
 // Says where and when an archive's programs may be shown.
 type Command =
-  | windows(catalog: cli.File, Selection)  // list each window, and the contracts at its ends
+  // list each window, and the contracts at its ends
+  | windows(catalog: cli.File, Selection, Cutoff)
   | check(catalog: cli.File, Showing)      // say whether one showing is cleared, and why not
   | compare(catalog: cli.File, Selection)  // show what the old Python check got wrong, and why
   | plan(catalog: cli.File, Order)         // list what a run or a sale still needs
@@ -24,6 +25,10 @@ data Selection {
   programs: List<Text>,     // only this program
   territories: List<Text>,  // only this territory
   outlets: List<Text>,      // only this outlet
+}
+
+data Cutoff {
+  from: Start?,  // leave out the windows that end before this day
 }
 
 data Showing { program: Text, territory: Text, outlet: Text, date: Date }
@@ -50,6 +55,8 @@ Showing is cli.Cli {
 Selection is cli.Cli {
   programs as "-p --program ID", territories as "-t --territory CODE", outlets as "-o --outlet NAME"
 }
+
+Cutoff is cli.Cli { from as "--from YYYY-MM-DD" }
 
 Order is cli.Cli {
   programs as "-p --program ID",
@@ -136,8 +143,9 @@ fn print(text: Str) {
   }
 }
 
-fn list_windows(loaded: Catalog) -> u8 {
-  for program in loaded.programs { print(report.windows(loaded, program)) }
+fn list_windows(loaded: Catalog, cutoff: Cutoff) -> u8 {
+  from = cutoff.from?.day_number() else spans.first_day
+  for program in loaded.programs { print(report.windows(loaded, program, from)) }
   0
 }
 
@@ -275,7 +283,7 @@ fn run(command: Command) -> u8 {
   }
 
   match command {
-    :windows(file, selection) => list_windows(load(file, selection))
+    :windows(file, selection, cutoff) => list_windows(load(file, selection), cutoff)
     :check(file, showing) => check(file, showing)
     :compare(file, selection) => compare(load(file, selection))
     :plan(file, order) => plan(file, order)

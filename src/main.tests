@@ -648,3 +648,168 @@ test "a gap names the nearest licenses, or else all of them" with scenarios {
     expect run_command("plan catalog -t FR -t US -o web {dates}") == printed(expected, exit_code: 1)
   })
 }
+
+const with_a_past = """
+  \{"territories": ["GB", "FR", "DE"], "regions": \{"EU": ["FR", "DE"]},
+   "outlets": ["broadcast", "streaming"],
+   "ingredients": [
+    \{"id": "harbor-reels", "kind": "footage", "licenses": [
+      \{"id": "L-1", "party": "Tern Films", "from": "2025-01-01", "through": "2032-12-31",
+       "territories": ["world"], "outlets": ["all"]}]},
+    \{"id": "tide-song", "kind": "music", "licenses": [
+      \{"id": "L-2", "party": "Gull Music", "from": "2026-01-01", "through": "2027-12-31",
+       "territories": ["world"], "outlets": ["all"]},
+      \{"id": "L-3", "party": "Gull Music", "from": "2028-01-01", "through": "2030-12-31",
+       "territories": ["world"], "outlets": ["all"]}]},
+    \{"id": "fair-reels", "kind": "footage", "licenses": [
+      \{"id": "L-4", "party": "County Film Unit", "from": "1998-01-01", "through": "2002-12-31",
+       "territories": ["GB"], "outlets": ["all"]},
+      \{"id": "L-5", "party": "County Film Unit", "from": "2010-01-01", "through": "2012-12-31",
+       "territories": ["FR"], "outlets": ["all"]},
+      \{"id": "L-6", "party": "County Film Unit", "from": "2020-01-01", "through": "forever",
+       "territories": ["world"], "outlets": ["all"]}]},
+    \{"id": "last-waltz", "kind": "music", "licenses": [
+      \{"id": "L-7", "party": "Editions Merle", "from": "2026-07-01", "through": "2030-06-30",
+       "territories": ["world"], "except": ["EU"], "outlets": ["all"]}]}],
+   "programs": [
+    \{"id": "harbor", "title": "The Harbor at Night", "ingredients": ["harbor-reels", "tide-song"],
+     "exclusives": [
+      \{"id": "X-1", "party": "Nordlicht", "from": "2027-04-01", "through": "2027-09-30",
+       "territories": ["EU"], "outlets": ["streaming"]}]},
+    \{"id": "fair", "title": "The County Fair", "ingredients": ["fair-reels"]},
+    \{"id": "ballroom", "title": "Saturday at the Palais",
+     "ingredients": ["harbor-reels", "last-waltz"]}]}
+  """
+
+test "a window is kept whole through its last day, and left out after it" with scenarios {
+  on_last_day = """
+    harbor: The Harbor at Night
+      streaming in FR
+        2026-01-01 to 2027-03-31
+          opens with license L-2 from Gull Music for music tide-song
+          closes before exclusive X-1 sold to Nordlicht for program harbor
+        2027-10-01 to 2030-12-31
+          opens after exclusive X-1 sold to Nordlicht for program harbor
+          closes with license L-3 from Gull Music for music tide-song
+    """
+  a_day_later = """
+    harbor: The Harbor at Night
+      streaming in FR
+        2027-10-01 to 2030-12-31
+          opens after exclusive X-1 sold to Nordlicht for program harbor
+          closes with license L-3 from Gull Music for music tide-song
+    """
+  command = "windows catalog -p harbor -t FR -o streaming"
+  with_catalog(with_a_past, () => {
+    expect run_command("{command} --from 2027-03-31") == printed(on_last_day)
+    expect run_command("{command} --from 2027-04-01") == printed(a_day_later)
+  })
+}
+
+test "territories that differ only in what's left out share a heading" with scenarios {
+  from_2012 = """
+    fair: The County Fair
+      broadcast in GB, DE
+        2020-01-01 onward
+          opens with license L-6 from County Film Unit for footage fair-reels
+      broadcast in FR
+        2010-01-01 to 2012-12-31
+          opens with license L-5 from County Film Unit for footage fair-reels
+          closes with license L-5 from County Film Unit for footage fair-reels
+        2020-01-01 onward
+          opens with license L-6 from County Film Unit for footage fair-reels
+    """
+  from_the_last_day = """
+    fair: The County Fair
+      streaming in GB, DE
+        2020-01-01 onward
+          opens with license L-6 from County Film Unit for footage fair-reels
+    """
+  with_catalog(with_a_past, () => {
+    expect run_command("windows catalog -p fair -o broadcast --from 2012-12-31")
+      == printed(from_2012)
+    expect run_command("windows catalog -p fair -t GB -t DE -o streaming --from 9999-12-31")
+      == printed(from_the_last_day)
+  })
+}
+
+test "every program, territory and outlet has an answer from a date" with scenarios {
+  expected = """
+    harbor: The Harbor at Night
+      broadcast in GB, FR, DE
+        2026-01-01 to 2030-12-31
+          opens with license L-2 from Gull Music for music tide-song
+          closes with license L-3 from Gull Music for music tide-song
+      streaming in GB
+        2026-01-01 to 2030-12-31
+          opens with license L-2 from Gull Music for music tide-song
+          closes with license L-3 from Gull Music for music tide-song
+      streaming in FR, DE
+        2027-10-01 to 2030-12-31
+          opens after exclusive X-1 sold to Nordlicht for program harbor
+          closes with license L-3 from Gull Music for music tide-song
+    fair: The County Fair
+      broadcast in GB, FR, DE
+        2020-01-01 onward
+          opens with license L-6 from County Film Unit for footage fair-reels
+      streaming in GB, FR, DE
+        2020-01-01 onward
+          opens with license L-6 from County Film Unit for footage fair-reels
+    ballroom: Saturday at the Palais
+      broadcast in GB
+        2026-07-01 to 2030-06-30
+          opens with license L-7 from Editions Merle for music last-waltz
+          closes with license L-7 from Editions Merle for music last-waltz
+      broadcast in FR, DE
+        never
+          license L-7 from Editions Merle for music last-waltz excepts EU
+      streaming in GB
+        2026-07-01 to 2030-06-30
+          opens with license L-7 from Editions Merle for music last-waltz
+          closes with license L-7 from Editions Merle for music last-waltz
+      streaming in FR, DE
+        never
+          license L-7 from Editions Merle for music last-waltz excepts EU
+    """
+  with_catalog(with_a_past, () => {
+    expect run_command("windows catalog --from 2029-01-08") == printed(expected)
+  })
+}
+
+test "a never whose windows have all closed says why, and one that had none keeps its reasons"
+    with scenarios {
+  expected = """
+    ballroom: Saturday at the Palais
+      broadcast in GB
+        never
+          license L-1 from Tern Films for footage harbor-reels runs 2025-01-01 to 2032-12-31
+          license L-7 from Editions Merle for music last-waltz runs 2026-07-01 to 2030-06-30
+      broadcast in FR, DE
+        never
+          license L-7 from Editions Merle for music last-waltz excepts EU
+    """
+  with_catalog(with_a_past, () => {
+    expect run_command("windows catalog -p ballroom -o broadcast --from 2033-01-01")
+      == printed(expected)
+  })
+}
+
+test "only windows takes a date to start from, and only one that makes sense" with scenarios {
+  with_catalog(with_a_past, () => {
+    for date in ["2027-02-29", "forever"] {
+      expect run_command("windows catalog --from {date}")
+        == refused("--from must be a date, such as 2026-01-02 (see --help)")
+    }
+
+    expect run_command("windows catalog --from 0000-12-31")
+      == refused("--from: must be in the year 1 or later (see --help)")
+    expect run_command("windows catalog --from 2027-01-08 --from 2027-01-08")
+      == refused("--from was given twice (see --help)")
+    for command in ["compare catalog", "check catalog -p fair -t GB -o broadcast -d 2027-01-08"] {
+      expect run_command("{command} --from 2027-01-08")
+        == refused("unknown option --from (see --help)")
+    }
+
+    expect run_command("windows --help").stdout.contains("--from YYYY-MM-DD")
+  })
+}

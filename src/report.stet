@@ -47,9 +47,20 @@ fn edge_text(edge: Edge, of_license: Str, of_exclusive: Str) -> Text {
     + indented(3, edge.exclusives.map(sold => "{of_exclusive} {exclusive_name(sold)}"))
 }
 
-fn market_windows(program: Program, market: Market) -> Text {
+// Where no day has ever had every ingredient licensed, the reasons don't depend on `from`.
+fn never_lines(program: Program, market: Market, from: DayNumber) -> List<Text> {
+  is_dated = from > spans.first_day and not program.licensed(market).is_empty()
+  impasse_lines(program, market, if is_dated { from } else { spans.first_day })
+}
+
+fn market_windows(program: Program, market: Market, from: DayNumber) -> Text {
+  listed = program.windows_from(market, from)
+  if listed.is_empty() {
+    return "    never\n" + indented(3, never_lines(program, market, from))
+  }
+
   var text = ""
-  for window in program.windows(market) {
+  for window in listed {
     text.add("    {window}\n")
     text.add(edge_text(causes.opening(program, market, window), "opens with", "opens after"))
     if window.last < spans.last_day {
@@ -57,15 +68,11 @@ fn market_windows(program: Program, market: Market) -> Text {
     }
   }
 
-  if text.is_empty() {
-    "    never\n" + indented(3, impasse_lines(program, market, spans.first_day))
-  } else {
-    text
-  }
+  text
 }
 
-pub fn windows(catalog: Catalog, program: Program) -> Text {
-  heading(program) + by_market(catalog, market => market_windows(program, market))
+pub fn windows(catalog: Catalog, program: Program, from: DayNumber) -> Text {
+  heading(program) + by_market(catalog, market => market_windows(program, market, from))
 }
 
 fn only_for(names: [Text]) -> Text {

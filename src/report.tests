@@ -123,7 +123,7 @@ test "with no common day, a license's entries stay together, as they do for chec
   british = Grant { ..contract("A", 0, 9), places: ["GB"] }
   early = [contract("B", 0, 1), contract("A", 2, 3), contract("B", 4, 5), contract("A", 2, 3)]
   show = program([ingredient([british] + early), ingredient([contract("C", 6, 9)])])
-  expect market_windows(show, french_tv).lines() == [
+  expect market_windows(show, french_tv, spans.first_day).lines() == [
     "    never",
     "      no day has every ingredient licensed",
     "      license A from Tern Films for a clip runs 1970-01-03 to 1970-01-04",
