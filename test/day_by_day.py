@@ -103,26 +103,35 @@ class Model:
             for license in self.in_force(part["licenses"], [inside])
         ] + [f"{of_exclusive} {name}" for _, name in self.exclusives([outside])]
 
-    def windows(self):
-        lines, windows = [], list(runs(self.is_cleared))
+    def windows(self, start=None):
+        lines = []
+        windows = [window for window in runs(self.is_cleared) if not start or window[1][-1] >= start]
         seen["several windows"] += len(windows) > 1
         for _, days, text in windows:
             ends = self.edge(days[0], -1, "opens with", "opens after")
             if days[-1] != DAYS[-1]:
                 ends += self.edge(days[-1], 1, "closes with", "closes before")
             lines += indented(2, [text]) + indented(3, ends)
-        return lines or indented(2, ["never"]) + indented(3, self.never())
+        return lines or indented(2, ["never"]) + indented(3, self.never(start))
 
-    def never(self):
-        if unlicensed := [part for part in self.parts if not self.in_force(part["licenses"], DAYS)]:
-            seen["never, for want of a license"] += 1
+    def never(self, start):
+        is_dated = start and any(not self.uncovered([day]) for day in DAYS)
+        days = DAYS[DAYS.index(start) :] if is_dated else DAYS
+        case = "never again" if is_dated else "never"
+        if unlicensed := [part for part in self.parts if not self.in_force(part["licenses"], days)]:
+            seen[f"{case}, for want of a license"] += 1
             return self.unlicensed(unlicensed)
-        if licensed_days := [day for day in DAYS if not self.uncovered([day])]:
-            seen["never, for what's sold"] += 1
+        if licensed_days := [day for day in days if not self.uncovered([day])]:
+            seen[f"{case}, for what's sold"] += 1
             return self.sold(licensed_days)
-        seen["never, for want of a common day"] += 1
-        runs_lines = [line for line in self.unlicensed(self.parts) if " runs " in line]
-        return ["no day has every ingredient licensed", *runs_lines]
+        seen[f"{case}, for want of a common day"] += 1
+        running = {
+            f"{license_name(license, part)} runs {term(license)}"
+            for part in self.parts
+            for license in self.in_force(part["licenses"], days)
+        }
+        runs_lines = [line for line in self.unlicensed(self.parts) if line in running]
+        return [f"no day {f'from {start} on ' if is_dated else ''}has every ingredient licensed", *runs_lines]
 
     def shortfalls(self, entries):
         """Says why one contract, with all of these entries, isn't enough."""
@@ -195,10 +204,10 @@ def by_market(program, territories, outlets, answer):
     return lines
 
 
-def windows_report(programs, territories, outlets):
+def windows_report(programs, territories, outlets, start=None):
     for program in programs:
         yield f"{program['id']}: {program['title']}"
-        yield from by_market(program, territories, outlets, Model.windows)
+        yield from by_market(program, territories, outlets, lambda model: model.windows(start))
 
 
 def comparison_report(programs, territories, outlets):
@@ -217,11 +226,14 @@ def comparison_report(programs, territories, outlets):
     )
 
 
+def expect_report(command, options, report):
+    for number, (printed, expected) in enumerate(itertools.zip_longest(made_up.run(command, *options), report), 1):
+        assert printed == expected, (command, options, number, printed, expected)
+
+
 def expect_reports(options, *selection):
-    for command, report in [("windows", windows_report), ("compare", comparison_report)]:
-        lines = itertools.zip_longest(made_up.run(command, *options), report(*selection))
-        for number, (printed, expected) in enumerate(lines, 1):
-            assert printed == expected, (command, options, number, printed, expected)
+    expect_report("windows", options, windows_report(*selection))
+    expect_report("compare", options, comparison_report(*selection))
 
 
 made_up.save(catalog)
@@ -241,6 +253,25 @@ for program in programs[:150]:
 
 checks = [seen.pop(f"check exits with {code}") for code in (0, 1)]
 assert len(seen) == 10 and min(seen.values()) > 100 and min(checks) > 10, f"the made-up catalog is too dull: {seen}"
+
+assert made_up.run("windows", "--from", "0001-01-01") == made_up.run("windows")
+
+
+def lapses(program):
+    model = Model(program, "T1", "broadcast")
+    return any(not model.uncovered([day]) for day in DAYS) and any(
+        len(list(runs(lambda day: bool(model.in_force(part["licenses"], [day]))))) > 1 for part in model.parts
+    )
+
+
+# Start from every day in turn. Few programs have a gap between two licenses, so take all that do.
+sample = [each for at, each in enumerate(programs) if at % 15 == 0 or lapses(each)]
+options = [f"--program={each['id']}" for each in sample] + "-t T1 -t T2 -o broadcast".split()
+seen.clear()
+for start in DAYS:
+    expect_report("windows", [*options, "--from", start], windows_report(sample, ["T1", "T2"], ["broadcast"], start))
+never_again = [count for case, count in seen.items() if case.startswith("never again")]
+assert len(never_again) == 3 and min(never_again) > 50, f"the dates are too dull: {seen}"
 
 
 def counted(number, noun):
