@@ -59,10 +59,13 @@
      and outlet.
   3. The dates of each exclusive that closes a day on which every ingredient is licensed there.
 - With `--from`, a "never" keeps those reasons if no day, past or future, has every ingredient
-  licensed there. Otherwise the same three are tried on just the days from that date on. So an
-  ingredient whose licenses have all ended is named with each of them, and an exclusive that has
-  ended isn't named. The second then reads "no day from 2027-01-08 on has every ingredient
-  licensed", and leaves out the entries that have ended.
+  licensed there. Otherwise the same three are tried on just the days from that date on. Contracts that
+  have ended are then left out, except as in the first, and the order is the catalog's, of what's left.
+  1. An ingredient that has no license there any more gets the dates of the entry that ended last
+     there, or of all that tie. Any other license of its that hasn't ended, for whatever territory or
+     outlet, gets its lines from `check`.
+  2. The words are "no day from 2027-01-08 on has every ingredient licensed".
+  3. An exclusive has to close a licensed day from that date on.
 - The old function sees all of a program's licenses, whatever their territory or outlet, and no
   exclusives. It has no time limit, so `compare` waits if it hangs.
 - If the old check needed several other licenses, the first of them in the catalog is named. If that

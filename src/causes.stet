@@ -205,6 +205,28 @@ pub fn impasse(program: Program, market: Market, from: DayNumber) -> Impasse {
   :sold(exclusives.filter(sold => spans.overlaps(licensed, sold.term)))
 }
 
+// Keeps just the entries that explain why the ingredient has no license here from `from` on: those
+// that ended last here, and all of any other license that hasn't ended everywhere.
+pub fn without_past(
+  ingredient: Frozen<Ingredient>,
+  market: Market,
+  from: DayNumber,
+) -> Frozen<Ingredient> {
+  end = rights.terms(ingredient.licenses, market).map(term => term.last).max()
+    else return ingredient
+  latest = ingredient.licenses.filter(entry => entry.term.last == end and entry.reaches(market))
+  others = Set.of(ingredient.licenses.filter(entry => from <= entry.term.last).map(license_key))
+    .difference(Set.of(latest.map(license_key)))
+  licenses = ingredient.licenses.filter(entry => {
+    (entry.term.last == end and entry.reaches(market))
+      or (not others.is_empty() and others.has(license_key(entry)))
+  })
+
+  Frozen.of(Ingredient { ..ingredient.value, licenses })
+}
+
+fn license_key(entry: Contract) -> (Text, Text) { (entry.id, entry.party) }
+
 // Why a contract leaves its ingredient uncovered in some market.
 pub type Shortfall =
   | other_territories(List<Text>)  // The places that it does grant.

@@ -47,16 +47,16 @@ fn edge_text(edge: Edge, of_license: Str, of_exclusive: Str) -> Text {
     + indented(3, edge.exclusives.map(sold => "{of_exclusive} {exclusive_name(sold)}"))
 }
 
-// Where no day has ever had every ingredient licensed, the reasons don't depend on `from`.
-fn never_lines(program: Program, market: Market, from: DayNumber) -> List<Text> {
-  is_dated = from > spans.first_day and not program.licensed(market).is_empty()
-  impasse_lines(program, market, if is_dated { from } else { spans.first_day })
-}
-
 fn market_windows(program: Program, market: Market, from: DayNumber) -> Text {
-  listed = program.windows_from(market, from)
+  every_window = program.windows(market)
+  listed = spans.ending_from(every_window, from)
   if listed.is_empty() {
-    return "    never\n" + indented(3, never_lines(program, market, from))
+    // Where no day has ever had every ingredient licensed, the reasons don't depend on `from`. Any
+    // window shows that some day has, which saves working the licensed days out.
+    is_dated = from > spans.first_day
+      and not (every_window.is_empty() and program.licensed(market).is_empty())
+    lines = impasse_lines(program, market, if is_dated { from } else { spans.first_day })
+    return "    never\n" + indented(3, lines)
   }
 
   var text = ""
@@ -150,9 +150,11 @@ fn running_lines(ingredient: Ingredient, market: Market, from: DayNumber) -> Lis
     result.has(line) == wording.gives_dates(line, ingredient, market, from)
   }
 
-  entries = by_license(ingredient).values().flat_map(own => {
-    own.filter(entry => from <= entry.term.last and entry.reaches(market))
-  })
+  current = ingredient.licenses.filter(entry => from <= entry.term.last)
+  entries = current
+    .group_by(entry => license_name(entry))
+    .values()
+    .flat_map(own => { own.filter(entry => entry.reaches(market)) })
 
   prove every entry: Contract {
     entries.has(entry)
@@ -175,7 +177,10 @@ fn impasse_lines(program: Program, market: Market, from: DayNumber) -> List<Text
   claim wording.accounts_for_never(result, program, market, from)
 
   match causes.impasse(program, market, from) {
-    :unlicensed(unlicensed) => obstacle_lines(Obstacles { unlicensed, exclusives: [] }, market)
+    :unlicensed(found) => {
+      unlicensed = found.map(each => causes.without_past(each, market, from))
+      obstacle_lines(Obstacles { unlicensed, exclusives: [] }, market)
+    }
     :no_common_day => [no_common_day_line(from)]
       + program.ingredients.flat_map(ingredient => running_lines(ingredient.value, market, from))
     :sold(exclusives) => obstacle_lines(Obstacles { unlicensed: [], exclusives }, market)

@@ -143,6 +143,19 @@ test "with no common day left, the words give the date, and entries that ended a
   ]
 }
 
+test "a lapsed ingredient gets the entries that ended last here, and the licenses that still run" {
+  ended = [contract("old", 0, 8), contract("A", 0, 1), contract("A", 2, 9), contract("tie", 9, 9)]
+  elsewhere = [for_britain("eve", 0, 19), for_britain("B", 0, 20), for_britain("A", 0, 30)]
+  moved = [contract("C", 0, 0), for_britain("C", 25, 30)]
+  show = program([ingredient(ended[..] + elsewhere + moved)])
+  expect impasse_lines(show, french_tv, 20) == [
+    "license A from Tern Films for a clip runs 1970-01-03 to 1970-01-10",
+    "license tie from Tern Films for a clip runs 1970-01-10 to 1970-01-10",
+    "license B from Tern Films for a clip is only for GB",
+    "license C from Tern Films for a clip runs 1970-01-01 to 1970-01-01",
+  ]
+}
+
 // Returns the ids in the lines for French TV's one gap from day 20 to day 29.
 fn bearing(licenses: [Grant]) -> List<Text> {
   clip = ingredient(licenses)

@@ -119,11 +119,6 @@ pub fn Program.windows(self, market: Market) -> List<Span> {
   gaps(blocked)
 }
 
-// Returns the windows that don't end before `from`. The first of them may begin before it.
-pub fn Program.windows_from(self, market: Market, from: DayNumber) -> List<Span> {
-  spans.ending_from(@windows(market), from)
-}
-
 // Returns the window that includes this day, or none if the program may not be shown then.
 pub fn Program.window_on(self, market: Market, day: DayNumber) -> Span? {
   claim (result is not none) == is_cleared(self, market, day)

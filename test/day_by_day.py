@@ -4,6 +4,7 @@
 This covers what the proofs don't: decoding the JSON, calling Python, and the reports' words.
 """
 import collections
+import functools
 import itertools
 import random
 
@@ -18,12 +19,17 @@ ingredients = {each["id"]: each for each in catalog["ingredients"]}
 seen = collections.Counter()  # How often each of the harder cases came up.
 
 
+@functools.cache
 def takes_in(place, territory):
     return place in ("world", territory) or territory in catalog["regions"].get(place, [])
 
 
 def is_running(contract, day):
     return contract["from"] <= day and (contract["through"] == "forever" or day <= contract["through"])
+
+
+def running_on(contracts, days):
+    return [each for each in contracts if any(is_running(each, day) for day in days)]
 
 
 def runs(label):
@@ -79,7 +85,7 @@ class Model:
         return None
 
     def in_force(self, contracts, days):
-        return [each for each in contracts if not self.misses(each) and any(is_running(each, day) for day in days)]
+        return [each for each in running_on(contracts, days) if not self.misses(each)]
 
     def uncovered(self, days):
         return [part for part in self.parts if not all(self.in_force(part["licenses"], [day]) for day in days)]
@@ -120,18 +126,23 @@ class Model:
         case = "never again" if is_dated else "never"
         if unlicensed := [part for part in self.parts if not self.in_force(part["licenses"], days)]:
             seen[f"{case}, for want of a license"] += 1
-            return self.unlicensed(unlicensed)
+            return self.unlicensed([self.without_past(part, days) for part in unlicensed])
         if licensed_days := [day for day in days if not self.uncovered([day])]:
             seen[f"{case}, for what's sold"] += 1
             return self.sold(licensed_days)
         seen[f"{case}, for want of a common day"] += 1
-        running = {
-            f"{license_name(license, part)} runs {term(license)}"
-            for part in self.parts
-            for license in self.in_force(part["licenses"], days)
-        }
-        runs_lines = [line for line in self.unlicensed(self.parts) if line in running]
+        current = [{**part, "licenses": running_on(part["licenses"], days)} for part in self.parts]
+        runs_lines = [line for line in self.unlicensed(current) if " runs " in line]
         return [f"no day {f'from {start} on ' if is_dated else ''}has every ingredient licensed", *runs_lines]
+
+    def without_past(self, part, days):
+        """Returns the ingredient with the entries that ended last here, and the other licenses that still run."""
+        here = self.in_force(part["licenses"], DAYS)
+        last = [each for each in here if all(each["through"] >= other["through"] for other in here)]
+        others = {license_name(each, part) for each in running_on(part["licenses"], days)}
+        others -= {license_name(each, part) for each in last}
+        kept = [each for each in part["licenses"] if each in last or license_name(each, part) in others]
+        return {**part, "licenses": kept}
 
     def shortfalls(self, entries):
         """Says why one contract, with all of these entries, isn't enough."""

@@ -6,6 +6,7 @@ import made_up
 
 made_up.save(made_up.catalog(random.Random(2), programs=10_000, territories=30, days=7000))
 assert sum(not line.startswith(" ") for line in made_up.run("windows")) == 10_000
+assert sum(not line.startswith(" ") for line in made_up.run("windows", "--from", made_up.date(6000))) == 10_000
 assert " of 10,000 programs changed" in made_up.run("compare")[-1]
 
 
@@ -45,6 +46,13 @@ exclusives = [contract(f"X-{n}", 7 * n + 6, 7 * n + 6) for n in range(WEEKS)]
 save_weekly(licenses, exclusives)
 windows = [f"    {made_up.date(7 * n)} to {made_up.date(7 * n + 5)}" for n in range(WEEKS)]
 assert made_up.run("windows")[2::3] == windows
+assert made_up.run("windows", "--from", made_up.date(7 * 4000 + 5))[2::3] == windows[4000:]
+
+# Once it's all over, only the last of the licenses is named.
+assert made_up.run("windows", "--from", made_up.date(7 * WEEKS))[2:] == [
+    "    never",
+    f"      license L-{WEEKS - 1} from Somebody for footage reel runs {licenses[-1]['from']} to {licenses[-1]['through']}",
+]
 assert made_up.run("compare")[-1].endswith(f" {WEEKS:,} windows opened and 0 closed.")
 assert plan()[-1] == f"0 of 1 program cleared throughout. 1 ingredient to license and {WEEKS:,} exclusives to release."
 
