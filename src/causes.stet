@@ -202,30 +202,98 @@ pub fn impasse(program: Program, market: Market, from: DayNumber) -> Impasse {
 
   prove is_licensed(program, market, licensed[0].last)
   exclusives = exclusives_between(program, market, from, spans.last_day)
-  :sold(exclusives.filter(sold => spans.overlaps(licensed, sold.term)))
+  :sold(exclusives.filter(sold => {
+    closes = spans.overlaps(licensed, Span { ..sold.term, first: max(sold.term.first, from) })
+    prove closes == closes_a_licensed_day(sold, program, market, from)
+    closes
+  }))
+}
+
+// The entry is for this market, and no other that is ends after it.
+spec fn ends_last(entry: Contract, licenses: [Contract], market: Market) -> Bool {
+  in_force(entry, market, entry.term.last) and every other in licenses {
+    if in_force(other, market, other.term.last) { other.term.last <= entry.term.last }
+  }
+}
+
+// The entry's license isn't one that ends last here, and it hasn't ended everywhere before `from`.
+spec fn is_other_license(
+  entry: Contract,
+  licenses: [Contract],
+  market: Market,
+  from: DayNumber,
+) -> Bool {
+  (any own in licenses {
+    own.id == entry.id and own.party == entry.party and from <= own.term.last
+  })
+    and every own in licenses {
+      if own.id == entry.id and own.party == entry.party { not ends_last(own, licenses, market) }
+    }
+}
+
+pub spec fn is_without_past(
+  kept: Ingredient,
+  whole: Ingredient,
+  market: Market,
+  from: DayNumber,
+) -> Bool {
+  if not is_ever_licensed(whole, market, spans.first_day) { return kept == whole }
+  kept.licenses.size > 0 and every entry: Contract {
+    kept.licenses.has(entry)
+      == (whole.licenses.has(entry)
+        and (ends_last(entry, whole.licenses, market)
+          or is_other_license(entry, whole.licenses, market, from)))
+  }
+}
+
+fn last_licensed_day(ingredient: Ingredient, market: Market) -> DayNumber? {
+  claim (result is not none) == is_ever_licensed(ingredient, market, spans.first_day)
+  claim if result is some(end) {
+    (any entry in ingredient.licenses { ends_last(entry, ingredient.licenses, market) })
+      and every entry in ingredient.licenses {
+        ends_last(entry, ingredient.licenses, market)
+          == (entry.term.last == end and entry.reaches(market))
+      }
+  }
+
+  here = ingredient.licenses.filter(entry => entry.reaches(market))
+  here.max_by(entry => entry.term.last)?.term.last
+}
+
+fn license_keys(entries: [Contract]) -> Set<(Text, Text)> {
+  claim every key: (Text, Text) {
+    result.has(key) == any entry in entries { entry.id == key.0 and entry.party == key.1 }
+  }
+
+  Set.of(entries.map(entry => (entry.id, entry.party)))
 }
 
 // Keeps just the entries that explain why the ingredient has no license here from `from` on: those
-// that ended last here, and all of any other license that hasn't ended everywhere.
+// that ended last here, and all of any other license that hasn't ended everywhere. If it never had
+// one here, all are kept.
 pub fn without_past(
   ingredient: Frozen<Ingredient>,
   market: Market,
   from: DayNumber,
 ) -> Frozen<Ingredient> {
-  end = rights.terms(ingredient.licenses, market).map(term => term.last).max()
-    else return ingredient
-  latest = ingredient.licenses.filter(entry => entry.term.last == end and entry.reaches(market))
-  others = Set.of(ingredient.licenses.filter(entry => from <= entry.term.last).map(license_key))
-    .difference(Set.of(latest.map(license_key)))
-  licenses = ingredient.licenses.filter(entry => {
+  claim is_without_past(result.value, ingredient.value, market, from)
+
+  entries = ingredient.licenses
+  end = last_licensed_day(ingredient.value, market) else return ingredient
+  latest = entries.filter(entry => entry.term.last == end and entry.reaches(market))
+  others =
+    license_keys(entries.filter(entry => from <= entry.term.last)).difference(license_keys(latest))
+  prove every entry in entries {
+    others.has((entry.id, entry.party)) == is_other_license(entry, entries, market, from)
+  }
+
+  licenses = entries.filter(entry => {
     (entry.term.last == end and entry.reaches(market))
-      or (not others.is_empty() and others.has(license_key(entry)))
+      or (not others.is_empty() and others.has((entry.id, entry.party)))
   })
 
   Frozen.of(Ingredient { ..ingredient.value, licenses })
 }
-
-fn license_key(entry: Contract) -> (Text, Text) { (entry.id, entry.party) }
 
 // Why a contract leaves its ingredient uncovered in some market.
 pub type Shortfall =

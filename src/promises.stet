@@ -2,7 +2,7 @@
 import time { DayNumber }
 import ./planning { Request }
 import ./rights { Contract, Ingredient, Market, Program, any_in_force, in_force, is_cleared }
-import ./spans { Span, are_apart, has_day }
+import ./spans { Span, are_apart, ending_from, has_day }
 
 // A program is available on a day only if every ingredient is covered there.
 pub proof fn nothing_unlicensed_is_shown(program: Program, market: Market, day: DayNumber) {
@@ -56,6 +56,23 @@ pub proof fn exclusives_open_nothing(
   }
 
   claim if has_day(after.windows(market), day) { has_day(before.windows(market), day) }
+}
+
+// From the day asked for, a day is in a listed window just when `check`'s rule clears it. Each is
+// one of the program's windows, whole, and only those that have closed are left out.
+pub proof fn only_the_past_is_left_out(program: Program, market: Market, from: DayNumber) {
+  claim every day: DayNumber {
+    if from <= day {
+      has_day(ending_from(program.windows(market), from), day) == is_cleared(program, market, day)
+    }
+  }
+
+  claim every window: Span {
+    ending_from(program.windows(market), from).has(window)
+      == (program.windows(market).has(window) and from <= window.last)
+  }
+
+  claim ending_from(program.windows(market), spans.first_day) == program.windows(market)
 }
 
 // Without a buyer, a plan clears a day everywhere just when `check`'s rule does in every market.

@@ -143,6 +143,18 @@ fn obstacle_lines(found: Obstacles, market: Market) -> List<Text> {
     + found.exclusives.map(sold => "{exclusive_name(sold)} runs {sold.term}")
 }
 
+// Puts each license's entries together, in the place of its first.
+fn in_license_order(entries: [Contract]) -> List<Contract> {
+  claim every entry: Contract { result.has(entry) == entries.has(entry) }
+
+  licenses = entries.group_by(entry => license_name(entry))
+  prove every entry in entries {
+    licenses.get(license_name(entry)) is some(own) and own.has(entry)
+  }
+
+  licenses.values().flat_map(own => own)
+}
+
 // Gives the dates of each license entry for this market that hasn't ended before `from`, in the
 // order that `check` would.
 fn running_lines(ingredient: Ingredient, market: Market, from: DayNumber) -> List<Text> {
@@ -151,11 +163,7 @@ fn running_lines(ingredient: Ingredient, market: Market, from: DayNumber) -> Lis
   }
 
   current = ingredient.licenses.filter(entry => from <= entry.term.last)
-  entries = current
-    .group_by(entry => license_name(entry))
-    .values()
-    .flat_map(own => { own.filter(entry => entry.reaches(market)) })
-
+  entries = in_license_order(current).filter(entry => entry.reaches(market))
   prove every entry: Contract {
     entries.has(entry)
       == (ingredient.licenses.has(entry) and from <= entry.term.last and entry.reaches(market))
@@ -179,11 +187,25 @@ fn impasse_lines(program: Program, market: Market, from: DayNumber) -> List<Text
   match causes.impasse(program, market, from) {
     :unlicensed(found) => {
       unlicensed = found.map(each => causes.without_past(each, market, from))
-      obstacle_lines(Obstacles { unlicensed, exclusives: [] }, market)
+      prove every at, whole in found {
+        causes.is_without_past(unlicensed[at].value, whole.value, market, from)
+      }
+
+      blamed = Obstacles { unlicensed, exclusives: [] }
+      prove wording.close_every_day(blamed, program, market, from)
+      obstacle_lines(blamed, market)
     }
-    :no_common_day => [no_common_day_line(from)]
-      + program.ingredients.flat_map(ingredient => running_lines(ingredient.value, market, from))
-    :sold(exclusives) => obstacle_lines(Obstacles { unlicensed: [], exclusives }, market)
+    :no_common_day => {
+      lines = [no_common_day_line(from)]
+        + program.ingredients.flat_map(ingredient => running_lines(ingredient.value, market, from))
+      prove wording.shows_no_common_day(lines, program, market, from)
+      lines
+    }
+    :sold(exclusives) => {
+      blamed = Obstacles { unlicensed: [], exclusives }
+      prove wording.close_every_day(blamed, program, market, from)
+      obstacle_lines(blamed, market)
+    }
   }
 }
 

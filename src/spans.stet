@@ -70,6 +70,12 @@ pub fn without(spans: [Span], removed: [Span]) -> List<Span> {
 
 // Leaves out the spans that end before `from`, and keeps the others whole.
 pub fn ending_from(spans: [Span], from: DayNumber) -> List<Span> {
+  claim every day: DayNumber {
+    if from <= day { has_day(result, day) == has_day(spans, day) }
+  }
+
+  claim every span: Span { result.has(span) == (spans.has(span) and from <= span.last) }
+
   spans.filter(span => from <= span.last)
 }
 

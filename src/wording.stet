@@ -1,7 +1,9 @@
 // What a reason's words tell the person who reads them. The reports' lines are proved against this,
 // so it spells the words out for itself.
 import time { Date, DayNumber }
-import ./causes { Obstacles, closes_a_licensed_day, has_common_day, is_ever_licensed, takes_in }
+import ./causes {
+  Obstacles, closes_a_licensed_day, has_common_day, is_ever_licensed, is_without_past, takes_in,
+}
 import ./rights {
   Contract, Ingredient, Market, Program, any_in_force, in_force, is_licensed, lists,
 }
@@ -121,7 +123,7 @@ spec fn says_no_common_day(line: Str, from: DayNumber) -> Bool {
 }
 
 // The lines say truly that no day is licensed, and give all the dates that show it, and no others.
-spec fn shows_no_common_day(
+pub spec fn shows_no_common_day(
   lines: [Text],
   program: Program,
   market: Market,
@@ -137,16 +139,22 @@ spec fn shows_no_common_day(
 }
 
 // These are just the obstacles that are to blame, and with no others it would still be "never".
-spec fn close_every_day(
+pub spec fn close_every_day(
   found: Obstacles,
   program: Program,
   market: Market,
   from: DayNumber,
 ) -> Bool {
-  (every each: Frozen<Ingredient> {
-    found.unlicensed.has(each)
-      == (program.ingredients.has(each) and not is_ever_licensed(each.value, market, from))
+  (every kept in found.unlicensed {
+    any whole in program.ingredients {
+      not is_ever_licensed(whole.value, market, from)
+        and is_without_past(kept.value, whole.value, market, from)
+    }
   })
+    and (every whole in program.ingredients {
+      is_ever_licensed(whole.value, market, from)
+        or any kept in found.unlicensed { is_without_past(kept.value, whole.value, market, from) }
+    })
     and (every sold: Contract {
       found.exclusives.has(sold) == closes_a_licensed_day(sold, program, market, from)
     })
