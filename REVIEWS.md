@@ -78,3 +78,90 @@ NOTES.md describes each of these, so they aren't counted as bugs.
   license 1 for the same music. It prints "license 1 from Gull … but the old check also needed 1's
   entry for 2025-01-01 to 2030-12-31". That reads as a part of Gull's contract, but it's Tern's. Where
   the ids differ it gives just the id, which several parties may share.
+
+## 2027-01-08, of commit 54f215a
+
+This second review looked where the first didn't. I found three more bugs, all of speed, and no wrong
+answer. The code hasn't changed since the first review, so its three bugs are still open too.
+
+What I tried, on the built program:
+
+- 400 random catalogs against a model of my own, which read the printed reports. It checked `compare`'s
+  days, reasons and totals, the contracts at each end of a window, and `plan`'s cleared days, with and
+  without `--buyer`. It then carried out each plan and asked again, and the request was always cleared.
+- Signals, a pause and a slow reader during a report, and the catalog and the program's folder
+  replaced or removed during `compare`.
+- Starting it through a link, from another folder, with no environment or a misleading PYTHONPATH, and
+  with each standard stream closed. Python on 500,000 licenses, and on 200,000 programs.
+- Names with commas, dashes, joiners, unseen characters or the report's own words, an outlet named
+  `world`, a territory named `all`, and options with a missing value.
+- The time that `windows`, `compare` and `plan` take when the same rights are written in different ways.
+
+### Bugs
+
+This Python script writes their catalogs. Each has 249 territories and 3 outlets, and is under 700 kB.
+
+```python
+import datetime, json
+T = [f"T{n}" for n in range(249)]
+def day(n): return str(datetime.date(1997, 1, 6) + datetime.timedelta(n))
+def entry(id, places, first, last):
+    return {"id": id, "party": "P", "territories": places, "outlets": ["all"], "from": first, "through": last}
+def save(name, licenses, ingredients, programs):
+    json.dump({"territories": T, "regions": {"abroad": T}, "outlets": ["tv", "web", "cinema"],
+        "ingredients": [{"id": id, "kind": "music", "licenses": licenses} for id in ingredients],
+        "programs": [{"id": f"p{n}", "title": "T", "ingredients": ingredients} for n in range(programs)],
+    }, open(name, "w"))
+weeks = [entry(f"L{n}", ["world"], day(7 * n), day(7 * n + 4)) for n in range(1560)]
+save("history.json", weeks, ["theme"], 3000)
+save("recent.json", weeks[-52:], ["theme"], 3000)
+for name, places in [("listed.json", T), ("region.json", ["abroad"])]:
+    years = [entry(f"L{y}", places, f"{y}-01-01", f"{y}-12-31") for y in range(2010, 2030)]
+    save(name, years, ["theme", "sting", "credits"], 3000)
+for name, places in [("rows.json", T), ("world.json", ["world"])]:
+    years = [entry("L", [t], f"{y}-01-01", f"{y}-12-31") for t in places for y in range(2010, 2030)]
+    save(name, years, ["theme"], 1000)
+```
+
+**1. `plan` takes minutes to clear five days, if the licenses have a long history.**
+
+- Input: `plan history.json --from 2026-06-01 --through 2026-06-05`. The 3,000 episodes of a daily show
+  share a theme that has had a worldwide license each week for 30 years. One license covers the request.
+- Right: a few seconds. recent.json has just the last year's licenses, and gets the same report in
+  2.8 s. README.md warns only of a long plan, and this one has no gap and lists no license.
+- Seen: the right report after 210 s. With `-t T0 -o tv` the same report takes 0.1 s.
+
+**2. `windows` takes a minute and a half when a license has an entry for each territory.**
+
+- Input: `windows rows.json`. 1,000 episodes share a theme whose license has an entry for each
+  territory and year, for 20 years. Each episode has just one window, so unlike in the first review's
+  bug 1, there's no long history to print.
+- Right: a few seconds. world.json has the same rights with one entry a year, and gets the same report
+  in 1.2 s.
+- Seen: the right report after 93 s.
+
+**3. Reports are 3 to 17 times slower when contracts list their territories.**
+
+- Input: `plan listed.json --from 2027-01-01 --through 2028-12-31`, `windows listed.json` and
+  `compare listed.json`. 3,000 episodes share three ingredients, with 20 yearly licenses each.
+- Right: about as long as for region.json, which names a region in place of the list and gets the same
+  reports. That's 2.3 s for `plan`, 5.6 s for `windows` and 33 s for `compare`.
+- Seen: the right reports after 39 s, 46 s and 112 s. test/long_lists.py is meant to rule this out, but
+  it asks about only the first ten territories of the list, and doesn't run `plan`.
+
+### For the owner to decide
+
+An owner could fairly want each of these, so they aren't counted as bugs.
+
+- **An exception that removes nothing is accepted.** In examples/catalog.json, give L-101 the
+  territories `["EU"]` and, as a slip for DE, the exception `["GB"]`. GB isn't in EU, but nothing is
+  said, and `check` clears harbor for broadcast in DE on 2027-01-08. Rule 7 in NOTES.md says that a slip
+  is never read as a right. Should this one be refused?
+- **A `--buyer` that matches no party gets no warning.** With `--buyer nordlicht` for Nordlicht, `plan`
+  says to release the buyer's own exclusive. An accent that's encoded in another way does the same,
+  though the two names look alike. A new buyer matches no party either, so it can't just be refused.
+- **A comma in a territory's name makes a list misleading.** With the territories "Congo" and "Congo,
+  Democratic Republic of the", a license for the second is said to be "only for Congo, Democratic
+  Republic of the, FR" under the "never" for Congo. Headings are joined in the same way.
+- **The long plan that README.md warns of also takes a lot of memory.** One license with 1,560 weekly
+  entries, planned over its whole history for one territory, prints 475 MB and uses 1 GB.
