@@ -813,3 +813,66 @@ test "only windows takes a date to start from, and only one that makes sense" wi
     expect run_command("windows --help").stdout.contains("--from YYYY-MM-DD")
   })
 }
+
+// A catalog whose license and exclusive have these territories, and perhaps exceptions.
+fn with_places(licensed: Str, sold: Str) -> Text {
+  """
+    \{"territories": ["GB", "FR", "DE", "DK", "NO"],
+     "regions": \{"EU": ["FR", "DE", "DK"], "Nordics": ["DK", "NO"]}, "outlets": ["tv", "web"],
+     "ingredients": [\{"id": "tide-song", "kind": "music", "licenses": [
+       \{"id": "L-1", "party": "Gull Music", "from": "2026-01-01", "through": "2030-12-31",
+        "territories": {licensed}, "outlets": ["all"]}]}],
+     "programs": [\{"id": "harbor", "title": "The Harbor at Night", "ingredients": ["tide-song"],
+       "exclusives": [
+        \{"id": "X-1", "party": "Nordlicht", "from": "2029-01-01", "through": "forever",
+         "territories": {sold}, "outlets": ["all"]}]}]}
+    """
+}
+
+test "a license for EU that excepts GB, as a slip for DE, clears nothing" with scenarios {
+  with_catalog(with_places(`["EU"], "except": ["GB"]`, `["GB"]`), () => {
+    expect showing("harbor", "DE", "tv", "2027-01-08") == refused(
+      "catalog: contract L-1 for music tide-song: GB is excepted, but none of it is granted"
+    )
+  })
+}
+
+test "an exclusive is refused for that slip too, even after a sound exception" with scenarios {
+  with_catalog(with_places(`["world"]`, `["EU"], "except": ["FR", "GB"]`), () => {
+    expect run_command("windows catalog") == refused(
+      "catalog: contract X-1 for program harbor: GB is excepted, but none of it is granted"
+    )
+  })
+}
+
+test "a request can't except a region that it has no part of" with scenarios {
+  year = "--from 2027-01-01 --through 2027-12-31"
+  with_catalog(with_places(`["world"]`, `["GB"]`), () => {
+    expect run_command("plan catalog -t FR -t DE --except Nordics {year}")
+      == refused("catalog: the request: Nordics is excepted, but none of it is granted")
+  })
+}
+
+test "an excepted region may be partly granted, and exceptions may overlap" with scenarios {
+  expected = """
+    harbor: The Harbor at Night
+      tv in GB
+        2026-01-01 to 2028-12-31
+          opens with license L-1 from Gull Music for music tide-song
+          closes before exclusive X-1 sold to Nordlicht for program harbor
+      tv in FR, DE
+        2026-01-01 to 2030-12-31
+          opens with license L-1 from Gull Music for music tide-song
+          closes with license L-1 from Gull Music for music tide-song
+      tv in DK
+        never
+          license L-1 from Gull Music for music tide-song excepts Nordics
+      tv in NO
+        never
+          license L-1 from Gull Music for music tide-song is only for GB, EU
+    """
+  source = with_places(`["GB", "EU"], "except": ["Nordics"]`, `["world"], "except": ["EU", "DE"]`)
+  with_catalog(source, () => {
+    expect run_command("windows catalog -o tv") == printed(expected)
+  })
+}
