@@ -285,3 +285,12 @@ test "a request is refused for a contract's slips" {
   expect covered(["GB", "FR"], ["EU"], ["tv"])
     == "the request: FR is granted, but all of it is excepted"
 }
+
+fn any_place() -> Name { each("GB", "FR", "DE", "EU", "world") }
+
+test "an exception is never accepted and yet leaves the same territories covered" {
+  first = any_place()
+  second = any_place()
+  granted: Names = if first == second { [first] } else { [first, second] }
+  expect covered(granted, [any_place()], ["tv"]) != covered(granted, [], ["tv"])
+}

@@ -36,6 +36,13 @@ pub spec fn survives(file: CatalogFile, place: Str, exceptions: [Name]) -> Bool 
   }
 }
 
+// The exception takes some territory out of the places that are granted.
+pub spec fn removes_something(file: CatalogFile, exception: Str, places: [Name]) -> Bool {
+  any code in file.territories {
+    stands_for(file, exception, code) and takes_in(file, places, code)
+  }
+}
+
 // Different names may overlap, as a region and one of its territories do.
 pub spec fn repeats_no_name(entry: ContractEntry) -> Bool {
   has_no_repeats(entry.territories)
@@ -45,7 +52,9 @@ pub spec fn repeats_no_name(entry: ContractEntry) -> Bool {
 
 pub spec fn is_sound_contract(file: CatalogFile, entry: ContractEntry) -> Bool {
   repeats_no_name(entry)
-    and (every place in entry.except { is_place(file, place) })
+    and (every place in entry.except {
+      is_place(file, place) and removes_something(file, place, entry.territories)
+    })
     and (every place in entry.territories {
       is_place(file, place) and survives(file, place, entry.except)
     })
