@@ -27,6 +27,7 @@
 12. Without `--buyer`, `plan` calls a day cleared everywhere exactly when `check` clears it in every
     territory and outlet asked for.
 13. From the date of `windows --from` on, a day is in a listed window exactly when `check` clears it.
+14. An exception that names nothing granted is refused, and never read as a right.
 
 ## Other rules
 

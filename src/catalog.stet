@@ -148,6 +148,23 @@ fn Vocabulary.new(file: CatalogFile, territories: [Territory]) -> Vocabulary {
   Vocabulary { file: proof_only(file), places, outlets }
 }
 
+// Like a repeat, an exception that removes nothing stands where some other name was meant.
+fn Vocabulary.idle_exception(self, entry: ContractEntry) -> Text? {
+  proved require every place in entry.except { @places.has(place) }
+  claim (result is none)
+    == every place in entry.except { slips.removes_something(@file, place, entry.territories) }
+
+  for place in entry.except {
+    members = @places[place]
+    proof members_are_granted(@file, place, members, entry.territories)
+    if not members.any(member => member.is_in(entry.territories)) {
+      return "{place} is excepted, but none of it is granted"
+    }
+  }
+
+  none
+}
+
 fn Vocabulary.objection(self, entry: ContractEntry) -> Text? {
   claim (result is none) == slips.is_sound_contract(@file, entry)
 
@@ -155,7 +172,11 @@ fn Vocabulary.objection(self, entry: ContractEntry) -> Text? {
     if not @places.has(place) { return "there's no territory or region named {place}" }
   }
 
-  for place in entry.territories {
+  for at, place in entry.territories {
+    invariant every done in entry.territories[..at] {
+      @places.has(done) and slips.survives(@file, done, entry.except)
+    }
+
     members = @places.get(place) else return "there's no territory or region named {place}"
     proof members_survive(@file, place, members, entry.except)
     if members.all(member => member.is_in(entry.except)) {
@@ -163,9 +184,11 @@ fn Vocabulary.objection(self, entry: ContractEntry) -> Text? {
     }
   }
 
-  unknown = entry.outlets.first_where(name => name != every_outlet and not @outlets.has(name))
-    else return repeat_in(entry)
-  "there's no outlet named {unknown}"
+  for name in entry.outlets {
+    if name != every_outlet and not @outlets.has(name) { return "there's no outlet named {name}" }
+  }
+
+  repeat_in(entry) else @idle_exception(entry)
 }
 
 fn Vocabulary.contracts(self, subject: Str, entries: [ContractEntry]) -> List<Contract> {

@@ -120,7 +120,14 @@ test "a contract can't except all of a place that it grants" {
     == "contract X-1 for program show: FR is granted, but all of it is excepted"
   expect refusal(`["EU"]`, `["EU"], "except": ["DE", "FR"]`)
     == "contract X-1 for program show: EU is granted, but all of it is excepted"
-  expect refusal(`["EU"]`, `["EU"], "except": ["DE", "GB"]`) == "accepted"
+  expect refusal(`["EU"]`, `["EU"], "except": ["DE"]`) == "accepted"
+}
+
+test "an exception that removes nothing is refused, after the entry's other slips" {
+  expect refusal(`["EU"]`, `["EU"], "except": ` + each(`["DE", "GB"]`, `["GB", "DE"]`))
+    == "contract X-1 for program show: GB is excepted, but none of it is granted"
+  expect refusal(`["EU"]`, `["EU"], "except": ["GB", "GB"]`)
+    == "contract X-1 for program show: the exception GB is listed twice"
 }
 
 test "a slip that would widen a right is refused" {
@@ -271,7 +278,7 @@ test "a request covers what a contract would, in the catalog's order" {
   expect covered(["world"], [], ["all"]) == "tv, web in GB, FR, DE"
   expect covered(["DE", "EU"], [], ["web", "tv"]) == "tv, web in FR, DE"
   expect covered(["world"], ["FR"], ["web"]) == "web in GB, DE"
-  expect covered(["GB"], ["EU"], ["web", "all"]) == "tv, web in GB"
+  expect covered(["world"], ["EU"], ["web", "all"]) == "tv, web in GB"
 }
 
 test "a request is refused for a contract's slips" {
@@ -284,6 +291,8 @@ test "a request is refused for a contract's slips" {
   expect covered(["EU"], [], ["tv", "tv"]) == "the request: the outlet tv is listed twice"
   expect covered(["GB", "FR"], ["EU"], ["tv"])
     == "the request: FR is granted, but all of it is excepted"
+  expect covered(["GB"], ["EU"], ["web", "all"])
+    == "the request: EU is excepted, but none of it is granted"
 }
 
 fn any_place() -> Name { each("GB", "FR", "DE", "EU", "world") }

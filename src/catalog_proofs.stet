@@ -41,6 +41,23 @@ proof fn members_survive(file: CatalogFile, place: Str, members: [Territory], ex
   }
 }
 
+// An exception removes something just when one of its members is granted.
+proof fn members_are_granted(
+  file: CatalogFile,
+  exception: Str,
+  members: [Territory],
+  places: [Name],
+) {
+  require are_members(file, exception, members)
+
+  claim slips.removes_something(file, exception, places)
+    == any member in members { rights.lists(places, member) }
+
+  prove every member in members {
+    rights.lists(places, member) == as_written.takes_in(file, places, member.code)
+  }
+}
+
 spec fn goes_by(territory: Territory, name: Str) -> Bool {
   name == territory.code or territory.regions.has(name)
 }

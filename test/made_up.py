@@ -27,7 +27,9 @@ def catalog(rng, programs, territories, days):
         # A contract may not except all of a place that it grants.
         while any(set(members[place]) <= {code for name in exceptions for code in members[name]} for place in places):
             exceptions.pop()
-        return places, exceptions
+        # Nor may it except a place that it grants none of.
+        granted = {code for place in places for code in members[place]}
+        return places, [name for name in exceptions if granted & set(members[name])]
 
     def contract(prefix, first):
         last = rng.randint(first, days)
