@@ -876,3 +876,37 @@ test "an excepted region may be partly granted, and exceptions may overlap" with
     expect run_command("windows catalog -o tv") == printed(expected)
   })
 }
+
+test "the license that the old check needed is given with its party, unless it's the same license"
+    with scenarios {
+  (id, party, later, earlier) = each(
+    ("1", "Tern", "1 from Tern", "1 from Gull"),
+    ("2", "Gull", "2 from Gull", "1 from Gull"),
+    (
+      "1",
+      "Gull",
+      "1's entry for 2025-01-01 to 2030-12-31",
+      "1's entry for 2020-01-01 to 2024-12-31",
+    ),
+  )
+
+  source = """
+    \{"territories": ["GB"], "outlets": ["tv"],
+     "ingredients": [\{"id": "song", "kind": "music", "licenses": [
+       \{"id": "1", "party": "Gull", "from": "2020-01-01", "through": "2024-12-31",
+        "territories": ["world"], "outlets": ["all"]},
+       \{"id": "{id}", "party": "{party}", "from": "2025-01-01", "through": "2030-12-31",
+        "territories": ["world"], "outlets": ["all"]}]}],
+     "programs": [\{"id": "harbor", "title": "The Harbor at Night", "ingredients": ["song"]}]}
+    """
+  expected = """
+    harbor: The Harbor at Night
+      old answer: never
+      tv in GB
+        opened 2020-01-01 to 2030-12-31
+          license 1 from Gull for music song runs 2020-01-01 to 2024-12-31, but the old check also needed {later}
+          license {id} from {party} for music song runs 2025-01-01 to 2030-12-31, but the old check also needed {earlier}
+    1 of 1 program changed. Counting each territory and outlet, 1 window opened and 0 closed.
+    """
+  with_catalog(source, () => { expect run_command("compare catalog") == printed(expected) })
+}
