@@ -215,6 +215,8 @@ pub fn not_cleared(program: Program, market: Market, day: DayNumber) -> Text {
 }
 
 fn overlooked_line(found: Overlooked) -> Text {
+  claim wording.says_also_needed(result, found.license, found.other)
+
   Overlooked { license, other } = found
   needed = if other.id == license.id { "{other.id}'s entry for {other.term}" } else { other.id }
   "{license_name(license)} runs {license.term}, but the old check also needed {needed}"

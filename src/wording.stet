@@ -178,3 +178,14 @@ pub spec fn accounts_for_never(
     tells_of(lines, found, market) and close_every_day(found, program, market, from)
   }
 }
+
+// The line says that the old check needed `other` as well as `license`. Each party numbers its own
+// licenses, so an id with no party is read as that of the license that begins the line.
+pub spec fn says_also_needed(line: Str, license: Contract, other: Contract) -> Bool {
+  opening = license_name(license) + " runs {license.term}, but the old check also needed ".bytes
+  if other.id == license.id and other.party == license.party {
+    line.bytes == opening + "{other.id}'s entry for {other.term}".bytes
+  } else {
+    line.bytes == opening + other.id.bytes + " from " + other.party.bytes
+  }
+}
