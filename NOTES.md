@@ -28,6 +28,7 @@
     territory and outlet asked for.
 13. From the date of `windows --from` on, a day is in a listed window exactly when `check` clears it.
 14. An exception that names nothing granted is refused, and never read as a right.
+15. No license that `compare` names can be taken for another party's.
 
 ## Other rules
 
@@ -70,8 +71,8 @@
   3. An exclusive has to close a licensed day from that date on.
 - The old function sees all of a program's licenses, whatever their territory or outlet, and no
   exclusives. It has no time limit, so `compare` waits if it hangs.
-- If the old check needed several other licenses, the first of them in the catalog is named. If that
-  has the same id, its dates are given too.
+- If the old check needed several other licenses, the first of them in the catalog is named, by its id
+  and party. If both are those of the license that begins the line, it's named by its id and dates.
 - If the old function misbehaves, `compare` stops at that program, and prints no summary.
 - Reports follow the catalog's order, and territories with the same answer and reasons share a heading.
 - `compare` exits with 0 whether or not the answers differ.

@@ -275,7 +275,7 @@ test "the comparison names the contracts behind opened and closed days" with sce
       old answer: never
       streaming in US
         opened 2026-01-01 to 2027-12-31
-          license L-102 from Gull Music for music tide-song runs 2026-01-01 to 2027-12-31, but the old check also needed L-103
+          license L-102 from Gull Music for music tide-song runs 2026-01-01 to 2027-12-31, but the old check also needed L-103 from Gull Music
     summit: Nine Days to the Summit
       old answer: 2027-01-01 to 2029-12-31
       streaming in US

@@ -218,7 +218,12 @@ fn overlooked_line(found: Overlooked) -> Text {
   claim wording.says_also_needed(result, found.license, found.other)
 
   Overlooked { license, other } = found
-  needed = if other.id == license.id { "{other.id}'s entry for {other.term}" } else { other.id }
+  needed = if other.id == license.id and other.party == license.party {
+    "{other.id}'s entry for {other.term}"
+  } else {
+    "{other.id} from {other.party}"
+  }
+
   "{license_name(license)} runs {license.term}, but the old check also needed {needed}"
 }
 

@@ -183,9 +183,11 @@ class Model:
                 if needed:
                     seen["an innocent third license"] += len(part["licenses"]) > len(needed) + 1
                     name, other = license_name(license, part), needed[0]["id"]
-                    if other == license["id"]:
+                    if (other, needed[0]["party"]) == (license["id"], license["party"]):
                         seen["another entry was needed"] += 1
                         other += f"'s entry for {term(needed[0])}"
+                    else:
+                        other += f" from {needed[0]['party']}"
                     yield f"{name} runs {term(license)}, but the old check also needed {other}"
 
     def changes(self):
