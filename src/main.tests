@@ -910,3 +910,17 @@ test "the license that the old check needed is given with its party, unless it's
     """
   with_catalog(source, () => { expect run_command("compare catalog") == printed(expected) })
 }
+
+test "a showing in the year 0 gets no verdict, and one on the calendar's first day does"
+    with scenarios {
+  with_tool(() => {
+    for date in ["0000-01-01", "0000-12-31"] {
+      expect showing("harbor", "GB", "broadcast", date)
+        == refused("--date: must be in the year 1 or later (see --help)")
+    }
+
+    expect showing("fair-silent", "GB", "broadcast", "0001-01-01") == blocked_by([
+      "license L-501 from County Film Unit for footage fair-reels runs 2020-01-01 onward",
+    ])
+  })
+}
