@@ -924,3 +924,19 @@ test "a showing in the year 0 gets no verdict, and one on the calendar's first d
     ])
   })
 }
+
+test "every option that takes a date refuses just the year 0" (drawn: u16) with scenarios {
+  date = Date.from_day_number(spans.first_day + Int(drawn) % 731)  // In the year 0 or 1.
+  command = each(
+    "windows catalog --from {date}",
+    "check catalog -p fair -t GB -o broadcast --date {date}",
+    "plan catalog --from {date} --through forever",
+    "plan catalog --from 0001-01-01 --through {date}",
+  )
+
+  with_tool(() => {
+    ran = run_command(command)
+    expect (ran.exit_code == 2) == (date.year == 0)
+    expect ran.stdout.is_empty() == (date.year == 0)
+  })
+}
