@@ -33,7 +33,8 @@
 ## Other rules
 
 - Days are calendar days, with no time of day or time zone, in the years 1 to 9999. A contract
-  through 9999-12-31 is the same as one that runs forever.
+  through 9999-12-31 is the same as one that runs forever. A date in the year 0 is refused, in the
+  catalog and in every option.
 - An exception limits only its own contract. Another license may cover the excepted territory.
 - A contract that grants a territory or a region and also excepts all of it is refused. That includes
   "world except EU" in a catalog that has only EU territories.

@@ -2,7 +2,6 @@
 import cli
 import io
 import system
-import time { Date }
 import ./as_written { Occasion }
 import ./catalog { Catalog }
 import ./catalog_file { CatalogFile, ContractEntry, End, Name, Start }
@@ -31,7 +30,7 @@ data Cutoff {
   from: Start?,  // leave out the windows that end before this day
 }
 
-data Showing { program: Text, territory: Text, outlet: Text, date: Date }
+data Showing { program: Text, territory: Text, outlet: Text, date: Start }
 
 data Order {
   programs: List<Text>,     // only this program

@@ -1,6 +1,7 @@
 // These tests run the real main on a simulated machine, with the made-up catalog.
 import glue
 import sim
+import time { Date }
 import server/scenarios { CommandResult, run_command }
 import ./legacy { Legacy, Term }
 
