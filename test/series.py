@@ -1,0 +1,79 @@
+#!/usr/bin/env python3
+"""Checks that reports on a series are quick in many territories, when its theme has many entries."""
+import datetime
+import os
+import re
+import resource
+import subprocess
+
+import made_up
+
+CODES = [f"T{n}" for n in range(249)]
+# Each report should take a few seconds of processor time. This leaves room for a slower machine.
+LIMIT = 15
+slow = []
+
+
+def entry(id, places, first, last):
+    return {"id": id, "party": "P", "territories": places, "outlets": ["all"], "from": str(first), "through": str(last)}
+
+
+def day(number):
+    return datetime.date(1997, 1, 6) + datetime.timedelta(number)
+
+
+def series(licenses, episodes, codes=CODES):
+    return {
+        "territories": codes,
+        "outlets": made_up.OUTLETS,
+        "ingredients": [{"id": "theme", "kind": "music", "licenses": licenses}],
+        "programs": [{"id": f"e{n}", "title": "Episode", "ingredients": ["theme"]} for n in range(episodes)],
+    }
+
+
+def report(catalog, command, *options):
+    """Returns what the command prints, or None if it's stopped at the limit."""
+    made_up.save(catalog)
+    result = subprocess.run(
+        [os.environ["PROGRAM"], command, "catalog.json", *options],
+        capture_output=True,
+        text=True,
+        preexec_fn=lambda: resource.setrlimit(resource.RLIMIT_CPU, (LIMIT, LIMIT)),
+    )
+    if result.returncode < 0:
+        return None
+    assert result.returncode in (0, 1) and not result.stderr, (result.args, result.returncode, result.stderr)
+    return result.stdout
+
+
+def expect(case, printed, expected):
+    if printed is None:
+        slow.append(case)
+    else:
+        assert printed == expected, case
+
+
+def expect_as_in_one_territory(case, catalog, *command):
+    codes = catalog["territories"]
+    expected = report(catalog, *command, "-t", "T0").replace(" in T0\n", f" in {', '.join(codes)}\n")
+    body, words, totals = expected.partition("Counting each territory")
+    expected = body + words + re.sub(r"\d[\d,]*", lambda count: f"{int(count[0].replace(',', '')) * len(codes):,}", totals)
+    expect(f"{command[0]}, {case}", report(catalog, *command), expected)
+
+
+def yearly(places):
+    return [entry("L", [place], f"{year}-01-01", f"{year}-12-31") for place in places for year in range(2010, 2030)]
+
+
+weeks = [entry(f"L{n}", ["world"], day(7 * n), day(7 * n + 4)) for n in range(1560)]
+expect_as_in_one_territory("weekly licenses", series(weeks, 3000), "plan", "--from=2026-06-01", "--through=2026-06-05")
+for command in ["windows", "compare"]:
+    expect_as_in_one_territory("weekly entries", series([{**each, "id": "L"} for each in weeks], 26, CODES[:200]), command)
+
+expect(
+    "windows, an entry for each territory",
+    report(series(yearly(CODES), 1000), "windows"),
+    report(series(yearly(["world"]), 1000), "windows"),
+)
+
+assert not slow, slow
