@@ -76,4 +76,38 @@ expect(
     report(series(yearly(["world"]), 1000), "windows"),
 )
 
+
+def varied(licenses, episodes):
+    """Returns a series in which each episode also has its own footage and its own exclusive."""
+    catalog = series(licenses, episodes)
+    for n, episode in enumerate(catalog["programs"]):
+        footage = [entry(f"F{n}", ["world"], day(n), "forever")]
+        catalog["ingredients"].append({"id": f"reel{n}", "kind": "footage", "licenses": footage})
+        episode["ingredients"].append(f"reel{n}")
+        episode["exclusives"] = [entry(f"X{n}", [CODES[n % len(CODES)]], day(6000 + n), day(6030 + n))]
+    return catalog
+
+
+# However the same rights are written, every report is the same and is quick, even one that says "never".
+COMMANDS = [["windows"], ["windows", "--from=2031-01-01"], ["compare"], ["plan", "--from=2013-01-01", "--through=forever"]]
+WRITINGS = {
+    "an entry for each territory": yearly(CODES),
+    "every territory in each entry": [{**each, "territories": CODES} for each in yearly(["world"])],
+}
+for command in COMMANDS:
+    expected = report(varied(yearly(["world"]), 1000), *command)
+    for case, licenses in WRITINGS.items():
+        expect(f"{' '.join(command)}, varied episodes, {case}", report(varied(licenses, 1000), *command), expected)
+
+# No two territories have the same entries here, since each is renewed on a day of its own. Only the reports
+# that don't give the entries' dates are the same as for one entry.
+staggered = [
+    entry("L", [code], day(max(1000, 365 * year + n)), day(min(8000, 365 * year + n + 364)))
+    for n, code in enumerate(CODES)
+    for year in range(2, 22)
+]
+for command in [["windows"], ["plan", "--from=2013-01-01", "--through=2016-12-31"]]:
+    expected = report(varied([entry("L", ["world"], day(1000), day(8000))], 1000), *command)
+    expect(f"{command[0]}, staggered renewals", report(varied(staggered, 1000), *command), expected)
+
 assert not slow, slow
