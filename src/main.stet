@@ -247,13 +247,14 @@ fn plan(file: cli.File, order: Order) -> u8 {
   prove is_met(order, loaded)
     == every program in loaded.programs { planning.is_cleared_throughout(request, program) }
 
+  blocked = request.blocked(loaded.programs)
   var ready = 0
   for at, program in loaded.programs {
     invariant ready <= at
     invariant (ready == at)
       == every done in loaded.programs[..at] { planning.is_cleared_throughout(request, done) }
 
-    cleared = request.cleared(program)
+    cleared = request.cleared(program, blocked)
     if cleared == [period] { ready += 1 }
     print(report.outlook(program, cleared, period))
   }

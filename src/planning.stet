@@ -22,34 +22,65 @@ spec fn any_rival(buyer: Text?, exclusives: [Contract], market: Market, day: Int
   any sold in exclusives { in_force(sold, market, day) and buyer != sold.party }
 }
 
-// The buyer's own exclusives are no obstacle.
-fn Request.rival_terms(self, exclusives: [Contract], market: Market) -> List<Span> {
+// Returns spans that cover the days that are sold in any of the markets. They may overlap. The
+// buyer's own exclusives are no obstacle.
+fn Request.rival_terms(self, exclusives: [Contract]) -> List<Span> {
   claim every day: DayNumber {
-    has_day(result, day) == any_rival(@buyer, exclusives, market, day)
+    has_day(result, day) == any market in @markets { any_rival(@buyer, exclusives, market, day) }
   }
 
-  terms(exclusives.filter(sold => @buyer != sold.party), market)
+  exclusives.filter_map(sold => {
+    if @buyer != sold.party and @markets.any(market => sold.reaches(market)) {
+      sold.term
+    } else {
+      none
+    }
+  })
 }
 
-// Returns spans that cover the days that aren't cleared here. They may overlap.
-fn Request.blocked(self, program: Program, market: Market) -> List<Span> {
-  claim every day: DayNumber {
-    has_day(result, day) == not is_cleared_for(@buyer, program, market, day)
+// These are the days of the period on which the ingredient can't be used in one of the markets.
+spec fn are_blocked_days(request: Request, ingredient: Ingredient, days: [Span]) -> Bool {
+  every day: DayNumber {
+    has_day(days, day)
+      == (request.period.has(day) and any market in request.markets {
+        not any_in_force(ingredient.licenses, market, day)
+          or any_rival(request.buyer, ingredient.exclusives, market, day)
+      })
   }
+}
 
-  var found = @rival_terms(program.exclusives, market)
-  for at, ingredient in program.ingredients {
-    invariant every day: DayNumber {
-      has_day(found, day)
-        == (any_rival(@buyer, program.exclusives, market, day)
-          or any done in program.ingredients[..at] {
-            not any_in_force(done.licenses, market, day)
-              or any_rival(@buyer, done.exclusives, market, day)
-          })
+fn Request.blocked_days(self, ingredient: Ingredient) -> List<Span> {
+  claim are_blocked_days(self, ingredient, result)
+
+  unlicensed = @markets.flat_map(market => ingredient.unlicensed(market))
+  without([@period], gaps(unlicensed + @rival_terms(ingredient.exclusives)))
+}
+
+pub spec fn has_blocked_days(
+  request: Request,
+  blocked: Map<Text, List<Span>>,
+  program: Program,
+) -> Bool {
+  every ingredient in program.ingredients {
+    blocked.get(ingredient.id) is some(days) and are_blocked_days(request, ingredient.value, days)
+  }
+}
+
+// Lists each ingredient's blocked days under its id. Thousands of episodes may share an ingredient,
+// so they're worked out just once.
+pub fn Request.blocked(self, programs: [Program]) -> Map<Text, List<Span>> {
+  proved require agree_on_ids(programs)
+  claim every program in programs { has_blocked_days(self, result, program) }
+
+  used = programs.flat_map(program => program.ingredients)
+  var found = Map<Text, List<Span>>()
+  for at, ingredient in used {
+    invariant every done in used[..at] { found.has(done.id) }
+    invariant every each in used {
+      if found.get(each.id) is some(days) { are_blocked_days(self, each.value, days) }
     }
 
-    found.append(ingredient.value.unlicensed(market))
-    found.append(@rival_terms(ingredient.exclusives, market))
+    if not found.has(ingredient.id) { found[ingredient.id] = @blocked_days(ingredient.value) }
   }
 
   found
@@ -62,7 +93,8 @@ pub spec fn is_cleared_throughout(request: Request, program: Program) -> Bool {
 }
 
 // Returns the days of the period on which the program is cleared in all of the markets.
-pub fn Request.cleared(self, program: Program) -> List<Span> {
+pub fn Request.cleared(self, program: Program, blocked: Map<Text, List<Span>>) -> List<Span> {
+  proved require has_blocked_days(self, blocked, program)
   claim every day: DayNumber {
     has_day(result, day)
       == (@period.has(day)
@@ -72,7 +104,8 @@ pub fn Request.cleared(self, program: Program) -> List<Span> {
   claim are_apart(result)
   claim (result == [@period]) == is_cleared_throughout(self, program)
 
-  found = without([@period], @markets.flat_map(market => @blocked(program, market)))
+  unusable = program.ingredients.flat_map(ingredient => blocked[ingredient.id])
+  found = without([@period], unusable + @rival_terms(program.exclusives))
   proof spans.one_span(found, @period)
   found
 }

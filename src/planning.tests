@@ -3,12 +3,14 @@ import ./rights { Grant }
 
 const request = Request { markets: [french_tv, british_tv], period: span(10, 39), buyer: none }
 
+fn Request.cleared_alone(self, show: Program) -> List<Span> { @cleared(show, @blocked([show])) }
+
 test "a day is cleared everywhere only if it's asked for, and no market is closed" {
   french = Grant { ..contract("X", 15, 16), places: ["FR"] }
   on_web = Grant { ..contract("Y", 0, 50), outlets: ["web"] }
   renewal = Grant { ..contract("B", 20, 29), exceptions: ["GB"] }
   parts = [ingredient([contract("A", 0, 19), renewal, contract("C", 30, 50)])]
-  expect request.cleared(program(parts, [french, on_web]))
+  expect request.cleared_alone(program(parts, [french, on_web]))
     == [span(10, 14), span(17, 19), span(30, 39)]
 }
 
@@ -16,12 +18,22 @@ test "the buyer's exclusives close nothing, and open nothing" {
   own = Grant { ..contract("X", 0, 50), party: "Nordlicht" }
   near_miss = Grant { ..contract("X", 20, 21), party: "nordlicht" }
   show = program([ingredient([contract("A", 0, 29)], [own])], [own, near_miss])
-  expect request.cleared(show) == []
-  expect Request { ..request, buyer: "Nordlicht" }.cleared(show) == [span(10, 19), span(22, 29)]
+  expect request.cleared_alone(show) == []
+  expect Request { ..request, buyer: "Nordlicht" }.cleared_alone(show)
+    == [span(10, 19), span(22, 29)]
 }
 
 fn named(id: Str, parts: [Ingredient], exclusives: [Grant] = []) -> Program {
   Program { ..program(parts, exclusives), id }
+}
+
+test "programs that share an ingredient share its blocked days, and no others" {
+  theme = ingredient([contract("A", 0, 29)], [contract("X", 12, 13)])
+  reel = Ingredient { ..ingredient([contract("B", 20, 50)]), id: "reel" }
+  shows = [named("p", [reel, theme], [contract("Y", 25, 50)]), named("q", [theme])]
+  blocked = request.blocked(shows)
+  expect request.cleared(shows[0], blocked) == [span(20, 24)]
+  expect request.cleared(shows[1], blocked) == [span(10, 11), span(14, 29)]
 }
 
 test "an ingredient with a gap is listed once, in the order of first use, with its programs" {

@@ -76,9 +76,15 @@ pub proof fn only_the_past_is_left_out(program: Program, market: Market, from: D
 }
 
 // Without a buyer, a plan clears a day everywhere just when `check`'s rule does in every market.
-pub proof fn plans_agree_with_check(request: Request, program: Program, day: DayNumber) {
+pub proof fn plans_agree_with_check(
+  request: Request,
+  programs: [Program],
+  program: Program,
+  day: DayNumber,
+) {
   require request.buyer is none, request.period.has(day)
+  require rights.agree_on_ids(programs), programs.has(program)
 
-  claim has_day(request.cleared(program), day)
+  claim has_day(request.cleared(program, request.blocked(programs)), day)
     == every market in request.markets { is_cleared(program, market, day) }
 }
