@@ -5,6 +5,14 @@ import ./spans { Span }
 
 pub const france = Territory { code: "FR", regions: ["EU", "world"] }
 pub const britain = Territory { code: "GB", regions: ["world"] }
+
+pub const four_territories: List<Territory> = [
+  britain,
+  france,
+  Territory { ..france, code: "DE" },
+  Territory { ..britain, code: "US" },
+]
+
 pub const french_tv = Market { territory: france, outlet: "tv" }
 pub const french_web = Market { territory: france, outlet: "web" }
 pub const british_tv = Market { territory: britain, outlet: "tv" }

@@ -11,6 +11,7 @@ import ./planning { Request }
 import ./report
 import ./rights { Market }
 import ./spans { Span }
+import ./zoning { Atlas }
 
 // Says where and when an archive's programs may be shown.
 type Command =
@@ -144,7 +145,8 @@ fn print(text: Str) {
 
 fn list_windows(loaded: Catalog, cutoff: Cutoff) -> u8 {
   from = cutoff.from?.day_number() else spans.first_day
-  for program in loaded.programs { print(report.windows(loaded, program, from)) }
+  var atlas = Atlas(loaded.territories)
+  for program in loaded.programs { print(report.windows(loaded, edit atlas, program, from)) }
   0
 }
 
@@ -202,9 +204,15 @@ fn compare(loaded: Catalog) -> u8 {
     any comparison.old_window(asked) returned answer { asked == compared and answer == window }
   }
 
-  var totals = report.Totals()
+  var totals = report.Totals(), atlas = Atlas(loaded.territories)
   for program in loaded.programs {
-    text = report.changes(loaded, program, comparison.old_window(program), edit totals) catch e {
+    text = report.changes(
+      loaded,
+      edit atlas,
+      program,
+      comparison.old_window(program),
+      edit totals,
+    ) catch e {
       fail Failure.no_answer("the old check, on program {program.id}: {e.message}")
     }
 

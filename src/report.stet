@@ -7,10 +7,16 @@ import ./planning { Gap, Release, Request, Use }
 import ./rights { Contract, Ingredient, Market, Program }
 import ./spans { Span }
 import ./wording
+import ./zoning { Atlas, Zone }
 
 // A contract can be listed more than once, with different terms, so two lines may be the same.
 fn indented(depth: Size, lines: [Text]) -> Text {
-  Set.of(lines).keys().map(line => "{"  ".repeat(depth)}{line}\n").join("")
+  var seen = Set<Text>(), text = ""
+  for line in lines {
+    if lines.size == 1 or seen.add(line) { text.add("{"  ".repeat(depth)}{line}\n") }
+  }
+
+  text
 }
 
 fn license_name(license: Contract) -> Text {
@@ -26,25 +32,34 @@ fn exclusive_name(sold: Contract) -> Text {
 fn heading(program: Program) -> Text { "{program.id}: {program.title}\n" }
 
 // Heads each market's answer with its outlet and territory. Territories with the same answer share
-// a heading, and an empty answer is left out.
-fn by_market<E>(catalog: Catalog, answer: fn(Market) -> Text fails E) -> Text {
+// a heading, and an empty answer is left out. A zone's first territory answers for all of it.
+fn by_zone<E>(catalog: Catalog, zones: [Zone], answer: fn(Market, Zone) -> Text fails E) -> Text {
   var text = ""
   for outlet in catalog.outlets {
-    var groups = Map<Text, List<Text>>()
-    for territory in catalog.territories {
-      body = answer(Market { territory, outlet })
-      if not body.is_empty() { groups.get_or_insert(body, []).push(territory.code) }
+    var groups = Map<Text, List<Int>>()
+    for zone in zones {
+      body = answer(Market { territory: catalog.territories[zone[0]], outlet }, zone)
+      if not body.is_empty() { groups.get_or_insert(body, []).extend(zone) }
     }
 
-    for body, codes in groups { text.add("  {outlet} in {codes.join(", ")}\n{body}") }
+    for body, positions in groups {
+      codes = positions.sorted().map(at => catalog.territories[at].code)
+      text.add("  {outlet} in {codes.join(", ")}\n{body}")
+    }
   }
 
   text
 }
 
+fn by_market(catalog: Catalog, answer: fn(Market) -> Text) -> Text {
+  each_alone: List<Zone> = List.filled_by(catalog.territories.size, at => [at])
+  by_zone(catalog, each_alone, (market, _) => answer(market))
+}
+
 fn edge_text(edge: Edge, of_license: Str, of_exclusive: Str) -> Text {
-  indented(3, edge.licenses.map(license => "{of_license} {license_name(license)}"))
-    + indented(3, edge.exclusives.map(sold => "{of_exclusive} {exclusive_name(sold)}"))
+  var lines = edge.licenses.map(license => "{of_license} {license_name(license)}")
+  for sold in edge.exclusives { lines.push("{of_exclusive} {exclusive_name(sold)}") }
+  indented(3, lines)
 }
 
 fn market_windows(program: Program, market: Market, from: DayNumber) -> Text {
@@ -71,8 +86,9 @@ fn market_windows(program: Program, market: Market, from: DayNumber) -> Text {
   text
 }
 
-pub fn windows(catalog: Catalog, program: Program, from: DayNumber) -> Text {
-  heading(program) + by_market(catalog, market => market_windows(program, market, from))
+pub fn windows(catalog: Catalog, edit atlas: Atlas, program: Program, from: DayNumber) -> Text {
+  heading(program)
+    + by_zone(catalog, atlas.zones(program), (market, _) => market_windows(program, market, from))
 }
 
 fn only_for(names: [Text]) -> Text {
@@ -247,11 +263,17 @@ pub fn Totals.summary(self) -> Text {
     + "{@closed.with_commas()} closed.\n"
 }
 
-pub fn changes(catalog: Catalog, program: Program, before: Span?, edit totals: Totals) -> Text {
-  text = by_market(catalog, market => {
+pub fn changes(
+  catalog: Catalog,
+  edit atlas: Atlas,
+  program: Program,
+  before: Span?,
+  edit totals: Totals,
+) -> Text {
+  text = by_zone(catalog, atlas.zones(program), (market, zone) => {
     found = comparison.differences(program, market, before)
-    totals.opened += found.count(each => each.change is :opened(_))
-    totals.closed += found.count(each => each.change is :closed(_))
+    totals.opened += zone.size * found.count(each => each.change is :opened(_))
+    totals.closed += zone.size * found.count(each => each.change is :closed(_))
     found.map(each => difference_text(each, market)).join("")
   })
 

@@ -1,5 +1,8 @@
-import ./fixtures { british_tv, contract, french_tv, french_web, ingredient, program, span }
-import ./rights { Grant }
+import random
+import ./fixtures {
+  british_tv, contract, four_territories, french_tv, french_web, ingredient, program, span,
+}
+import ./rights { Grant, Territory }
 
 test "a license for somewhere else is named once, though it's listed twice" {
   licenses = [contract("A", 0, 9), contract("A", 20, 29)]
@@ -190,3 +193,60 @@ test "a license that bears on a gap gets the lines for all of its entries" {
 expect plan_summary(1000, 2000, 3000, 4000)
   == "1,000 of 2,000 programs cleared throughout. "
     + "3,000 ingredients to license and 4,000 exclusives to release.\n"
+
+// Changes one thing that a report could say of the entry.
+fn altered(entry: Grant, edit rng: random.Rng) -> Grant {
+  first = rng.below(8)
+  match rng.below(6) {
+    0 => Grant { ..entry, id: "B" }
+    1 => Grant { ..entry, party: "Nordlicht" }
+    2 => Grant { ..entry, outlets: Means.all[rng.below(3)].outlets }
+    3 => Grant { ..entry, term: span(first, first + rng.below(4)) }
+    4 => Grant { ..entry, places: ["world"], exceptions: ["FR", "EU", "US"] }
+    else => Grant { ..entry, places: ["world"], exceptions: entry.places }
+  }
+}
+
+// Writes a few contracts out place by place, in any order, and alters some of the entries.
+fn nearly_alike(count: Int, edit rng: random.Rng) -> List<Grant> {
+  var entries = List<Grant>()
+  for _ in 0..count {
+    first = rng.below(8)
+    whole = contract("L{rng.below(3)}", first, first + rng.below(4))
+    for place in ["GB FR DE US", "GB EU US", "FR DE", "US", "world"][rng.below(5)].words() {
+      entry = Grant { ..whole, places: [place] }
+      entries.push(if rng.below(4) == 0 { altered(entry, edit rng) } else { entry })
+    }
+  }
+
+  rng.shuffle(edit entries)
+  entries
+}
+
+// All that `windows` and `compare` could print for the territory.
+fn answers(show: Program, territory: Territory) -> List<Text> {
+  market = Market { territory, outlet: "tv" }
+  [spans.first_day, 3, 6, 9].flat_map(from => {
+    days = span(from, 10)
+    causes.overlooked(show, market, days).map(found => overlooked_line(found))
+      + obstacle_lines(causes.obstacles(show, market, days), market)
+      + [market_windows(show, market, from)]
+  })
+}
+
+test "a zone's first territory has just the answers that each of the others would" (seed: u32) {
+  var rng = random.new(seed)
+  for _ in 0..20 {
+    parts = List.filled_by(1 + rng.below(2), _ => {
+      ingredient(nearly_alike(1 + rng.below(3), edit rng), nearly_alike(rng.below(4) / 3, edit rng))
+    })
+
+    show = program(parts, nearly_alike(rng.below(4) / 3, edit rng))
+    var atlas = Atlas(four_territories)
+    for zone in atlas.zones(show) {
+      for at in zone[1..] {
+        expect answers(show, four_territories[at]) == answers(show, four_territories[zone[0]])
+      }
+    }
+  }
+}
