@@ -62,14 +62,16 @@ fn edge_text(edge: Edge, of_license: Str, of_exclusive: Str) -> Text {
   indented(3, lines)
 }
 
-fn market_windows(program: Program, market: Market, from: DayNumber) -> Text {
-  every_window = program.windows(market)
+// `local` is the program, perhaps without entries for other territories. Only a "never" needs
+// those.
+fn market_windows(program: Program, local: Program, market: Market, from: DayNumber) -> Text {
+  every_window = local.windows(market)
   listed = spans.ending_from(every_window, from)
   if listed.is_empty() {
     // Where no day has ever had every ingredient licensed, the reasons don't depend on `from`. Any
     // window shows that some day has, which saves working the licensed days out.
-    is_dated = from > spans.first_day
-      and not (every_window.is_empty() and program.licensed(market).is_empty())
+    is_dated =
+      from > spans.first_day and not (every_window.is_empty() and local.licensed(market).is_empty())
     lines = impasse_lines(program, market, if is_dated { from } else { spans.first_day })
     return "    never\n" + indented(3, lines)
   }
@@ -77,9 +79,9 @@ fn market_windows(program: Program, market: Market, from: DayNumber) -> Text {
   var text = ""
   for window in listed {
     text.add("    {window}\n")
-    text.add(edge_text(causes.opening(program, market, window), "opens with", "opens after"))
+    text.add(edge_text(causes.opening(local, market, window), "opens with", "opens after"))
     if window.last < spans.last_day {
-      text.add(edge_text(causes.closing(program, market, window), "closes with", "closes before"))
+      text.add(edge_text(causes.closing(local, market, window), "closes with", "closes before"))
     }
   }
 
@@ -87,8 +89,11 @@ fn market_windows(program: Program, market: Market, from: DayNumber) -> Text {
 }
 
 pub fn windows(catalog: Catalog, edit atlas: Atlas, program: Program, from: DayNumber) -> Text {
-  heading(program)
-    + by_zone(catalog, atlas.zones(program), (market, _) => market_windows(program, market, from))
+  zones = atlas.zones(program)
+  heading(program) + by_zone(catalog, zones, (market, zone) => {
+    local = atlas.local(program, zone[0]) else return market_windows(program, program, market, from)
+    market_windows(program, local, market, from)
+  })
 }
 
 fn only_for(names: [Text]) -> Text {

@@ -126,7 +126,7 @@ test "with no common day, a license's entries stay together, as they do for chec
   british = Grant { ..contract("A", 0, 9), places: ["GB"] }
   early = [contract("B", 0, 1), contract("A", 2, 3), contract("B", 4, 5), contract("A", 2, 3)]
   show = program([ingredient([british] + early), ingredient([contract("C", 6, 9)])])
-  expect market_windows(show, french_tv, spans.first_day).lines() == [
+  expect market_windows(show, show, french_tv, spans.first_day).lines() == [
     "    never",
     "      no day has every ingredient licensed",
     "      license A from Tern Films for a clip runs 1970-01-03 to 1970-01-04",
@@ -230,7 +230,7 @@ fn answers(show: Program, territory: Territory) -> List<Text> {
     days = span(from, 10)
     causes.overlooked(show, market, days).map(found => overlooked_line(found))
       + obstacle_lines(causes.obstacles(show, market, days), market)
-      + [market_windows(show, market, from)]
+      + [market_windows(show, show, market, from)]
   })
 }
 
@@ -247,6 +247,26 @@ test "a zone's first territory has just the answers that each of the others woul
       for at in zone[1..] {
         expect answers(show, four_territories[at]) == answers(show, four_territories[zone[0]])
       }
+    }
+  }
+}
+
+test "a long ingredient's excerpt for a territory gives the same windows and reasons" (seed: u32) {
+  var rng = random.new(seed)
+  theme = Ingredient {
+    ..ingredient(nearly_alike(32, edit rng), nearly_alike(2, edit rng)),
+    id: "theme",
+  }
+
+  show = program([ingredient(nearly_alike(3, edit rng)), theme], nearly_alike(1, edit rng))
+  var atlas = Atlas(four_territories)
+  for _ in 0..2 { _ = atlas.zones(show) }
+  for at, territory in four_territories {
+    market = Market { territory, outlet: "tv" }
+    local = atlas.local(show, at) else panic("the theme is long, and was used twice")
+    expect local.ingredients[1].licenses.all(entry => entry.is_for(territory))
+    for from in [spans.first_day, 6, 11] {
+      expect market_windows(show, local, market, from) == market_windows(show, show, market, from)
     }
   }
 }

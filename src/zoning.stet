@@ -68,21 +68,40 @@ fn is_long(ingredient: Ingredient) -> Bool {
 // The positions of some territories that have the same answers for a program, in order.
 pub type Zone = List<Int>
 
-// Thousands of episodes may share a long ingredient, so this remembers what it has found of each.
-pub type Atlas { territories: List<Territory>, divisions: Map<Text, List<Size>> = Map() }
+// What has been found of a long ingredient.
+data Survey {
+  division: List<Size>,
+  is_shared: Bool = false,
+  excerpts: Map<Int, Frozen<Ingredient>> = Map(),  // By the territory's position.
+}
+
+fn survey(ingredient: Ingredient, territories: [Territory]) -> Survey {
+  var division = List.filled(territories.size, Size(0))
+  split_for(edit division, ingredient, territories)
+  Survey { division }
+}
+
+// Thousands of episodes may share a long ingredient, so this keeps its survey under its id.
+pub type Atlas { territories: List<Territory>, surveys: Map<Text, Survey> = Map() }
 
 pub fn Atlas.new(territories: [Territory]) -> Atlas { Atlas { territories } }
+
+fn Atlas.division(edit self, ingredient: Frozen<Ingredient>) -> List<Size> {
+  if edit @surveys.get(ingredient.id) is some(known) {
+    known.is_shared = true
+    return known.division
+  }
+
+  found = survey(ingredient.value, @territories)
+  @surveys[ingredient.id] = found
+  found.division
+}
 
 pub fn Atlas.zones(edit self, program: Program) -> List<Zone> {
   var division = List.filled(@territories.size, Size(0))
   for ingredient in program.ingredients {
     if is_long(ingredient.value) {
-      own = @divisions.get_or_insert_by(ingredient.id, () => {
-        var found = List.filled(@territories.size, Size(0))
-        split_for(edit found, ingredient.value, @territories)
-        found
-      })
-
+      own = @division(ingredient)
       division = firsts(division.size, at => (division[at], own[at]))
     } else {
       split_for(edit division, ingredient.value, @territories)
@@ -91,4 +110,31 @@ pub fn Atlas.zones(edit self, program: Program) -> List<Zone> {
 
   split(edit division, program.exclusives, @territories)
   List.filled_by(division.size, at => at).group_by(at => division[at]).values()
+}
+
+fn excerpt(whole: Ingredient, territory: Territory) -> Frozen<Ingredient> {
+  Frozen.of(Ingredient {
+    ..whole,
+    licenses: whole.licenses.filter(entry => entry.is_for(territory)),
+    exclusives: whole.exclusives.filter(entry => entry.is_for(territory)),
+  })
+}
+
+// Making an excerpt takes about as long as an answer, so it pays only if programs share it.
+fn Atlas.is_shared(self, ingredient: Ingredient) -> Bool {
+  @surveys.get(ingredient.id) is some(known) and known.is_shared
+}
+
+fn Atlas.local_ingredient(edit self, whole: Frozen<Ingredient>, at: Int) -> Frozen<Ingredient> {
+  if not @is_shared(whole.value) { return whole }
+  @surveys[whole.id].excerpts.get_or_insert_by(at, () => excerpt(whole.value, @territories[at]))
+}
+
+// Returns the program without its long ingredients' entries for other territories, or none if that
+// would save nothing.
+pub fn Atlas.local(edit self, program: Program, at: Int) -> Program? {
+  if not program.ingredients.any(each => @is_shared(each.value)) { return none }
+  var ingredients = List<Frozen<Ingredient>>()
+  for whole in program.ingredients { ingredients.push(@local_ingredient(whole, at)) }
+  Program { ..program, ingredients }
 }
