@@ -9,11 +9,14 @@ import ./spans { Span }
 import ./wording
 import ./zoning { Atlas, Zone }
 
+type Depth = Int where 1 <= it <= 3
+
 // A contract can be listed more than once, with different terms, so two lines may be the same.
-fn indented(depth: Size, lines: [Text]) -> Text {
+fn indented(depth: Depth, lines: [Text]) -> Text {
+  margin = "      "[..2 * depth]
   var seen = Set<Text>(), text = ""
   for line in lines {
-    if lines.size == 1 or seen.add(line) { text.add("{"  ".repeat(depth)}{line}\n") }
+    if lines.size == 1 or seen.add(line) { text.add("{margin}{line}\n") }
   }
 
   text
@@ -43,7 +46,7 @@ fn by_zone<E>(catalog: Catalog, zones: [Zone], answer: fn(Market, Zone) -> Text 
     }
 
     for body, positions in groups {
-      codes = positions.sorted().map(at => catalog.territories[at].code)
+      codes = positions.sorted().map(at => catalog.territories[at].code[..])
       text.add("  {outlet} in {codes.join(", ")}\n{body}")
     }
   }

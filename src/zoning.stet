@@ -8,10 +8,17 @@ fn firsts<K: Key + Copy>(count: Size, key: fn(Size) -> K) -> List<Size> {
   found
 }
 
+fn are_all_apart(found: [Size]) -> Bool {
+  every at, first in found { first == at }
+}
+
 // Gives each entry the first one that differs from it only in its places and exceptions. Reasons
 // are listed in the order in which licenses first appear, so no new one may come between the two.
 fn twins_among(entries: [Contract]) -> List<Size> {
-  if entries.size == 1 { return [0] }
+  // Usually the dates alone tell them all apart, and those are much quicker to compare.
+  by_dates = firsts(entries.size, at => entries[at].term)
+  if are_all_apart(by_dates) { return by_dates }
+
   var licenses = Set<(Text, Text)>(), begun = List<Size>()
   for entry in entries {
     licenses.add((entry.id, entry.party))
@@ -46,7 +53,7 @@ fn treatment(entries: [Contract], twins: [Size], territory: Territory) -> Treatm
 // A division gives each territory the position of the first one in its zone. This splits the zones
 // whose territories the entries treat differently.
 fn split(edit division: List<Size>, entries: [Contract], territories: [Territory]) {
-  if entries.is_empty() or every at, first in division { first == at } { return }
+  if entries.is_empty() or are_all_apart(division) { return }
   twins = twins_among(entries)
   division = firsts(division.size, at => (division[at], treatment(entries, twins, territories[at])))
 }
