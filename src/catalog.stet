@@ -293,6 +293,8 @@ pub fn read(source: [u8]) -> Catalog {
     catalog_file.decode(source) returns file and is_reading(file, result)
   }
 
+  claim if succeeds { rights.agree_on_ids(result.programs) }
+
   from_file(decode(source))
 }
 

@@ -102,6 +102,8 @@ fn load(file: cli.File, selection: Selection) -> Catalog {
       and every outlet in selection.outlets { result.outlets.has(outlet) }
   }
 
+  claim if succeeds { rights.agree_on_ids(result.programs) }
+
   source = io.read(file.path()) catch e { fail Failure.bad_input("{e}") }
   {
     var loaded = catalog.read(source)
@@ -144,8 +146,10 @@ fn print(text: Str) {
 }
 
 fn list_windows(loaded: Catalog, cutoff: Cutoff) -> u8 {
+  proved require rights.agree_on_ids(loaded.programs)
+
   from = cutoff.from?.day_number() else spans.first_day
-  var atlas = Atlas(loaded.territories)
+  var atlas = Atlas(loaded.territories, loaded.programs)
   for program in loaded.programs { print(report.windows(loaded, edit atlas, program, from)) }
   0
 }
@@ -199,12 +203,14 @@ fn check(file: cli.File, showing: Showing) -> u8 {
 }
 
 fn compare(loaded: Catalog) -> u8 {
+  proved require rights.agree_on_ids(loaded.programs)
+
   // Each program is compared with the answer that Python gave for it.
   claim before comparison.differences(compared, _, window) {
     any comparison.old_window(asked) returned answer { asked == compared and answer == window }
   }
 
-  var totals = report.Totals(), atlas = Atlas(loaded.territories)
+  var totals = report.Totals(), atlas = Atlas(loaded.territories, loaded.programs)
   for program in loaded.programs {
     text = report.changes(
       loaded,

@@ -2,7 +2,8 @@
 import time { DayNumber }
 import ./causes { is_exclusive_on }
 import ./rights {
-  Contract, Ingredient, Market, Program, agree_on_ids, any_in_force, in_force, is_licensed, terms,
+  Contract, Ingredient, Market, Program, agree_on_ids, any_in_force, in_force, is_licensed, is_used,
+  terms,
 }
 import ./spans { Span, are_apart, gaps, has_day, without }
 
@@ -112,10 +113,6 @@ pub fn Request.cleared(self, program: Program, blocked: Map<Text, List<Span>>) -
 
 // An ingredient, and the ids of the requested programs that use it.
 pub data Use { ingredient: Frozen<Ingredient>, programs: List<Text> }
-
-pub spec fn is_used(ingredient: Frozen<Ingredient>, programs: [Program]) -> Bool {
-  any program in programs { program.ingredients.has(ingredient) }
-}
 
 // Lists each ingredient under its id, in the order of first use.
 fn uses_of(programs: [Program]) -> Map<Text, Use> {

@@ -68,6 +68,9 @@ fn edge_text(edge: Edge, of_license: Str, of_exclusive: Str) -> Text {
 // `local` is the program, perhaps without entries for other territories. Only a "never" needs
 // those.
 fn market_windows(program: Program, local: Program, market: Market, from: DayNumber) -> Text {
+  proved require zoning.is_local(local, program, market.territory)
+
+  proof zoning.excerpts_change_no_day(local, program, market)
   every_window = local.windows(market)
   listed = spans.ending_from(every_window, from)
   if listed.is_empty() {
@@ -92,9 +95,12 @@ fn market_windows(program: Program, local: Program, market: Market, from: DayNum
 }
 
 pub fn windows(catalog: Catalog, edit atlas: Atlas, program: Program, from: DayNumber) -> Text {
+  proved require atlas.territories == catalog.territories and atlas.programs.has(program)
+
   zones = atlas.zones(program)
-  heading(program) + by_zone(catalog, zones, (market, zone) => {
-    local = atlas.local(program, zone[0]) else return market_windows(program, program, market, from)
+  heading(program) + by_zone(catalog, zones, (market, _) => {
+    local = atlas.local(program, market.territory)
+      else return market_windows(program, program, market, from)
     market_windows(program, local, market, from)
   })
 }
@@ -278,6 +284,8 @@ pub fn changes(
   before: Span?,
   edit totals: Totals,
 ) -> Text {
+  proved require atlas.territories == catalog.territories and atlas.programs.has(program)
+
   text = by_zone(catalog, atlas.zones(program), (market, zone) => {
     found = comparison.differences(program, market, before)
     totals.opened += zone.size * found.count(each => each.change is :opened(_))

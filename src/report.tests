@@ -237,12 +237,13 @@ fn answers(show: Program, territory: Territory) -> List<Text> {
 test "a zone's first territory has just the answers that each of the others would" (seed: u32) {
   var rng = random.new(seed)
   for _ in 0..20 {
-    parts = List.filled_by(1 + rng.below(2), _ => {
-      ingredient(nearly_alike(1 + rng.below(3), edit rng), nearly_alike(rng.below(4) / 3, edit rng))
+    parts = List.filled_by(1 + rng.below(2), at => {
+      licenses = nearly_alike(1 + rng.below(3), edit rng)
+      Ingredient { ..ingredient(licenses, nearly_alike(rng.below(4) / 3, edit rng)), id: "{at}" }
     })
 
     show = program(parts, nearly_alike(rng.below(4) / 3, edit rng))
-    var atlas = Atlas(four_territories)
+    var atlas = Atlas(four_territories, [show])
     for zone in atlas.zones(show) {
       for at in zone[1..] {
         expect answers(show, four_territories[at]) == answers(show, four_territories[zone[0]])
@@ -259,11 +260,11 @@ test "a long ingredient's excerpt for a territory gives the same windows and rea
   }
 
   show = program([ingredient(nearly_alike(3, edit rng)), theme], nearly_alike(1, edit rng))
-  var atlas = Atlas(four_territories)
+  var atlas = Atlas(four_territories, [show])
   for _ in 0..2 { _ = atlas.zones(show) }
-  for at, territory in four_territories {
+  for territory in four_territories {
     market = Market { territory, outlet: "tv" }
-    local = atlas.local(show, at) else panic("the theme is long, and was used twice")
+    local = atlas.local(show, territory) else panic("the theme is long, and was used twice")
     expect local.ingredients[1].licenses.all(entry => entry.is_for(territory))
     for from in [spans.first_day, 6, 11] {
       expect market_windows(show, local, market, from) == market_windows(show, show, market, from)

@@ -126,6 +126,10 @@ pub fn Program.window_on(self, market: Market, day: DayNumber) -> Span? {
   @windows(market).first_where(window => window.has(day))
 }
 
+pub spec fn is_used(ingredient: Frozen<Ingredient>, programs: [Program]) -> Bool {
+  any program in programs { program.ingredients.has(ingredient) }
+}
+
 // Programs that use the same id use the same ingredient.
 pub spec fn agree_on_ids(programs: [Program]) -> Bool {
   every program in programs {

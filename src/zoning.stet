@@ -1,10 +1,25 @@
 // Finds the territories that get the same answers, so that a report works each answer out once.
-import ./rights { Contract, Ingredient, Program, Territory }
+part zoning_proofs
+
+import time { DayNumber }
+import ./rights {
+  Contract, Ingredient, Market, Program, Territory, agree_on_ids, any_in_force, is_cleared, is_used,
+}
 
 // Gives each position below `count` the first position that has the same key.
 fn firsts<K: Key + Copy>(count: Size, key: fn(Size) -> K) -> List<Size> {
+  claim result.size == count
+  claim every at, first in result { first <= at and key(first) == key(at) }
+
   var seen = Map<K, Size>(), found = List<Size>()
-  for at in 0..count { found.push(seen.get_or_insert(key(at), at)) }
+  for at in 0..count {
+    invariant found.size == at
+    invariant every done, first in found { first <= done and key(first) == key(done) }
+    invariant every each, first in seen { first < at and key(first) == each }
+
+    found.push(seen.get_or_insert(key(at), at))
+  }
+
   found
 }
 
@@ -15,6 +30,8 @@ fn are_all_apart(found: [Size]) -> Bool {
 // Gives each entry the first one that differs from it only in its places and exceptions. Reasons
 // are listed in the order in which licenses first appear, so no new one may come between the two.
 fn twins_among(entries: [Contract]) -> List<Size> {
+  claim are_twins(entries, result)
+
   // Usually the dates alone tell them all apart, and those are much quicker to compare.
   by_dates = firsts(entries.size, at => entries[at].term)
   if are_all_apart(by_dates) { return by_dates }
@@ -37,8 +54,13 @@ fn twins_among(entries: [Contract]) -> List<Size> {
 data Treatment { granted: List<Size> = [], excepted: List<(Size, Text)> = [] }
 
 fn treatment(entries: [Contract], twins: [Size], territory: Territory) -> Treatment {
+  proved require twins.size == entries.size
+  claim are_granted(result.granted, entries, twins, territory)
+
   var found = Treatment {}
   for at, entry in entries {
+    invariant are_granted(found.granted, entries[..at], twins, territory)
+
     if not territory.is_in(entry.places) { continue }
     if entry.exceptions.first_where(place => territory.is_in([place])) is some(place) {
       found.excepted.push((twins[at], place))
@@ -53,12 +75,25 @@ fn treatment(entries: [Contract], twins: [Size], territory: Territory) -> Treatm
 // A division gives each territory the position of the first one in its zone. This splits the zones
 // whose territories the entries treat differently.
 fn split(edit division: List<Size>, entries: [Contract], territories: [Territory]) {
+  proved require division.size == territories.size
+  claim refines(division, old division) and respects(division, entries, territories)
+
   if entries.is_empty() or are_all_apart(division) { return }
   twins = twins_among(entries)
   division = firsts(division.size, at => (division[at], treatment(entries, twins, territories[at])))
+  prove every a, here in territories {
+    every b, there in territories {
+      if division[a] == division[b] { are_alike(entries, here, there) }
+    }
+  } by {
+    same_twins_are_alike(treatment(entries, twins, here).granted, entries, twins, here, there)
+  }
 }
 
 fn split_for(edit division: List<Size>, ingredient: Ingredient, territories: [Territory]) {
+  proved require division.size == territories.size
+  claim refines(division, old division) and suits(division, ingredient, territories)
+
   split(edit division, ingredient.licenses, territories)
   split(edit division, ingredient.exclusives, territories)
 }
@@ -79,21 +114,41 @@ pub type Zone = List<Int>
 data Survey {
   division: List<Size>,
   is_shared: Bool = false,
-  excerpts: Map<Int, Frozen<Ingredient>> = Map(),  // By the territory's position.
+  excerpts: Map<Territory, Frozen<Ingredient>> = Map(),
 }
 
 fn survey(ingredient: Ingredient, territories: [Territory]) -> Survey {
+  claim is_survey(result, ingredient, territories)
+
   var division = List.filled(territories.size, Size(0))
   split_for(edit division, ingredient, territories)
   Survey { division }
 }
 
 // Thousands of episodes may share a long ingredient, so this keeps its survey under its id.
-pub type Atlas { territories: List<Territory>, surveys: Map<Text, Survey> = Map() }
+pub type Atlas {
+  pub readonly territories: List<Territory>,
+  pub readonly programs: ProofOnly<List<Program>>,
+  surveys: Map<Text, Survey> = Map(),
+}
+  claim agree_on_ids(@programs)
+  claim every each: Frozen<Ingredient> {
+    if is_used(each, @programs) and @surveys.get(each.id) is some(known) {
+      is_survey(known, each.value, @territories)
+    }
+  }
 
-pub fn Atlas.new(territories: [Territory]) -> Atlas { Atlas { territories } }
+pub fn Atlas.new(territories: [Territory], programs: [Program]) -> Atlas {
+  proved require agree_on_ids(programs)
+  claim result.territories == territories and result.programs == programs
+
+  Atlas { territories, programs: proof_only(programs) }
+}
 
 fn Atlas.division(edit self, ingredient: Frozen<Ingredient>) -> List<Size> {
+  proved require is_used(ingredient, @programs)
+  claim suits(result, ingredient.value, @territories)
+
   if edit @surveys.get(ingredient.id) is some(known) {
     known.is_shared = true
     return known.division
@@ -105,8 +160,30 @@ fn Atlas.division(edit self, ingredient: Frozen<Ingredient>) -> List<Size> {
 }
 
 pub fn Atlas.zones(edit self, program: Program) -> List<Zone> {
+  proved require @programs.has(program)
+
+  // No territory is left out, or is given the windows of one that has other rights.
+  claim every at in 0..@territories.size {
+    any zone in result { zone.has(at) }
+  }
+
+  claim every zone in result {
+    every at in zone { 0 <= at < @territories.size }
+  }
+
+  claim every zone in result {
+    every at in zone {
+      has_same_days(program, @territories[at], @territories[zone[0]])
+    }
+  }
+
   var division = List.filled(@territories.size, Size(0))
-  for ingredient in program.ingredients {
+  for next, ingredient in program.ingredients {
+    invariant division.size == @territories.size
+    invariant every done in program.ingredients[..next] {
+      suits(division, done.value, @territories)
+    }
+
     if is_long(ingredient.value) {
       own = @division(ingredient)
       division = firsts(division.size, at => (division[at], own[at]))
@@ -120,6 +197,8 @@ pub fn Atlas.zones(edit self, program: Program) -> List<Zone> {
 }
 
 fn excerpt(whole: Ingredient, territory: Territory) -> Frozen<Ingredient> {
+  claim is_excerpt(result.value, whole, territory)
+
   Frozen.of(Ingredient {
     ..whole,
     licenses: whole.licenses.filter(entry => entry.is_for(territory)),
@@ -132,16 +211,31 @@ fn Atlas.is_shared(self, ingredient: Ingredient) -> Bool {
   @surveys.get(ingredient.id) is some(known) and known.is_shared
 }
 
-fn Atlas.local_ingredient(edit self, whole: Frozen<Ingredient>, at: Int) -> Frozen<Ingredient> {
+fn Atlas.local_ingredient(
+  edit self,
+  whole: Frozen<Ingredient>,
+  territory: Territory,
+) -> Frozen<Ingredient> {
+  proved require is_used(whole, @programs)
+  claim is_excerpt(result.value, whole.value, territory)
+
   if not @is_shared(whole.value) { return whole }
-  @surveys[whole.id].excerpts.get_or_insert_by(at, () => excerpt(whole.value, @territories[at]))
+  @surveys[whole.id].excerpts.get_or_insert_by(territory, () => excerpt(whole.value, territory))
 }
 
 // Returns the program without its long ingredients' entries for other territories, or none if that
 // would save nothing.
-pub fn Atlas.local(edit self, program: Program, at: Int) -> Program? {
+pub fn Atlas.local(edit self, program: Program, territory: Territory) -> Program? {
+  proved require @programs.has(program)
+  claim if result is some(local) { is_local(local, program, territory) }
+
   if not program.ingredients.any(each => @is_shared(each.value)) { return none }
   var ingredients = List<Frozen<Ingredient>>()
-  for whole in program.ingredients { ingredients.push(@local_ingredient(whole, at)) }
+  for next, whole in program.ingredients {
+    invariant are_excerpts(ingredients, program.ingredients[..next], territory)
+
+    ingredients.push(@local_ingredient(whole, territory))
+  }
+
   Program { ..program, ingredients }
 }

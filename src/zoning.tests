@@ -2,7 +2,7 @@ import ./fixtures { contract, ingredient, program, four_territories }
 import ./rights { Grant }
 
 fn zones(show: Program) -> List<Zone> {
-  var atlas = Atlas(four_territories)
+  var atlas = Atlas(four_territories, [show])
   atlas.zones(show)
 }
 
@@ -40,7 +40,7 @@ test "what's remembered of a long ingredient carries nothing else over to the ne
     program([theme]),
     program([other]),
   ]
-  var atlas = Atlas(four_territories)
+  var atlas = Atlas(four_territories, shows)
   expect atlas.zones(shows[0]) == [[0], [1], [2], [3]]
   expect atlas.zones(shows[1]) == [[0, 3], [1, 2]]
   expect atlas.zones(shows[2]) == [[0, 1, 2], [3]]
