@@ -2,10 +2,7 @@
 
 ## Open questions
 
-- What should stand under a "never" when `windows --from` has left out every window? The ticket
-  doesn't say, but rule 9 needs reasons, and the usual ones would be missing or false there. Today
-  it gives the reasons for the days from that date on, as described below. Of an ingredient's licenses
-  that have ended, it names only the last, and not all of them as `check` does.
+None.
 
 ## Rules that must always hold
 
