@@ -147,6 +147,7 @@ fn print(text: Str) {
 
 fn list_windows(loaded: Catalog, cutoff: Cutoff) -> u8 {
   proved require rights.agree_on_ids(loaded.programs)
+  claim if io.with_stdout failed _ { fails Failure.no_answer(_) }
 
   from = cutoff.from?.day_number() else spans.first_day
   var atlas = Atlas(loaded.territories, loaded.programs)
@@ -208,6 +209,11 @@ fn compare(loaded: Catalog) -> u8 {
   // Each program is compared with the answer that Python gave for it.
   claim before comparison.differences(compared, _, window) {
     any comparison.old_window(asked) returned answer { asked == compared and answer == window }
+  }
+
+  claim if io.with_stdout failed _ { fails Failure.no_answer(_) }
+  claim if comparison.old_window failed _ or comparison.differences failed _ {
+    fails Failure.no_answer(_)
   }
 
   var totals = report.Totals(), atlas = Atlas(loaded.territories, loaded.programs)

@@ -285,6 +285,7 @@ pub fn changes(
   edit totals: Totals,
 ) -> Text {
   proved require atlas.territories == catalog.territories and atlas.programs.has(program)
+  claim if comparison.differences failed _ { fails }
 
   text = by_zone(catalog, atlas.zones(program), (market, zone) => {
     found = comparison.differences(program, market, before)
