@@ -171,6 +171,8 @@ fn check(file: cli.File, showing: Showing) -> u8 {
     }
   }
 
+  claim if io.with_stdout failed _ { fails Failure.no_answer(_) }
+
   loaded = load(file, Selection {
     programs: [showing.program],
     territories: [showing.territory],
@@ -247,6 +249,23 @@ spec fn is_met(order: Order, loaded: Catalog) -> Bool {
   }
 }
 
+proof fn met_when_all_are_cleared(order: Order, loaded: Catalog, request: Request) {
+  require request.buyer == order.buyer
+  require request.period.first == order.from.day_number()
+  require request.period.last == order.through.date.day_number()
+  require every market: Market {
+    request.markets.has(market)
+      == (loaded.territories.has(market.territory) and loaded.outlets.has(market.outlet))
+  }
+
+  claim is_met(order, loaded)
+    == every program in loaded.programs { planning.is_cleared_throughout(request, program) }
+
+  prove every territory in loaded.territories {
+    every outlet in loaded.outlets { request.markets.has(Market { territory, outlet }) }
+  }
+}
+
 fn plan(file: cli.File, order: Order) -> u8 {
   // The exit code is 0 just if every program is cleared on every day and in every market asked for.
   claim if succeeds {
@@ -264,8 +283,7 @@ fn plan(file: cli.File, order: Order) -> u8 {
   request = Request { markets: loaded.markets(), period, buyer: order.buyer }
 
   // Settling this before anything is printed keeps the proof short.
-  prove is_met(order, loaded)
-    == every program in loaded.programs { planning.is_cleared_throughout(request, program) }
+  proof met_when_all_are_cleared(order, loaded, request)
 
   blocked = request.blocked(loaded.programs)
   var ready = 0
@@ -301,6 +319,8 @@ fn run(command: Command) -> u8 {
       named.path() == file.path() and asked == order and result == verdict
     }
   }
+
+  claim if load failed _ or load_for failed _ { fails Failure.bad_input(_) and print never called }
 
   match command {
     :windows(file, selection, cutoff) => list_windows(load(file, selection), cutoff)
