@@ -327,6 +327,8 @@ pub fn Request.to_release(self, programs: [Program]) -> List<Release> {
     found.append(@releases(program.exclusives, [program.id]))
     for next, ingredient in program.ingredients {
       invariant are_needed(self, found, programs)
+
+      // The program's own exclusives were listed just above, and stay so.
       invariant lists_all(self, found, program.exclusives)
       invariant every done in programs[..at] {
         lists_all(self, found, done.exclusives)

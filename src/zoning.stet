@@ -59,8 +59,6 @@ fn treatment(entries: [Contract], twins: [Size], territory: Territory) -> Treatm
 
   var found = Treatment {}
   for at, entry in entries {
-    invariant are_granted(found.granted, entries[..at], twins, territory)
-
     if not territory.is_in(entry.places) { continue }
     if entry.exceptions.first_where(place => territory.is_in([place])) is some(place) {
       found.excepted.push((twins[at], place))
@@ -231,11 +229,7 @@ pub fn Atlas.local(edit self, program: Program, territory: Territory) -> Program
 
   if not program.ingredients.any(each => @is_shared(each.value)) { return none }
   var ingredients = List<Frozen<Ingredient>>()
-  for next, whole in program.ingredients {
-    invariant are_excerpts(ingredients, program.ingredients[..next], territory)
-
-    ingredients.push(@local_ingredient(whole, territory))
-  }
+  for whole in program.ingredients { ingredients.push(@local_ingredient(whole, territory)) }
 
   Program { ..program, ingredients }
 }
