@@ -12,12 +12,43 @@ fn with_tool(scene: fn()) {
   scenarios.run(main, autostart: false, files: [("catalog", made_up), ("bad", misspelled)], scene)
 }
 
+// One exclusive is on a program, and the other is on footage that two programs share.
+pub const two_exclusives = """
+  \{"territories": ["GB", "FR", "DE", "US"], "regions": \{"EU": ["FR", "DE"]},
+   "outlets": ["tv", "web"],
+   "ingredients": [
+    \{"id": "reels", "kind": "footage", "licenses": [
+      \{"id": "L-1", "party": "Tern Films", "from": "2025-01-01", "through": "2032-12-31",
+       "territories": ["world"], "outlets": ["all"]}],
+     "exclusives": [
+      \{"id": "X-2", "party": "Peak Plus", "from": "2029-07-01", "through": "forever",
+       "territories": ["US"], "outlets": ["web"]}]},
+    \{"id": "song", "kind": "music", "licenses": [
+      \{"id": "L-2", "party": "Gull Music", "from": "2026-01-01", "through": "2027-12-31",
+       "territories": ["world"], "outlets": ["all"]},
+      \{"id": "L-3", "party": "Gull Music", "from": "2028-01-01", "through": "2030-12-31",
+       "territories": ["world"], "outlets": ["all"]}]},
+    \{"id": "waltz", "kind": "music", "licenses": [
+      \{"id": "L-4", "party": "Editions Merle", "from": "2026-07-01", "through": "2030-06-30",
+       "territories": ["world"], "except": ["EU"], "outlets": ["all"]}]},
+    \{"id": "climb", "kind": "footage", "licenses": [
+      \{"id": "L-5", "party": "Tern Films", "from": "2020-01-01", "through": "forever",
+       "territories": ["world"], "outlets": ["all"]}]}],
+   "programs": [
+    \{"id": "harbor", "title": "The Harbor at Night", "ingredients": ["reels", "song"],
+     "exclusives": [
+      \{"id": "X-1", "party": "Nordlicht", "from": "2027-04-01", "through": "2027-09-30",
+       "territories": ["EU"], "outlets": ["web"]}]},
+    \{"id": "ballroom", "title": "Saturday at the Palais", "ingredients": ["reels", "waltz"]},
+    \{"id": "silent", "title": "The Silent Climb", "ingredients": ["climb"]}]}
+  """
+
 // Runs the scene on a machine whose only file is this catalog.
-fn with_catalog(source: Str, scene: fn()) {
+pub fn with_catalog(source: Str, scene: fn()) {
   scenarios.run(main, autostart: false, files: [("catalog", source)], scene)
 }
 
-fn printed(lines: Str, exit_code: u8 = 0) -> CommandResult {
+pub fn printed(lines: Str, exit_code: u8 = 0) -> CommandResult {
   CommandResult { exit_code, stdout: "{lines}\n" }
 }
 
