@@ -32,6 +32,8 @@ pub fn contract(id: Str, first: DayNumber, last: DayNumber) -> Grant {
   }
 }
 
+pub fn only_in(place: Str, entry: Grant) -> Grant { Grant { ..entry, places: [place] } }
+
 pub fn frozen(grants: [Grant]) -> List<Contract> { grants.map(each => Frozen.of(each)) }
 
 pub fn ingredient(licenses: [Grant], exclusives: [Grant] = []) -> Ingredient {

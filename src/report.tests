@@ -2,7 +2,7 @@ import random
 import ./fixtures {
   british_tv, contract, four_territories, french_tv, french_web, ingredient, program, span,
 }
-import ./rights { Grant, Territory }
+import ./rights { Grant, Ingredient, Territory }
 
 test "a license for somewhere else is named once, though it's listed twice" {
   licenses = [contract("A", 0, 9), contract("A", 20, 29)]
@@ -11,47 +11,11 @@ test "a license for somewhere else is named once, though it's listed twice" {
     == "not cleared\n  license A from Tern Films for a clip is only for EU, US\n"
 }
 
-test "of several exceptions, a refusal names the one that applies" {
-  license = Grant { ..contract("A", 0, 9), exceptions: ["US", "EU", "GB", "JP"] }
-  expect reasons([Frozen.of(license)], french_tv) == ["excepts EU"]
-  expect reasons([Frozen.of(license)], british_tv) == ["excepts GB"]
-}
-
-test "a refusal names all of a license's outlets" {
-  license = Grant { ..contract("A", 0, 9), exceptions: ["US"], outlets: ["web", "radio", "disc"] }
-
-  expect reasons([Frozen.of(license)], french_tv) == ["is only for web, radio, disc"]
-}
-
-test "a license that falls short in several ways is refused for its territory first" {
-  license = Grant {
-    ..contract("A", 0, 9),
-    places: ["EU"],
-    exceptions: ["FR", "GB"],
-    outlets: ["web"],
-  }
-
-  expect reasons([Frozen.of(license)], british_tv) == ["is only for EU"]
-  expect reasons([Frozen.of(license)], french_tv) == ["excepts FR"]
-}
-
 test "a contract isn't called only for one outlet when another of its entries grants the other" {
   on_tv = Grant { ..contract("A", 0, 30), outlets: ["tv"] }
   on_web = Grant { ..contract("A", 0, 9), outlets: ["web"] }
   expect not_cleared(program([ingredient([on_tv, on_web])]), french_web, 20)
     == "not cleared\n  license A from Tern Films for a clip runs 1970-01-01 to 1970-01-10\n"
-}
-
-test "when the old check needed another entry of the same contract, its dates tell them apart" {
-  [found] = causes.overlooked(
-    program([ingredient([contract("A", 0, 30), contract("A", 0, 9)])]),
-    french_tv,
-    span(10, 30),
-  ) else panic("only the longer entry is running")
-
-  expect overlooked_line(found)
-    == "license A from Tern Films for a clip runs 1970-01-01 to 1970-01-31, but the old check also "
-      + "needed A's entry for 1970-01-01 to 1970-01-10"
 }
 
 table Reach  | places: List<Text> | exceptions: List<Text> {
@@ -136,60 +100,6 @@ test "with no common day, a license's entries stay together, as they do for chec
   ]
 }
 
-test "with no common day left, the words give the date, and entries that ended are left out" {
-  early = ingredient([contract("A", 0, 3), contract("A", 6, 7)])
-  show = program([early, ingredient([contract("B", 0, 4)])])
-  expect impasse_lines(show, french_tv, 4) == [
-    "no day from 1970-01-05 on has every ingredient licensed",
-    "license A from Tern Films for a clip runs 1970-01-07 to 1970-01-08",
-    "license B from Tern Films for a clip runs 1970-01-01 to 1970-01-05",
-  ]
-}
-
-test "a lapsed ingredient gets the entries that ended last here, and the licenses that still run" {
-  ended = [contract("old", 0, 8), contract("A", 0, 1), contract("A", 2, 9), contract("tie", 9, 9)]
-  elsewhere = [for_britain("eve", 0, 19), for_britain("B", 0, 20), for_britain("A", 0, 30)]
-  moved = [contract("C", 0, 0), for_britain("C", 25, 30)]
-  show = program([ingredient(ended[..] + elsewhere + moved)])
-  expect impasse_lines(show, french_tv, 20) == [
-    "license A from Tern Films for a clip runs 1970-01-03 to 1970-01-10",
-    "license tie from Tern Films for a clip runs 1970-01-10 to 1970-01-10",
-    "license B from Tern Films for a clip is only for GB",
-    "license C from Tern Films for a clip runs 1970-01-01 to 1970-01-01",
-  ]
-}
-
-// Returns the ids in the lines for French TV's one gap from day 20 to day 29.
-fn bearing(licenses: [Grant]) -> List<Text> {
-  clip = ingredient(licenses)
-  request = Request { markets: [french_tv], period: span(20, 29), buyer: none }
-  [lines] = gap_lines(clip, by_license(clip), request.gaps(clip, french_tv), french_tv)
-    else panic("the licenses leave one gap")
-  lines.map(line => "{line.words().get(1) else ""}")
-}
-
-fn for_britain(id: Str, first: DayNumber, last: DayNumber) -> Grant {
-  Grant { ..contract(id, first, last), places: ["GB"] }
-}
-
-test "the nearest licenses here bear on a gap, in a tie and outside the period too" {
-  before = [contract("earlier", 0, 8), contract("A", 0, 9), contract("B", 9, 9)]
-  after = [contract("later", 41, 50), contract("C", 40, 40)]
-  expect bearing(after[..] + before) == ["C", "A", "B"]
-}
-
-test "a license for elsewhere bears on a gap only if it runs on one of its days" {
-  beside = [for_britain("tied", 0, 9), for_britain("eve", 0, 19), for_britain("morrow", 30, 39)]
-  during = [for_britain("first", 0, 20), for_britain("last", 29, 39)]
-  expect bearing(beside[..] + during + [contract("A", 0, 9)]) == ["first", "last", "A"]
-  expect bearing(beside) == ["tied", "eve", "morrow"]
-}
-
-test "a license that bears on a gap gets the lines for all of its entries" {
-  firsts = [contract("A", 0, 1), contract("B", 2, 3), contract("C", 4, 5)]
-  expect bearing(firsts[..] + [for_britain("A", 25, 25), contract("C", 0, 0)]) == ["A", "C", "C"]
-}
-
 expect plan_summary(1000, 2000, 3000, 4000)
   == "1,000 of 2,000 programs cleared throughout. "
     + "3,000 ingredients to license and 4,000 exclusives to release.\n"
@@ -228,8 +138,8 @@ fn answers(show: Program, territory: Territory) -> List<Text> {
   market = Market { territory, outlet: "tv" }
   [spans.first_day, 3, 6, 9].flat_map(from => {
     days = span(from, 10)
-    causes.overlooked(show, market, days).map(found => overlooked_line(found))
-      + obstacle_lines(causes.obstacles(show, market, days), market)
+    causes.overlooked(show, market, days).map(found => reasons.overlooked_line(found))
+      + reasons.obstacle_lines(causes.obstacles(show, market, days), market)
       + [market_windows(show, show, market, from)]
   })
 }

@@ -1,12 +1,10 @@
-import ./fixtures { contract, ingredient, program, four_territories }
+import ./fixtures { contract, four_territories, ingredient, only_in, program }
 import ./rights { Grant }
 
 fn zones(show: Program) -> List<Zone> {
   var atlas = Atlas(four_territories, [show])
   atlas.zones(show)
 }
-
-fn only_in(place: Str, entry: Grant) -> Grant { Grant { ..entry, places: [place] } }
 
 test "territories share a zone until a license or an exclusive tells them apart" {
   worldwide = contract("A", 0, 9)
