@@ -3,6 +3,7 @@ import time { DayNumber }
 import ./catalog { Catalog }
 import ./causes { Edge }
 import ./comparison { Difference }
+import ./listing { Listing, Window }
 import ./planning { Release, Request, Use }
 import ./reasons { exclusive_name, license_name }
 import ./rights { Market, Program }
@@ -55,33 +56,20 @@ fn edge_text(edge: Edge, of_license: Str, of_exclusive: Str) -> Text {
   indented(3, lines)
 }
 
-// `local` is the program, perhaps without entries for other territories. Only a "never" needs
-// those.
-fn market_windows(program: Program, local: Program, market: Market, from: DayNumber) -> Text {
-  proved require zoning.is_local(local, program, market.territory)
-
-  proof zoning.excerpts_change_no_day(local, program, market)
-  every_window = local.windows(market)
-  listed = spans.ending_from(every_window, from)
-  if listed.is_empty() {
-    // Where no day has ever had every ingredient licensed, the reasons don't depend on `from`. Any
-    // window shows that some day has, which saves working the licensed days out.
-    is_dated =
-      from > spans.first_day and not (every_window.is_empty() and local.licensed(market).is_empty())
-    lines = reasons.impasse_lines(program, market, if is_dated { from } else { spans.first_day })
-    return "    never\n" + indented(3, lines)
-  }
-
-  var text = ""
-  for window in listed {
-    text.add("    {window}\n")
-    text.add(edge_text(causes.opening(local, market, window), "opens with", "opens after"))
-    if window.last < spans.last_day {
-      text.add(edge_text(causes.closing(local, market, window), "closes with", "closes before"))
-    }
-  }
-
+fn window_text(window: Window) -> Text {
+  var text = "    {window.days}\n"
+  text.add(edge_text(window.opening, "opens with", "opens after"))
+  if window.closing is some(edge) { text.add(edge_text(edge, "closes with", "closes before")) }
   text
+}
+
+fn listing_text(found: Listing, program: Program, market: Market) -> Text {
+  proved require listing.hides_no_day(found, program, market)
+
+  match found {
+    :windows(listed) => listed.map(window => window_text(window)).join("")
+    :no_window(from) => "    never\n" + indented(3, reasons.impasse_lines(program, market, from))
+  }
 }
 
 pub fn windows(catalog: Catalog, edit atlas: Atlas, program: Program, from: DayNumber) -> Text {
@@ -89,9 +77,7 @@ pub fn windows(catalog: Catalog, edit atlas: Atlas, program: Program, from: DayN
 
   zones = atlas.zones(program)
   heading(program) + by_zone(catalog, zones, (market, _) => {
-    local = atlas.local(program, market.territory)
-      else return market_windows(program, program, market, from)
-    market_windows(program, local, market, from)
+    listing_text(atlas.listing(program, market, from), program, market)
   })
 }
 

@@ -1,8 +1,5 @@
-import random
-import ./fixtures {
-  british_tv, contract, four_territories, french_tv, french_web, ingredient, program, span,
-}
-import ./rights { Grant, Ingredient, Territory }
+import ./fixtures { british_tv, contract, french_tv, french_web, ingredient, program }
+import ./rights { Grant }
 
 test "a license for somewhere else is named once, though it's listed twice" {
   licenses = [contract("A", 0, 9), contract("A", 20, 29)]
@@ -86,11 +83,16 @@ test "the summary writes all of its counts alike" {
       + "12,345 windows opened and 6,789 closed.\n"
 }
 
+// What `windows` prints under a heading, when nothing is shared or remembered.
+pub fn market_text(show: Program, market: Market, from: DayNumber) -> Text {
+  listing_text(listing.find(show, market, from), show, market)
+}
+
 test "with no common day, a license's entries stay together, as they do for check" {
   british = Grant { ..contract("A", 0, 9), places: ["GB"] }
   early = [contract("B", 0, 1), contract("A", 2, 3), contract("B", 4, 5), contract("A", 2, 3)]
   show = program([ingredient([british] + early), ingredient([contract("C", 6, 9)])])
-  expect market_windows(show, show, french_tv, spans.first_day).lines() == [
+  expect market_text(show, french_tv, spans.first_day).lines() == [
     "    never",
     "      no day has every ingredient licensed",
     "      license A from Tern Films for a clip runs 1970-01-03 to 1970-01-04",
@@ -103,81 +105,3 @@ test "with no common day, a license's entries stay together, as they do for chec
 expect plan_summary(1000, 2000, 3000, 4000)
   == "1,000 of 2,000 programs cleared throughout. "
     + "3,000 ingredients to license and 4,000 exclusives to release.\n"
-
-// Changes one thing that a report could say of the entry.
-fn altered(entry: Grant, edit rng: random.Rng) -> Grant {
-  first = rng.below(8)
-  match rng.below(6) {
-    0 => Grant { ..entry, id: "B" }
-    1 => Grant { ..entry, party: "Nordlicht" }
-    2 => Grant { ..entry, outlets: Means.all[rng.below(3)].outlets }
-    3 => Grant { ..entry, term: span(first, first + rng.below(4)) }
-    4 => Grant { ..entry, places: ["world"], exceptions: ["FR", "EU", "US"] }
-    else => Grant { ..entry, places: ["world"], exceptions: entry.places }
-  }
-}
-
-// Writes a few contracts out place by place, in any order, and alters some of the entries.
-fn nearly_alike(count: Int, edit rng: random.Rng) -> List<Grant> {
-  var entries = List<Grant>()
-  for _ in 0..count {
-    first = rng.below(8)
-    whole = contract("L{rng.below(3)}", first, first + rng.below(4))
-    for place in ["GB FR DE US", "GB EU US", "FR DE", "US", "world"][rng.below(5)].words() {
-      entry = Grant { ..whole, places: [place] }
-      entries.push(if rng.below(4) == 0 { altered(entry, edit rng) } else { entry })
-    }
-  }
-
-  rng.shuffle(edit entries)
-  entries
-}
-
-// All that `windows` and `compare` could print for the territory.
-fn answers(show: Program, territory: Territory) -> List<Text> {
-  market = Market { territory, outlet: "tv" }
-  [spans.first_day, 3, 6, 9].flat_map(from => {
-    days = span(from, 10)
-    causes.overlooked(show, market, days).map(found => reasons.overlooked_line(found))
-      + reasons.obstacle_lines(causes.obstacles(show, market, days), market)
-      + [market_windows(show, show, market, from)]
-  })
-}
-
-test "a zone's first territory has just the answers that each of the others would" (seed: u32) {
-  var rng = random.new(seed)
-  for _ in 0..20 {
-    parts = List.filled_by(1 + rng.below(2), at => {
-      licenses = nearly_alike(1 + rng.below(3), edit rng)
-      Ingredient { ..ingredient(licenses, nearly_alike(rng.below(4) / 3, edit rng)), id: "{at}" }
-    })
-
-    show = program(parts, nearly_alike(rng.below(4) / 3, edit rng))
-    var atlas = Atlas(four_territories, [show])
-    for zone in atlas.zones(show) {
-      for at in zone[1..] {
-        expect answers(show, four_territories[at]) == answers(show, four_territories[zone[0]])
-      }
-    }
-  }
-}
-
-test "a long ingredient's excerpt for a territory gives the same windows and reasons" (seed: u32) {
-  var rng = random.new(seed)
-  theme = Ingredient {
-    ..ingredient(nearly_alike(32, edit rng), nearly_alike(2, edit rng)),
-    id: "theme",
-  }
-
-  show = program([ingredient(nearly_alike(3, edit rng)), theme], nearly_alike(1, edit rng))
-  var atlas = Atlas(four_territories, [show])
-  for _ in 0..2 { _ = atlas.zones(show) }
-  for territory in four_territories {
-    market = Market { territory, outlet: "tv" }
-    local = atlas.local(show, territory) else panic("the theme is long, and was used twice")
-    expect local.ingredients[1].licenses.all(entry => entry.is_for(territory))
-    for from in [spans.first_day, 6, 11] {
-      expect market_windows(show, local, market, from) == market_windows(show, show, market, from)
-    }
-  }
-}

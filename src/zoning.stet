@@ -2,6 +2,7 @@
 part zoning_proofs
 
 import time { DayNumber }
+import ./listing { Listing }
 import ./rights {
   Contract, Ingredient, Market, Program, Territory, agree_on_ids, any_in_force, is_cleared, is_used,
 }
@@ -223,7 +224,7 @@ fn Atlas.local_ingredient(
 
 // Returns the program without its long ingredients' entries for other territories, or none if that
 // would save nothing.
-pub fn Atlas.local(edit self, program: Program, territory: Territory) -> Program? {
+fn Atlas.local(edit self, program: Program, territory: Territory) -> Program? {
   proved require @programs.has(program)
   claim if result is some(local) { is_local(local, program, territory) }
 
@@ -232,4 +233,14 @@ pub fn Atlas.local(edit self, program: Program, territory: Territory) -> Program
   for whole in program.ingredients { ingredients.push(@local_ingredient(whole, territory)) }
 
   Program { ..program, ingredients }
+}
+
+// Gives the answer of `listing.find`, from just the entries for the market's territory.
+pub fn Atlas.listing(edit self, program: Program, market: Market, from: DayNumber) -> Listing {
+  proved require @programs.has(program)
+  claim listing.hides_no_day(result, program, market)
+
+  local = @local(program, market.territory) else return listing.find(program, market, from)
+  proof excerpts_change_no_day(local, program, market)
+  listing.find(local, market, from)
 }
