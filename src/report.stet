@@ -45,11 +45,6 @@ fn by_zone<E>(catalog: Catalog, zones: [Zone], answer: fn(Market, Zone) -> Text 
   text
 }
 
-fn by_market(catalog: Catalog, answer: fn(Market) -> Text) -> Text {
-  each_alone: List<Zone> = List.filled_by(catalog.territories.size, at => [at])
-  by_zone(catalog, each_alone, (market, _) => answer(market))
-}
-
 fn edge_text(edge: Edge, of_license: Str, of_exclusive: Str) -> Text {
   var lines = edge.licenses.map(license => "{of_license} {license_name(license)}")
   for sold in edge.exclusives { lines.push("{of_exclusive} {exclusive_name(sold)}") }
@@ -142,30 +137,27 @@ pub fn outlook(program: Program, cleared: [Span], period: Span) -> Text {
 pub fn to_license(catalog: Catalog, request: Request, use: Use) -> Text {
   ingredient = use.ingredient.value
   licenses = reasons.by_license(ingredient)
+  zones = zoning.zones_by_name(ingredient.licenses, catalog.territories)
+  body = by_zone(catalog, zones, (market, _) => {
+    gaps = request.gaps(ingredient, market)
+    var text = ""
+    for at, lines in reasons.gap_lines(ingredient, licenses, gaps, market) {
+      text.add("    {gaps[at].days}\n{indented(3, lines)}")
+    }
 
-  // Licenses tell territories apart only by the places that they name, so most answers are the same
-  // as an earlier one, and aren't written again.
-  named = Set.of(ingredient.licenses.flat_map(entry => entry.places + entry.exceptions))
-  var answers = Map<(Text, List<Text>), Text>()
-  "to license: {ingredient.name} ({use.programs.join(", ")})\n" + by_market(catalog, market => {
-    names = ([market.territory.code] + market.territory.regions).filter(name => named.has(name))
-    answers.get_or_insert_by((market.outlet, names), () => {
-      gaps = request.gaps(ingredient, market)
-      var text = ""
-      for at, lines in reasons.gap_lines(ingredient, licenses, gaps, market) {
-        text.add("    {gaps[at].days}\n{indented(3, lines)}")
-      }
-
-      text
-    })
+    text
   })
+
+  "to license: {ingredient.name} ({use.programs.join(", ")})\n{body}"
 }
 
 pub fn to_release(catalog: Catalog, request: Request, release: Release) -> Text {
-  "to release: {exclusive_name(release.entries[0])} ({release.programs.join(", ")})\n"
-    + by_market(catalog, market => {
-      request.closed(release.entries, market).map(days => "    {days}\n").join("")
-    })
+  zones = zoning.zones_by_name(release.entries, catalog.territories)
+  body = by_zone(catalog, zones, (market, _) => {
+    request.closed(release.entries, market).map(days => "    {days}\n").join("")
+  })
+
+  "to release: {exclusive_name(release.entries[0])} ({release.programs.join(", ")})\n{body}"
 }
 
 pub fn plan_summary(ready: Size, programs: Size, ingredients: Size, exclusives: Size) -> Text {

@@ -109,6 +109,19 @@ fn is_long(ingredient: Ingredient) -> Bool {
 // The positions of some territories that have the same answers for a program, in order.
 pub type Zone = List<Int>
 
+fn as_zones(division: [Size]) -> List<Zone> {
+  List.filled_by(division.size, at => at).group_by(at => division[at]).values()
+}
+
+// Groups the territories that the entries don't tell apart by name. This finds fewer alike than
+// comparing their treatments does, but that costs as much as the answers which a plan would save.
+pub fn zones_by_name(entries: [Contract], territories: [Territory]) -> List<Zone> {
+  named = Set.of(entries.flat_map(entry => entry.places + entry.exceptions))
+  as_zones(firsts(territories.size, at => {
+    ([territories[at].code] + territories[at].regions).filter(name => named.has(name))
+  }))
+}
+
 // What has been found of a long ingredient.
 data Survey {
   division: List<Size>,
@@ -192,7 +205,7 @@ pub fn Atlas.zones(edit self, program: Program) -> List<Zone> {
   }
 
   split(edit division, program.exclusives, @territories)
-  List.filled_by(division.size, at => at).group_by(at => division[at]).values()
+  as_zones(division)
 }
 
 fn excerpt(whole: Ingredient, territory: Territory) -> Frozen<Ingredient> {

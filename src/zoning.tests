@@ -1,10 +1,11 @@
 import random
 import ./causes
 import ./fixtures { contract, four_territories, ingredient, only_in, program, span }
+import ./planning { Request }
 import ./reasons
 import ./report { market_text }
 import ./rights { Grant }
-import ./spans
+import ./spans { Span }
 
 fn zones(show: Program) -> List<Zone> {
   var atlas = Atlas(four_territories, [show])
@@ -105,6 +106,27 @@ test "a zone's first territory has just the answers that each of the others woul
       for at in zone[1..] {
         expect answers(show, four_territories[at]) == answers(show, four_territories[zone[0]])
       }
+    }
+  }
+}
+
+// All that `plan` could print for the territory, if these were the licenses or an exclusive.
+fn needs(clip: Ingredient, territory: Territory, period: Span) -> (List<Span>, List<List<Text>>) {
+  market = Market { territory, outlet: "tv" }
+  request = Request { markets: [market], period, buyer: none }
+  gaps = request.gaps(clip, market)
+  days = gaps.map(gap => gap.days) + request.closed(clip.licenses, market)
+  (days, reasons.gap_lines(clip, reasons.by_license(clip), gaps, market))
+}
+
+test "a zone's first territory has just the needs that each of the others would" (seed: u32) {
+  var rng = random.new(seed)
+  for _ in 0..20 {
+    clip = ingredient(nearly_alike(1 + rng.below(3), edit rng))
+    period = span(rng.below(6), 6 + rng.below(6))
+    for zone in zones_by_name(clip.licenses, four_territories) {
+      expected = needs(clip, four_territories[zone[0]], period)
+      for at in zone[1..] { expect needs(clip, four_territories[at], period) == expected }
     }
   }
 }
