@@ -8,7 +8,10 @@ import ./catalog_file { CatalogFile, ContractEntry, End, Name, Start }
 import ./comparison
 import ./fidelity
 import ./planning { Request }
-import ./report
+import ./reports/check_report
+import ./reports/compare_report
+import ./reports/plan_report
+import ./reports/windows_report
 import ./rights { Market }
 import ./spans { Span }
 import ./zoning { Atlas }
@@ -151,7 +154,10 @@ fn list_windows(loaded: Catalog, cutoff: Cutoff) -> u8 {
 
   from = cutoff.from?.day_number() else spans.first_day
   var atlas = Atlas(loaded.territories, loaded.programs)
-  for program in loaded.programs { print(report.windows(loaded, edit atlas, program, from)) }
+  for program in loaded.programs {
+    print(windows_report.program_text(loaded, edit atlas, program, from))
+  }
+
   0
 }
 
@@ -197,11 +203,11 @@ fn check(file: cli.File, showing: Showing) -> u8 {
   }
 
   window = program.window_on(market, day) else {
-    print(report.not_cleared(program, market, day))
+    print(check_report.not_cleared(program, market, day))
     return 1
   }
 
-  print("cleared, in the window {window}\n")
+  print(check_report.cleared(window))
   0
 }
 
@@ -218,9 +224,9 @@ fn compare(loaded: Catalog) -> u8 {
     fails Failure.no_answer(_)
   }
 
-  var totals = report.Totals(), atlas = Atlas(loaded.territories, loaded.programs)
+  var totals = compare_report.Totals(), atlas = Atlas(loaded.territories, loaded.programs)
   for program in loaded.programs {
-    text = report.changes(
+    text = compare_report.changes(
       loaded,
       edit atlas,
       program,
@@ -294,16 +300,16 @@ fn plan(file: cli.File, order: Order) -> u8 {
 
     cleared = request.cleared(program, blocked)
     if cleared == [period] { ready += 1 }
-    print(report.outlook(program, cleared, period))
+    print(plan_report.outlook(program, cleared, period))
   }
 
   to_license = request.to_license(loaded.programs)
-  for use in to_license { print(report.to_license(loaded, request, use)) }
+  for use in to_license { print(plan_report.to_license(loaded, request, use)) }
 
   to_release = request.to_release(loaded.programs)
-  for release in to_release { print(report.to_release(loaded, request, release)) }
+  for release in to_release { print(plan_report.to_release(loaded, request, release)) }
 
-  print(report.plan_summary(ready, loaded.programs.size, to_license.size, to_release.size))
+  print(plan_report.summary(ready, loaded.programs.size, to_license.size, to_release.size))
   if ready == loaded.programs.size { 0 } else { 1 }
 }
 

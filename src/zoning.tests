@@ -3,7 +3,7 @@ import ./causes
 import ./fixtures { contract, four_territories, ingredient, only_in, program, span }
 import ./planning { Request }
 import ./reasons
-import ./report { market_text }
+import ./reports/windows_report { market_text }
 import ./rights { Grant }
 import ./spans { Span }
 

@@ -1,5 +1,5 @@
-import ./fixtures { british_tv, contract, french_tv, french_web, ingredient, program }
-import ./rights { Grant }
+import ../fixtures { british_tv, contract, french_tv, french_web, ingredient, program }
+import ../rights { Grant }
 
 test "a license for somewhere else is named once, though it's listed twice" {
   licenses = [contract("A", 0, 9), contract("A", 20, 29)]
@@ -75,33 +75,3 @@ test "every reason is true of all of its contract's entries" (first: Drawn, othe
     for reason in given { expect is_true_of(own, reason, market) }
   }
 }
-
-test "the summary writes all of its counts alike" {
-  totals = Totals { programs: 2000, changed: 1500, opened: 12_345, closed: 6789 }
-  expect totals.summary()
-    == "1,500 of 2,000 programs changed. Counting each territory and outlet, "
-      + "12,345 windows opened and 6,789 closed.\n"
-}
-
-// What `windows` prints under a heading, when nothing is shared or remembered.
-pub fn market_text(show: Program, market: Market, from: DayNumber) -> Text {
-  listing_text(listing.find(show, market, from), show, market)
-}
-
-test "with no common day, a license's entries stay together, as they do for check" {
-  british = Grant { ..contract("A", 0, 9), places: ["GB"] }
-  early = [contract("B", 0, 1), contract("A", 2, 3), contract("B", 4, 5), contract("A", 2, 3)]
-  show = program([ingredient([british] + early), ingredient([contract("C", 6, 9)])])
-  expect market_text(show, french_tv, spans.first_day).lines() == [
-    "    never",
-    "      no day has every ingredient licensed",
-    "      license A from Tern Films for a clip runs 1970-01-03 to 1970-01-04",
-    "      license B from Tern Films for a clip runs 1970-01-01 to 1970-01-02",
-    "      license B from Tern Films for a clip runs 1970-01-05 to 1970-01-06",
-    "      license C from Tern Films for a clip runs 1970-01-07 to 1970-01-10",
-  ]
-}
-
-expect plan_summary(1000, 2000, 3000, 4000)
-  == "1,000 of 2,000 programs cleared throughout. "
-    + "3,000 ingredients to license and 4,000 exclusives to release.\n"
