@@ -6,6 +6,7 @@ import ./as_written { Occasion }
 import ./catalog { Catalog }
 import ./catalog_file { CatalogFile, ContractEntry, End, Name, Start }
 import ./comparison
+import ./excerpts { Excerpts }
 import ./fidelity
 import ./planning { Request }
 import ./reports/check_report
@@ -153,9 +154,10 @@ fn list_windows(loaded: Catalog, cutoff: Cutoff) -> u8 {
   claim if io.with_stdout failed _ { fails Failure.no_answer(_) }
 
   from = cutoff.from?.day_number() else spans.first_day
-  var atlas = Atlas(loaded.territories, loaded.programs)
+  atlas = Atlas(loaded.territories, loaded.programs)
+  var cache = Excerpts(loaded.programs)
   for program in loaded.programs {
-    print(windows_report.program_text(loaded, edit atlas, program, from))
+    print(windows_report.program_text(loaded, atlas, edit cache, program, from))
   }
 
   0
@@ -224,11 +226,12 @@ fn compare(loaded: Catalog) -> u8 {
     fails Failure.no_answer(_)
   }
 
-  var totals = compare_report.Totals(), atlas = Atlas(loaded.territories, loaded.programs)
+  atlas = Atlas(loaded.territories, loaded.programs)
+  var totals = compare_report.Totals()
   for program in loaded.programs {
     text = compare_report.changes(
       loaded,
-      edit atlas,
+      atlas,
       program,
       comparison.old_window(program),
       edit totals,

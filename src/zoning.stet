@@ -2,7 +2,7 @@
 part zoning_proofs
 
 import time { DayNumber }
-import ./listing { Listing }
+import ./reuse
 import ./rights {
   Contract, Ingredient, Market, Program, Territory, agree_on_ids, any_in_force, is_cleared, is_used,
 }
@@ -97,15 +97,6 @@ fn split_for(edit division: List<Size>, ingredient: Ingredient, territories: [Te
   split(edit division, ingredient.exclusives, territories)
 }
 
-fn name_count(entries: [Contract]) -> Int {
-  entries.sum(entry => entry.places.size + entry.exceptions.size)
-}
-
-// Going through a shorter one again costs too little for it to be worth remembering.
-fn is_long(ingredient: Ingredient) -> Bool {
-  name_count(ingredient.licenses) + name_count(ingredient.exclusives) >= 32
-}
-
 // The positions of some territories that have the same answers for a program, in order.
 pub type Zone = List<Int>
 
@@ -122,31 +113,16 @@ pub fn zones_by_name(entries: [Contract], territories: [Territory]) -> List<Zone
   }))
 }
 
-// What has been found of a long ingredient.
-data Survey {
-  division: List<Size>,
-  is_shared: Bool = false,
-  excerpts: Map<Territory, Frozen<Ingredient>> = Map(),
-}
-
-fn survey(ingredient: Ingredient, territories: [Territory]) -> Survey {
-  claim is_survey(result, ingredient, territories)
-
-  var division = List.filled(territories.size, Size(0))
-  split_for(edit division, ingredient, territories)
-  Survey { division }
-}
-
-// Thousands of episodes may share a long ingredient, so this keeps its survey under its id.
+// Finds each program's zones. What the long ingredients that programs share do to them is worked
+// out just once, and kept under their ids.
 pub type Atlas {
   pub readonly territories: List<Territory>,
   pub readonly programs: ProofOnly<List<Program>>,
-  surveys: Map<Text, Survey> = Map(),
+  known: Map<Text, List<Size>>,
 }
-  claim agree_on_ids(@programs)
   claim every each: Frozen<Ingredient> {
-    if is_used(each, @programs) and @surveys.get(each.id) is some(known) {
-      is_survey(known, each.value, @territories)
+    if is_used(each, @programs) and @known.get(each.id) is some(division) {
+      suits(division, each.value, @territories)
     }
   }
 
@@ -154,24 +130,17 @@ pub fn Atlas.new(territories: [Territory], programs: [Program]) -> Atlas {
   proved require agree_on_ids(programs)
   claim result.territories == territories and result.programs == programs
 
-  Atlas { territories, programs: proof_only(programs) }
-}
-
-fn Atlas.division(edit self, ingredient: Frozen<Ingredient>) -> List<Size> {
-  proved require is_used(ingredient, @programs)
-  claim suits(result, ingredient.value, @territories)
-
-  if edit @surveys.get(ingredient.id) is some(known) {
-    known.is_shared = true
-    return known.division
+  var known = Map<Text, List<Size>>()
+  for id, ingredient in reuse.long_and_shared(programs) {
+    var division = List.filled(territories.size, Size(0))
+    split_for(edit division, ingredient.value, territories)
+    known[id] = division
   }
 
-  found = survey(ingredient.value, @territories)
-  @surveys[ingredient.id] = found
-  found.division
+  Atlas { territories, programs: proof_only(programs), known }
 }
 
-pub fn Atlas.zones(edit self, program: Program) -> List<Zone> {
+pub fn Atlas.zones(self, program: Program) -> List<Zone> {
   proved require @programs.has(program)
 
   // No territory is left out, or is given the windows of one that has other rights.
@@ -196,8 +165,7 @@ pub fn Atlas.zones(edit self, program: Program) -> List<Zone> {
       suits(division, done.value, @territories)
     }
 
-    if is_long(ingredient.value) {
-      own = @division(ingredient)
+    if @known.get(ingredient.id) is some(own) {
       division = firsts(division.size, at => (division[at], own[at]))
     } else {
       split_for(edit division, ingredient.value, @territories)
@@ -206,54 +174,4 @@ pub fn Atlas.zones(edit self, program: Program) -> List<Zone> {
 
   split(edit division, program.exclusives, @territories)
   as_zones(division)
-}
-
-fn excerpt(whole: Ingredient, territory: Territory) -> Frozen<Ingredient> {
-  claim is_excerpt(result.value, whole, territory)
-
-  Frozen.of(Ingredient {
-    ..whole,
-    licenses: whole.licenses.filter(entry => entry.is_for(territory)),
-    exclusives: whole.exclusives.filter(entry => entry.is_for(territory)),
-  })
-}
-
-// Making an excerpt takes about as long as an answer, so it pays only if programs share it.
-fn Atlas.is_shared(self, ingredient: Ingredient) -> Bool {
-  @surveys.get(ingredient.id) is some(known) and known.is_shared
-}
-
-fn Atlas.local_ingredient(
-  edit self,
-  whole: Frozen<Ingredient>,
-  territory: Territory,
-) -> Frozen<Ingredient> {
-  proved require is_used(whole, @programs)
-  claim is_excerpt(result.value, whole.value, territory)
-
-  if not @is_shared(whole.value) { return whole }
-  @surveys[whole.id].excerpts.get_or_insert_by(territory, () => excerpt(whole.value, territory))
-}
-
-// Returns the program without its long ingredients' entries for other territories, or none if that
-// would save nothing.
-fn Atlas.local(edit self, program: Program, territory: Territory) -> Program? {
-  proved require @programs.has(program)
-  claim if result is some(local) { is_local(local, program, territory) }
-
-  if not program.ingredients.any(each => @is_shared(each.value)) { return none }
-  var ingredients = List<Frozen<Ingredient>>()
-  for whole in program.ingredients { ingredients.push(@local_ingredient(whole, territory)) }
-
-  Program { ..program, ingredients }
-}
-
-// Gives the answer of `listing.find`, from just the entries for the market's territory.
-pub fn Atlas.listing(edit self, program: Program, market: Market, from: DayNumber) -> Listing {
-  proved require @programs.has(program)
-  claim listing.hides_no_day(result, program, market)
-
-  local = @local(program, market.territory) else return listing.find(program, market, from)
-  proof excerpts_change_no_day(local, program, market)
-  listing.find(local, market, from)
 }

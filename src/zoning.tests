@@ -1,16 +1,13 @@
 import random
 import ./causes
-import ./fixtures { contract, four_territories, ingredient, only_in, program, span }
+import ./fixtures { contract, four_territories, ingredient, nearly_alike, only_in, program, span }
 import ./planning { Request }
 import ./reasons
 import ./reports/windows_report { market_text }
 import ./rights { Grant }
 import ./spans { Span }
 
-fn zones(show: Program) -> List<Zone> {
-  var atlas = Atlas(four_territories, [show])
-  atlas.zones(show)
-}
+fn zones(show: Program) -> List<Zone> { Atlas(four_territories, [show]).zones(show) }
 
 test "territories share a zone until a license or an exclusive tells them apart" {
   worldwide = contract("A", 0, 9)
@@ -44,41 +41,10 @@ test "what's remembered of a long ingredient carries nothing else over to the ne
     program([theme]),
     program([other]),
   ]
-  var atlas = Atlas(four_territories, shows)
+  atlas = Atlas(four_territories, shows)
   expect atlas.zones(shows[0]) == [[0], [1], [2], [3]]
   expect atlas.zones(shows[1]) == [[0, 3], [1, 2]]
   expect atlas.zones(shows[2]) == [[0, 1, 2], [3]]
-}
-
-const outlet_lists: List<List<Text>> = [["tv"], ["web"], ["radio", "disc"]]
-
-// Changes one thing that a report could say of the entry.
-fn altered(entry: Grant, edit rng: random.Rng) -> Grant {
-  first = rng.below(8)
-  match rng.below(6) {
-    0 => Grant { ..entry, id: "B" }
-    1 => Grant { ..entry, party: "Nordlicht" }
-    2 => Grant { ..entry, outlets: outlet_lists[rng.below(3)] }
-    3 => Grant { ..entry, term: span(first, first + rng.below(4)) }
-    4 => Grant { ..entry, places: ["world"], exceptions: ["FR", "EU", "US"] }
-    else => Grant { ..entry, places: ["world"], exceptions: entry.places }
-  }
-}
-
-// Writes a few contracts out place by place, in any order, and alters some of the entries.
-fn nearly_alike(count: Int, edit rng: random.Rng) -> List<Grant> {
-  var entries = List<Grant>()
-  for _ in 0..count {
-    first = rng.below(8)
-    whole = contract("L{rng.below(3)}", first, first + rng.below(4))
-    for place in ["GB FR DE US", "GB EU US", "FR DE", "US", "world"][rng.below(5)].words() {
-      entry = Grant { ..whole, places: [place] }
-      entries.push(if rng.below(4) == 0 { altered(entry, edit rng) } else { entry })
-    }
-  }
-
-  rng.shuffle(edit entries)
-  entries
 }
 
 // All that `windows` and `compare` could print for the territory.
@@ -101,7 +67,7 @@ test "a zone's first territory has just the answers that each of the others woul
     })
 
     show = program(parts, nearly_alike(rng.below(4) / 3, edit rng))
-    var atlas = Atlas(four_territories, [show])
+    atlas = Atlas(four_territories, [show])
     for zone in atlas.zones(show) {
       for at in zone[1..] {
         expect answers(show, four_territories[at]) == answers(show, four_territories[zone[0]])
@@ -127,26 +93,6 @@ test "a zone's first territory has just the needs that each of the others would"
     for zone in zones_by_name(clip.licenses, four_territories) {
       expected = needs(clip, four_territories[zone[0]], period)
       for at in zone[1..] { expect needs(clip, four_territories[at], period) == expected }
-    }
-  }
-}
-
-test "a long ingredient's excerpt for a territory gives the same windows and reasons" (seed: u32) {
-  var rng = random.new(seed)
-  theme = Ingredient {
-    ..ingredient(nearly_alike(32, edit rng), nearly_alike(2, edit rng)),
-    id: "theme",
-  }
-
-  show = program([ingredient(nearly_alike(3, edit rng)), theme], nearly_alike(1, edit rng))
-  var atlas = Atlas(four_territories, [show])
-  for _ in 0..2 { _ = atlas.zones(show) }
-  for territory in four_territories {
-    market = Market { territory, outlet: "tv" }
-    local = atlas.local(show, territory) else panic("the theme is long, and was used twice")
-    expect local.ingredients[1].licenses.all(entry => entry.is_for(territory))
-    for from in [spans.first_day, 6, 11] {
-      expect atlas.listing(show, market, from) == listing.find(show, market, from)
     }
   }
 }

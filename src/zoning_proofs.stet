@@ -1,4 +1,4 @@
-// The terms and the lemmas that zones and excerpts are proved with.
+// The terms and the lemmas that zones are proved with.
 part of zoning
 
 // Each entry's twin has the same outlets and dates.
@@ -76,42 +76,4 @@ pub spec fn has_same_days(program: Program, here: Territory, there: Territory) -
         == is_cleared(program, Market { territory: there, outlet }, day)
     }
   }
-}
-
-// The two have the same entries for the territory.
-pub spec fn is_excerpt(kept: Ingredient, whole: Ingredient, territory: Territory) -> Bool {
-  every entry: Contract {
-    if entry.is_for(territory) {
-      kept.licenses.has(entry) == whole.licenses.has(entry)
-        and kept.exclusives.has(entry) == whole.exclusives.has(entry)
-    }
-  }
-}
-
-pub spec fn are_excerpts(
-  kept: [Frozen<Ingredient>],
-  whole: [Frozen<Ingredient>],
-  territory: Territory,
-) -> Bool {
-  kept.size == whole.size
-    and every at, each in kept { is_excerpt(each.value, whole[at].value, territory) }
-}
-
-pub spec fn is_local(local: Program, program: Program, territory: Territory) -> Bool {
-  local.exclusives == program.exclusives
-    and are_excerpts(local.ingredients, program.ingredients, territory)
-}
-
-// Leaving out other territories' entries neither gains nor loses a day.
-pub proof fn excerpts_change_no_day(local: Program, program: Program, market: Market) {
-  require is_local(local, program, market.territory)
-
-  claim every day: DayNumber {
-    is_cleared(local, market, day) == is_cleared(program, market, day)
-  }
-}
-
-spec fn is_survey(found: Survey, ingredient: Ingredient, territories: [Territory]) -> Bool {
-  suits(found.division, ingredient, territories)
-    and every territory, kept in found.excerpts { is_excerpt(kept.value, ingredient, territory) }
 }

@@ -29,7 +29,7 @@ pub fn Totals.summary(self) -> Text {
 
 pub fn changes(
   catalog: Catalog,
-  edit atlas: Atlas,
+  atlas: Atlas,
   program: Program,
   before: Span?,
   edit totals: Totals,

@@ -2,6 +2,7 @@
 import time { DayNumber }
 import ../catalog { Catalog }
 import ../causes { Edge }
+import ../excerpts { Excerpts }
 import ../listing { Listing, Window }
 import ../reasons { exclusive_name, license_name }
 import ../rights { Market, Program }
@@ -32,14 +33,15 @@ fn listing_text(found: Listing, program: Program, market: Market) -> Text {
 
 pub fn program_text(
   catalog: Catalog,
-  edit atlas: Atlas,
+  atlas: Atlas,
+  edit cache: Excerpts,
   program: Program,
   from: DayNumber,
 ) -> Text {
   proved require atlas.territories == catalog.territories and atlas.programs.has(program)
+  proved require cache.programs.has(program)
 
-  zones = atlas.zones(program)
-  heading(program) + by_zone(catalog, zones, (market, _) => {
-    listing_text(atlas.listing(program, market, from), program, market)
+  heading(program) + by_zone(catalog, atlas.zones(program), (market, _) => {
+    listing_text(cache.listing(program, market, from), program, market)
   })
 }
