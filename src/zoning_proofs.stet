@@ -1,72 +1,40 @@
-// The terms and the lemmas that zones are proved with.
+// The terms that zones are proved with.
 part of zoning
 
-// Each entry's twin has the same outlets and dates.
-spec fn are_twins(entries: [Contract], twins: [Size]) -> Bool {
-  twins.size == entries.size and every at, twin in twins {
-    twin <= at
-      and entries[twin].outlets == entries[at].outlets
-      and entries[twin].term == entries[at].term
-  }
+spec fn is_zoned(at: Int, zones: [Zone]) -> Bool {
+  any zone in zones { zone.has(at) }
 }
 
-// These are the twins of just the entries that are for the territory.
-spec fn are_granted(
-  granted: [Size],
-  entries: [Contract],
-  twins: [Size],
-  territory: Territory,
-) -> Bool {
-  entries.size <= twins.size and every twin: Size {
-    granted.has(twin) == any at, entry in entries { twins[at] == twin and entry.is_for(territory) }
-  }
+// Every territory is in a zone, and nothing else is.
+pub spec fn covers(zones: [Zone], territories: [Territory]) -> Bool {
+  every at: Int { is_zoned(at, zones) == (0 <= at < territories.size) }
 }
 
-spec fn are_alike(entries: [Contract], here: Territory, there: Territory) -> Bool {
-  every outlet: Text {
-    every day: DayNumber {
-      any_in_force(entries, Market { territory: here, outlet }, day)
-        == any_in_force(entries, Market { territory: there, outlet }, day)
-    }
-  }
+spec fn are_together(a: Int, b: Int, zones: [Zone]) -> Bool {
+  any zone in zones { zone.has(a) and zone.has(b) }
 }
 
-proof fn same_twins_are_alike(
-  granted: [Size],
-  entries: [Contract],
-  twins: [Size],
-  here: Territory,
-  there: Territory,
-) {
-  require are_twins(entries, twins)
-
-  claim if are_granted(granted, entries, twins, here)
-      and are_granted(granted, entries, twins, there) {
-    are_alike(entries, here, there)
-  }
-}
-
-// Territories that `coarse` keeps apart are still apart in `fine`.
-spec fn refines(fine: [Size], coarse: [Size]) -> Bool {
-  fine.size == coarse.size and every a in 0..fine.size {
-    every b in 0..fine.size {
-      if fine[a] == fine[b] { coarse[a] == coarse[b] }
+// Both have the same territories, and those that `coarse` keeps apart are still apart in `fine`.
+spec fn refines(fine: [Zone], coarse: [Zone]) -> Bool {
+  (every at: Int { is_zoned(at, fine) == is_zoned(at, coarse) }) and every a: Int {
+    every b: Int {
+      if are_together(a, b, fine) { are_together(a, b, coarse) }
     }
   }
 }
 
 // The entries are in force on the same days throughout each zone.
-spec fn respects(division: [Size], entries: [Contract], territories: [Territory]) -> Bool {
-  division.size == territories.size and every a, here in territories {
+spec fn respects(zones: [Zone], entries: [Contract], territories: [Territory]) -> Bool {
+  covers(zones, territories) and every a, here in territories {
     every b, there in territories {
-      if division[a] == division[b] { are_alike(entries, here, there) }
+      if are_together(a, b, zones) { are_alike(entries, here, there) }
     }
   }
 }
 
-spec fn suits(division: [Size], ingredient: Ingredient, territories: [Territory]) -> Bool {
-  respects(division, ingredient.licenses, territories)
-    and respects(division, ingredient.exclusives, territories)
+spec fn suits(zones: [Zone], ingredient: Ingredient, territories: [Territory]) -> Bool {
+  respects(zones, ingredient.licenses, territories)
+    and respects(zones, ingredient.exclusives, territories)
 }
 
 pub spec fn has_same_days(program: Program, here: Territory, there: Territory) -> Bool {
