@@ -2,7 +2,7 @@
 // it shares no code or constants with it.
 import time { DayNumber }
 import ./catalog_file { CatalogFile, ContractEntry, IngredientEntry, Name, ProgramEntry }
-import ./rights { Contract, Ingredient, Market, Program, Territory }
+import ./rights { Entry, Ingredient, Market, Program, Territory }
 
 // Unlike `has`, this takes text that isn't a valid Name.
 pub spec fn is_among(name: Str, names: [Name]) -> Bool {
@@ -54,23 +54,18 @@ pub spec fn is_territory(file: CatalogFile, territory: Territory) -> Bool {
   }
 }
 
-pub spec fn is_contract(file: CatalogFile, entry: ContractEntry, contract: Contract) -> Bool {
-  contract.id == entry.id
-    and contract.party == entry.party
-    and contract.places == entry.territories
-    and contract.exceptions == entry.except
-    and contract.outlets == (if entry.outlets.has("all") { file.outlets } else { entry.outlets })
-    and contract.term.first == entry.from.day_number()
-    and contract.term.last == entry.through.date.day_number()
+pub spec fn is_copy(file: CatalogFile, entry: ContractEntry, kept: Frozen<Entry>) -> Bool {
+  kept.id == entry.id
+    and kept.party == entry.party
+    and kept.places == entry.territories
+    and kept.exceptions == entry.except
+    and kept.outlets == (if entry.outlets.has("all") { file.outlets } else { entry.outlets })
+    and kept.term.first == entry.from.day_number()
+    and kept.term.last == entry.through.date.day_number()
 }
 
-pub spec fn are_contracts(
-  file: CatalogFile,
-  entries: [ContractEntry],
-  contracts: [Contract],
-) -> Bool {
-  contracts.size == entries.size
-    and every at, entry in entries { is_contract(file, entry, contracts[at]) }
+pub spec fn are_copies(file: CatalogFile, entries: [ContractEntry], kept: [Frozen<Entry>]) -> Bool {
+  kept.size == entries.size and every at, entry in entries { is_copy(file, entry, kept[at]) }
 }
 
 pub spec fn is_ingredient(
@@ -78,14 +73,14 @@ pub spec fn is_ingredient(
   entry: IngredientEntry,
   ingredient: Ingredient,
 ) -> Bool {
-  are_contracts(file, entry.licenses, ingredient.licenses)
-    and are_contracts(file, entry.exclusives, ingredient.exclusives)
+  are_copies(file, entry.licenses, ingredient.licenses)
+    and are_copies(file, entry.exclusives, ingredient.exclusives)
 }
 
 pub spec fn is_program(file: CatalogFile, entry: ProgramEntry, program: Program) -> Bool {
   program.id == entry.id
     and program.title == entry.title
-    and are_contracts(file, entry.exclusives, program.exclusives)
+    and are_copies(file, entry.exclusives, program.exclusives)
     and program.ingredients.size == entry.ingredients.size
     and every at, id in entry.ingredients {
       any source in file.ingredients {

@@ -1,9 +1,9 @@
 // Reads a catalog, and refuses one whose names don't add up.
 part catalog_proofs
 
-import ./as_written { are_contracts, is_among, is_ingredient, is_program, is_territory, stands_for }
+import ./as_written { are_copies, is_among, is_ingredient, is_program, is_territory, stands_for }
 import ./catalog_file { CatalogFile, ContractEntry, IngredientEntry, Name, ProgramEntry }
-import ./rights { Contract, Grant, Ingredient, Market, Program, Territory }
+import ./rights { Entry, Ingredient, Market, Program, Territory }
 import ./slips
 import ./spans { Span }
 
@@ -191,16 +191,16 @@ fn Vocabulary.objection(self, entry: ContractEntry) -> Text? {
   repeat_in(entry) else @idle_exception(entry)
 }
 
-fn Vocabulary.contracts(self, subject: Str, entries: [ContractEntry]) -> List<Contract> {
+fn Vocabulary.entries(self, subject: Str, entries: [ContractEntry]) -> List<Frozen<Entry>> {
   claim succeeds == slips.are_sound_contracts(@file, entries)
-  claim if succeeds { are_contracts(@file, entries, result) }
+  claim if succeeds { are_copies(@file, entries, result) }
 
   entries.map(entry => {
     if @objection(entry) is some(reason) {
       fail Mistake { message: "contract {entry.id} for {subject}: {reason}" }
     }
 
-    Frozen.of(Grant {
+    Frozen.of(Entry {
       id: entry.id,
       party: entry.party,
       subject,
@@ -222,8 +222,8 @@ fn Vocabulary.ingredient(self, entry: IngredientEntry) -> Ingredient {
   Ingredient {
     id: entry.id,
     name,
-    licenses: @contracts(name, entry.licenses),
-    exclusives: @contracts(name, entry.exclusives),
+    licenses: @entries(name, entry.licenses),
+    exclusives: @entries(name, entry.exclusives),
   }
 }
 
@@ -244,7 +244,7 @@ fn Vocabulary.program(self, entry: ProgramEntry, known: Map<Text, Frozen<Ingredi
     known.get(id) else fail Mistake { message: "{name}: there's no ingredient named {id}" }
   })
 
-  exclusives = @contracts(name, entry.exclusives)
+  exclusives = @entries(name, entry.exclusives)
   Program { id: entry.id, title: entry.title, ingredients, exclusives }
 }
 

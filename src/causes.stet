@@ -1,22 +1,27 @@
 // Finds the contracts that explain an answer.
 import time { DayNumber }
 import ./rights {
-  Contract, Ingredient, Market, Program, any_in_force, in_force, is_cleared, is_licensed, lists,
+  Entry, Ingredient, Market, Program, any_in_force, in_force, is_cleared, is_licensed, lists,
 }
 import ./spans { Span, has_day }
 
-// Whether the contract is in force in this market on any day from `first` to `last`.
-fn applies(contract: Contract, market: Market, first: Int, last: Int) -> Bool {
-  contract.term.first <= last and first <= contract.term.last and contract.reaches(market)
+// Whether the entry is in force in this market on any day from `first` to `last`.
+fn applies(entry: Frozen<Entry>, market: Market, first: Int, last: Int) -> Bool {
+  entry.term.first <= last and first <= entry.term.last and entry.reaches(market)
 }
 
-pub spec fn is_exclusive_on(program: Program, contract: Contract) -> Bool {
-  program.exclusives.has(contract)
-    or any ingredient in program.ingredients { ingredient.exclusives.has(contract) }
+pub spec fn is_exclusive_on(program: Program, entry: Frozen<Entry>) -> Bool {
+  program.exclusives.has(entry)
+    or any ingredient in program.ingredients { ingredient.exclusives.has(entry) }
 }
 
-fn exclusives_between(program: Program, market: Market, first: Int, last: Int) -> List<Contract> {
-  claim every sold: Contract {
+fn exclusives_between(
+  program: Program,
+  market: Market,
+  first: Int,
+  last: Int,
+) -> List<Frozen<Entry>> {
+  claim every sold: Frozen<Entry> {
     result.has(sold) == (is_exclusive_on(program, sold) and applies(sold, market, first, last))
   }
 
@@ -28,8 +33,9 @@ fn exclusives_between(program: Program, market: Market, first: Int, last: Int) -
 
 // The contracts behind one end of a window.
 pub data Edge {
-  licenses: List<Contract>,    // Their ingredients have no license on the day outside the window.
-  exclusives: List<Contract>,  // These are in force on that day.
+  // Their ingredients have no license on the day outside the window.
+  licenses: List<Frozen<Entry>>,
+  exclusives: List<Frozen<Entry>>,  // These are in force on that day.
 }
 
 spec fn names_a_contract(edge: Edge) -> Bool { edge.licenses.size + edge.exclusives.size > 0 }
@@ -40,21 +46,21 @@ fn edge(program: Program, market: Market, inside: Int, outside: Int) -> Edge {
     names_a_contract(result)
   }
 
-  claim every license: Contract {
+  claim every license: Frozen<Entry> {
     result.licenses.has(license)
       == (in_force(license, market, inside) and any ingredient in program.ingredients {
         ingredient.licenses.has(license) and not any_in_force(ingredient.licenses, market, outside)
       })
   }
 
-  claim every sold: Contract {
+  claim every sold: Frozen<Entry> {
     result.exclusives.has(sold)
       == (is_exclusive_on(program, sold) and in_force(sold, market, outside))
   }
 
   licenses = program.ingredients.flat_map(ingredient => {
     if ingredient.licenses.any(license => applies(license, market, outside, outside)) {
-      List<Contract>()
+      List<Frozen<Entry>>()
     } else {
       ingredient.licenses.filter(license => applies(license, market, inside, inside))
     }
@@ -89,7 +95,7 @@ pub proof fn every_window_is_explained(program: Program, market: Market, window:
 }
 
 // What keeps a program from being shown on some of a span's days.
-pub data Obstacles { unlicensed: List<Frozen<Ingredient>>, exclusives: List<Contract> }
+pub data Obstacles { unlicensed: List<Frozen<Ingredient>>, exclusives: List<Frozen<Entry>> }
 
 pub fn Obstacles.is_empty(self) -> Bool { @unlicensed.is_empty() and @exclusives.is_empty() }
 
@@ -145,7 +151,7 @@ pub fn obstacles(program: Program, market: Market, days: Span) -> Obstacles {
 pub type Impasse =
   | unlicensed(List<Frozen<Ingredient>>)  // These have no license here on any of the days.
   | no_common_day
-  | sold(List<Contract>)  // Each closes one of the days on which every ingredient is licensed.
+  | sold(List<Frozen<Entry>>)  // Each closes one of the days on which every ingredient is licensed.
 
 pub spec fn is_ever_licensed(ingredient: Ingredient, market: Market, from: DayNumber) -> Bool {
   any day: DayNumber {
@@ -158,7 +164,7 @@ pub spec fn has_common_day(program: Program, market: Market, from: DayNumber) ->
 }
 
 pub spec fn closes_a_licensed_day(
-  sold: Contract,
+  sold: Frozen<Entry>,
   program: Program,
   market: Market,
   from: DayNumber,
@@ -182,7 +188,7 @@ pub fn impasse(program: Program, market: Market, from: DayNumber) -> Impasse {
     }
     :no_common_day => not has_common_day(program, market, from)
       and every each in program.ingredients { is_ever_licensed(each.value, market, from) }
-    :sold(found) => has_common_day(program, market, from) and every sold: Contract {
+    :sold(found) => has_common_day(program, market, from) and every sold: Frozen<Entry> {
       found.has(sold) == closes_a_licensed_day(sold, program, market, from)
     }
   }
@@ -210,7 +216,7 @@ pub fn impasse(program: Program, market: Market, from: DayNumber) -> Impasse {
 }
 
 // The entry is for this market, and no other that is ends after it.
-spec fn ends_last(entry: Contract, licenses: [Contract], market: Market) -> Bool {
+spec fn ends_last(entry: Frozen<Entry>, licenses: [Frozen<Entry>], market: Market) -> Bool {
   in_force(entry, market, entry.term.last) and every other in licenses {
     if in_force(other, market, other.term.last) { other.term.last <= entry.term.last }
   }
@@ -218,8 +224,8 @@ spec fn ends_last(entry: Contract, licenses: [Contract], market: Market) -> Bool
 
 // The entry's license isn't one that ends last here, and it hasn't ended everywhere before `from`.
 spec fn is_other_license(
-  entry: Contract,
-  licenses: [Contract],
+  entry: Frozen<Entry>,
+  licenses: [Frozen<Entry>],
   market: Market,
   from: DayNumber,
 ) -> Bool {
@@ -238,7 +244,7 @@ pub spec fn is_without_past(
   from: DayNumber,
 ) -> Bool {
   if not is_ever_licensed(whole, market, spans.first_day) { return kept == whole }
-  kept.licenses.size > 0 and every entry: Contract {
+  kept.licenses.size > 0 and every entry: Frozen<Entry> {
     kept.licenses.has(entry)
       == (whole.licenses.has(entry)
         and (ends_last(entry, whole.licenses, market)
@@ -260,7 +266,7 @@ fn last_licensed_day(ingredient: Ingredient, market: Market) -> DayNumber? {
   here.max_by(entry => entry.term.last)?.term.last
 }
 
-fn license_keys(entries: [Contract]) -> Set<(Text, Text)> {
+fn license_keys(entries: [Frozen<Entry>]) -> Set<(Text, Text)> {
   claim every key: (Text, Text) {
     result.has(key) == any entry in entries { entry.id == key.0 and entry.party == key.1 }
   }
@@ -302,12 +308,12 @@ pub type Shortfall =
   | other_outlets(List<Text>)  // The outlets that it does grant in this territory.
   | other_days(List<Span>)
 
-pub spec fn takes_in(entry: Contract, market: Market) -> Bool {
+pub spec fn takes_in(entry: Frozen<Entry>, market: Market) -> Bool {
   lists(entry.places, market.territory) and not lists(entry.exceptions, market.territory)
 }
 
 // A contract may have several entries, with different terms, so a reason is about all of them.
-pub fn shortfall(entries: [Contract], market: Market) -> Shortfall {
+pub fn shortfall(entries: [Frozen<Entry>], market: Market) -> Shortfall {
   // The reason is a true one, and the dates are blamed only if nothing else is wrong.
   claim match result {
     :other_territories(places) => not lists(places, market.territory) and every place: Text {
@@ -346,13 +352,13 @@ pub fn shortfall(entries: [Contract], market: Market) -> Shortfall {
 
 // A license that covers its ingredient at a time when `other`, a license for the same ingredient,
 // isn't running. The old function needed them both.
-pub data Overlooked { license: Contract, other: Contract }
+pub data Overlooked { license: Frozen<Entry>, other: Frozen<Entry> }
 
 // Both are among `licenses`, and on one of the days the first is in force while the other isn't
 // running.
 pub spec fn is_to_blame(
   found: Overlooked,
-  licenses: [Contract],
+  licenses: [Frozen<Entry>],
   market: Market,
   days: Span,
 ) -> Bool {
@@ -362,7 +368,7 @@ pub spec fn is_to_blame(
   }
 }
 
-fn overlooked_among(licenses: [Contract], market: Market, days: Span) -> List<Overlooked> {
+fn overlooked_among(licenses: [Frozen<Entry>], market: Market, days: Span) -> List<Overlooked> {
   claim every each in result { is_to_blame(each, licenses, market, days) }
   claim every day in days.first..=days.last {
     if any_in_force(licenses, market, day) and licenses.any(other => not other.term.has(day)) {

@@ -1,7 +1,7 @@
 import ./fixtures { contract, french_tv, ingredient, program, span }
-import ./rights { Grant }
+import ./rights { Entry }
 
-fn ids(contracts: [Contract]) -> List<Text> { contracts.map(each => each.id) }
+fn ids(entries: [Frozen<Entry>]) -> List<Text> { entries.map(each => each.id) }
 fn named(found: Edge) -> List<Text> { ids(found.licenses + found.exclusives) }
 
 test "a window is opened by the last license to start, and closed by the first to end" {
@@ -18,14 +18,14 @@ test "an exclusive closes one window and opens the next" {
 
 test "in a tie all are named, but not a license that was renewed or one for elsewhere" {
   renewed = ingredient([contract("A", 0, 9), contract("A2", 10, 20)])
-  british = Grant { ..contract("G", 0, 9), places: ["GB"] }
+  british = Entry { ..contract("G", 0, 9), places: ["GB"] }
   show = program([renewed, ingredient([contract("B", 0, 9), british], [contract("Y", 10, 11)])])
   expect named(opening(show, french_tv, span(0, 9))) == ["A", "B"]
   expect named(closing(show, french_tv, span(0, 9))) == ["B", "Y"]
 }
 
 test "ingredients with no license here are blamed for a never, before dates and exclusives" {
-  british = Frozen.of(ingredient([Grant { ..contract("G", 0, 9), places: ["GB"] }]))
+  british = Frozen.of(ingredient([Entry { ..contract("G", 0, 9), places: ["GB"] }]))
   bare = Frozen.of(ingredient([]))
   early = ingredient([contract("A", 0, 9)])
   late = ingredient([contract("B", 10, 19)])
@@ -49,7 +49,7 @@ test "an exclusive is blamed only if it closes a day that's licensed here" {
       contract("between", 20, 29),
       contract("last day", 39, 50),
       contract("after", 40, 50),
-      Grant { ..contract("elsewhere", 0, 50), places: ["GB"] },
+      Entry { ..contract("elsewhere", 0, 50), places: ["GB"] },
     ],
   )
 

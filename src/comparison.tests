@@ -1,7 +1,7 @@
 // These tests call the real Python, except where they set its answer.
 import glue
 import ./fixtures { british_tv, contract, french_tv, ingredient, program, span }
-import ./rights { Grant }
+import ./rights { Entry }
 
 fn compared(show: Program, market: Market) -> List<(Span, Text)> {
   differences(show, market, old_window(show)).map(difference => {
@@ -43,7 +43,7 @@ test "a renewal opens days, and an ingredient with one license isn't blamed" {
 }
 
 test "a short license for somewhere else no longer shortens the window" {
-  british = Grant { ..contract("G", 0, 9), places: ["GB"] }
+  british = Entry { ..contract("G", 0, 9), places: ["GB"] }
   expect compared(program([ingredient([british, contract("A", 0, 30)])]), french_tv)
     == [(span(10, 30), "opened by A despite G")]
 }
@@ -66,7 +66,7 @@ test "of three licenses, the one that the old check needed is one that wasn't ru
 }
 
 test "an exception closes the window only where it applies" {
-  show = program([ingredient([Grant { ..contract("A", 0, 9), exceptions: ["EU"] }])])
+  show = program([ingredient([Entry { ..contract("A", 0, 9), exceptions: ["EU"] }])])
   expect compared(show, french_tv) == [(span(0, 9), "closed for a clip")]
   expect compared(show, british_tv) == []
 }

@@ -3,13 +3,11 @@
 import time { DayNumber }
 import ./listing { Listing }
 import ./reuse
-import ./rights {
-  Contract, Ingredient, Market, Program, Territory, agree_on_ids, is_cleared, is_used,
-}
+import ./rights { Entry, Ingredient, Market, Program, Territory, agree_on_ids, is_cleared, is_used }
 
 // The two have the same entries for the territory.
 spec fn is_excerpt(kept: Ingredient, whole: Ingredient, territory: Territory) -> Bool {
-  every entry: Contract {
+  every entry: Frozen<Entry> {
     if entry.is_for(territory) {
       kept.licenses.has(entry) == whole.licenses.has(entry)
         and kept.exclusives.has(entry) == whole.exclusives.has(entry)

@@ -1,11 +1,11 @@
 // Ties the windows to the contracts as they were written.
 import time { DayNumber }
 import ./as_written {
-  Occasion, allows, any_applies, applies, are_contracts, is_contract, is_program, is_territory,
+  Occasion, allows, any_applies, applies, are_copies, is_copy, is_program, is_territory,
 }
 import ./catalog { Catalog }
 import ./catalog_file { CatalogFile, ContractEntry, ProgramEntry }
-import ./rights { Contract, Market, Program, any_in_force, in_force, is_cleared }
+import ./rights { Entry, Market, Program, any_in_force, in_force, is_cleared }
 import ./slips
 import ./spans { has_day }
 
@@ -17,33 +17,33 @@ spec fn occasion(market: Market, day: DayNumber) -> Occasion {
   Occasion { code: market.territory.code, outlet: market.outlet, day }
 }
 
-proof fn contract_applies(
+proof fn copy_applies(
   file: CatalogFile,
   entry: ContractEntry,
-  contract: Contract,
+  kept: Frozen<Entry>,
   market: Market,
   day: DayNumber,
 ) {
-  require is_market(file, market), is_contract(file, entry, contract)
+  require is_market(file, market), is_copy(file, entry, kept)
 
-  claim in_force(contract, market, day) == applies(file, entry, occasion(market, day))
+  claim in_force(kept, market, day) == applies(file, entry, occasion(market, day))
 }
 
-proof fn contracts_apply(
+proof fn copies_apply(
   file: CatalogFile,
   entries: [ContractEntry],
-  contracts: [Contract],
+  kept: [Frozen<Entry>],
   market: Market,
   day: DayNumber,
 ) {
-  require is_market(file, market), are_contracts(file, entries, contracts)
+  require is_market(file, market), are_copies(file, entries, kept)
 
-  claim any_in_force(contracts, market, day) == any_applies(file, entries, occasion(market, day))
+  claim any_in_force(kept, market, day) == any_applies(file, entries, occasion(market, day))
 
   prove every at, entry in entries {
-    in_force(contracts[at], market, day) == applies(file, entry, occasion(market, day))
+    in_force(kept[at], market, day) == applies(file, entry, occasion(market, day))
   } by {
-    contract_applies(file, entry, contracts[at], market, day)
+    copy_applies(file, entry, kept[at], market, day)
   }
 }
 
@@ -59,7 +59,7 @@ pub proof fn clearance_follows_the_file(
 
   claim is_cleared(program, market, day) == allows(file, entry, occasion(market, day))
 
-  contracts_apply(file, entry.exclusives, program.exclusives, market, day)
+  copies_apply(file, entry.exclusives, program.exclusives, market, day)
 
   // An id leads to just one entry, so `allows` looks at the one that was read.
   prove every a in file.ingredients {

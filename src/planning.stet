@@ -2,7 +2,7 @@
 import time { DayNumber }
 import ./causes { is_exclusive_on }
 import ./rights {
-  Contract, Ingredient, Market, Program, agree_on_ids, any_in_force, in_force, is_licensed, is_used,
+  Entry, Ingredient, Market, Program, agree_on_ids, any_in_force, in_force, is_licensed, is_used,
   terms,
 }
 import ./spans { Span, are_apart, gaps, has_day, without }
@@ -19,13 +19,13 @@ pub spec fn is_cleared_for(buyer: Text?, program: Program, market: Market, day: 
     }
 }
 
-spec fn any_rival(buyer: Text?, exclusives: [Contract], market: Market, day: Int) -> Bool {
+spec fn any_rival(buyer: Text?, exclusives: [Frozen<Entry>], market: Market, day: Int) -> Bool {
   any sold in exclusives { in_force(sold, market, day) and buyer != sold.party }
 }
 
 // Returns spans that cover the days that are sold in any of the markets. They may overlap. The
 // buyer's own exclusives are no obstacle.
-fn Request.rival_terms(self, exclusives: [Contract]) -> List<Span> {
+fn Request.rival_terms(self, exclusives: [Frozen<Entry>]) -> List<Span> {
   claim every day: DayNumber {
     has_day(result, day) == any market in @markets { any_rival(@buyer, exclusives, market, day) }
   }
@@ -182,7 +182,7 @@ pub fn Request.gaps(self, ingredient: Ingredient, market: Market) -> List<Gap> {
 }
 
 // The entry runs somewhere during the gap, or is the nearest one to it in this market.
-fn bears_on(entry: Contract, gap: Gap, market: Market) -> Bool {
+fn bears_on(entry: Frozen<Entry>, gap: Gap, market: Market) -> Bool {
   (entry.term.first <= gap.days.last and gap.days.first <= entry.term.last)
     or ((entry.term.last + 1 == gap.whole.first or entry.term.first - 1 == gap.whole.last)
       and entry.reaches(market))
@@ -190,7 +190,7 @@ fn bears_on(entry: Contract, gap: Gap, market: Market) -> Bool {
 
 // Returns the positions of the gaps that a license with these entries bears on. A long history has
 // as many gaps as licenses, so each entry tries only those that it touches.
-pub fn borne_on(entries: [Contract], found: [Gap], market: Market) -> Set<Int> {
+pub fn borne_on(entries: [Frozen<Entry>], found: [Gap], market: Market) -> Set<Int> {
   var positions = Set<Int>()
   for entry in entries {
     start = found.partition_point(gap => gap.whole.last < entry.term.first - 1)
@@ -229,11 +229,11 @@ pub fn Request.to_license(self, programs: [Program]) -> List<Use> {
 }
 
 // The entries of one exclusive, and the ids of the requested programs that it closes.
-pub data Release { entries: List<Contract>, programs: List<Text> } where entries.size > 0
+pub data Release { entries: List<Frozen<Entry>>, programs: List<Text> } where entries.size > 0
 
 // Returns the days of the period that an exclusive's entries close, whether or not they're
 // licensed.
-pub fn Request.closed(self, entries: [Contract], market: Market) -> List<Span> {
+pub fn Request.closed(self, entries: [Frozen<Entry>], market: Market) -> List<Span> {
   claim every day: DayNumber {
     has_day(result, day) == (@period.has(day) and any_in_force(entries, market, day))
   }
@@ -244,25 +244,25 @@ pub fn Request.closed(self, entries: [Contract], market: Market) -> List<Span> {
 }
 
 // The entry is someone else's, and closes some day, in some market, that's asked for.
-pub spec fn is_in_the_way(request: Request, sold: Contract) -> Bool {
+pub spec fn is_in_the_way(request: Request, sold: Frozen<Entry>) -> Bool {
   request.buyer != sold.party and any market in request.markets {
     any day: DayNumber { request.period.has(day) and in_force(sold, market, day) }
   }
 }
 
 // The entries are one party's, under one id, and at least one is in the way.
-pub spec fn is_needed(request: Request, entries: [Contract]) -> Bool {
+pub spec fn is_needed(request: Request, entries: [Frozen<Entry>]) -> Bool {
   any sold in entries {
     is_in_the_way(request, sold)
       and every other in entries { other.id == sold.id and other.party == sold.party }
   }
 }
 
-pub spec fn is_listed(sold: Contract, releases: [Release]) -> Bool {
+pub spec fn is_listed(sold: Frozen<Entry>, releases: [Release]) -> Bool {
   any release in releases { release.entries.has(sold) }
 }
 
-fn Request.is_blocked_by(self, sold: Contract) -> Bool {
+fn Request.is_blocked_by(self, sold: Frozen<Entry>) -> Bool {
   claim result == is_in_the_way(self, sold)
 
   @buyer != sold.party
@@ -271,7 +271,7 @@ fn Request.is_blocked_by(self, sold: Contract) -> Bool {
 }
 
 // Finds the exclusives that are in the way, among those on one program or ingredient.
-fn Request.releases(self, exclusives: [Contract], programs: [Text]) -> List<Release> {
+fn Request.releases(self, exclusives: [Frozen<Entry>], programs: [Text]) -> List<Release> {
   claim every sold in exclusives {
     if is_in_the_way(self, sold) { is_listed(sold, result) }
   }
@@ -294,7 +294,7 @@ pub spec fn are_needed(request: Request, releases: [Release], programs: [Program
   }
 }
 
-spec fn lists_all(request: Request, releases: [Release], exclusives: [Contract]) -> Bool {
+spec fn lists_all(request: Request, releases: [Release], exclusives: [Frozen<Entry>]) -> Bool {
   every sold in exclusives {
     if is_in_the_way(request, sold) { is_listed(sold, releases) }
   }

@@ -1,29 +1,29 @@
 import ./fixtures { british_tv, contract, french_tv, ingredient, program, span }
-import ./rights { Grant }
+import ./rights { Entry }
 
 const request = Request { markets: [french_tv, british_tv], period: span(10, 39), buyer: none }
 
 fn Request.cleared_alone(self, show: Program) -> List<Span> { @cleared(show, @blocked([show])) }
 
 test "a day is cleared everywhere only if it's asked for, and no market is closed" {
-  french = Grant { ..contract("X", 15, 16), places: ["FR"] }
-  on_web = Grant { ..contract("Y", 0, 50), outlets: ["web"] }
-  renewal = Grant { ..contract("B", 20, 29), exceptions: ["GB"] }
+  french = Entry { ..contract("X", 15, 16), places: ["FR"] }
+  on_web = Entry { ..contract("Y", 0, 50), outlets: ["web"] }
+  renewal = Entry { ..contract("B", 20, 29), exceptions: ["GB"] }
   parts = [ingredient([contract("A", 0, 19), renewal, contract("C", 30, 50)])]
   expect request.cleared_alone(program(parts, [french, on_web]))
     == [span(10, 14), span(17, 19), span(30, 39)]
 }
 
 test "the buyer's exclusives close nothing, and open nothing" {
-  own = Grant { ..contract("X", 0, 50), party: "Nordlicht" }
-  near_miss = Grant { ..contract("X", 20, 21), party: "nordlicht" }
+  own = Entry { ..contract("X", 0, 50), party: "Nordlicht" }
+  near_miss = Entry { ..contract("X", 20, 21), party: "nordlicht" }
   show = program([ingredient([contract("A", 0, 29)], [own])], [own, near_miss])
   expect request.cleared_alone(show) == []
   expect Request { ..request, buyer: "Nordlicht" }.cleared_alone(show)
     == [span(10, 19), span(22, 29)]
 }
 
-fn named(id: Str, parts: [Ingredient], exclusives: [Grant] = []) -> Program {
+fn named(id: Str, parts: [Ingredient], exclusives: [Entry] = []) -> Program {
   Program { ..program(parts, exclusives), id }
 }
 
@@ -40,7 +40,7 @@ test "an ingredient with a gap is listed once, in the order of first use, with i
   held = Ingredient { ..ingredient([contract("A", 10, 39)]), id: "held" }
   short = Ingredient { ..ingredient([contract("B", 10, 38)]), id: "short" }
   french = Ingredient {
-    ..ingredient([Grant { ..contract("C", 0, 50), places: ["FR"] }]),
+    ..ingredient([Entry { ..contract("C", 0, 50), places: ["FR"] }]),
     id: "french",
   }
 
@@ -78,8 +78,8 @@ test "an exclusive takes the place of its first entry, even if that one isn't in
 }
 
 test "an exclusive isn't listed if it's the buyer's, or for other days or markets" {
-  rival = Grant { ..contract("X", 0, 50), party: "Nordlicht" }
-  on_web = Grant { ..contract("W", 0, 50), outlets: ["web"] }
+  rival = Entry { ..contract("X", 0, 50), party: "Nordlicht" }
+  on_web = Entry { ..contract("W", 0, 50), outlets: ["web"] }
   sold = [contract("X", 0, 50), rival, on_web, contract("Y", 0, 9), contract("Y", 40, 50)]
   shows = [program([ingredient([])], sold)]
   expect released(shows) == ["X x1: p", "X x1: p"]

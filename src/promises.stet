@@ -1,7 +1,7 @@
 // The owner's promises, stated about the windows and the plans that the command prints.
 import time { DayNumber }
 import ./planning { Request }
-import ./rights { Contract, Ingredient, Market, Program, any_in_force, in_force, is_cleared }
+import ./rights { Entry, Ingredient, Market, Program, any_in_force, in_force, is_cleared }
 import ./spans { Span, are_apart, ending_from, has_day }
 
 // A program is available on a day only if every ingredient is covered there.
@@ -37,8 +37,8 @@ pub proof fn renewals_leave_no_gap(
   claim any window in program.windows(market) { window.first <= day and next_day <= window.last }
 }
 
-spec fn keeps_all(before: [Contract], after: [Contract]) -> Bool {
-  every contract in before { after.has(contract) }
+spec fn keeps_all(before: [Frozen<Entry>], after: [Frozen<Entry>]) -> Bool {
+  every entry in before { after.has(entry) }
 }
 
 // Selling any number of exclusives, on a program or on its ingredients, never opens a day.

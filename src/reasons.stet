@@ -3,17 +3,17 @@
 import time { Date, DayNumber }
 import ./causes { Obstacles, Overlooked }
 import ./planning { Gap }
-import ./rights { Contract, Ingredient, Market, Program }
+import ./rights { Entry, Ingredient, Market, Program }
 import ./spans
 import ./wording
 
-pub fn license_name(license: Contract) -> Text {
+pub fn license_name(license: Frozen<Entry>) -> Text {
   claim result.bytes == wording.license_name(license)
 
   "license {license.id} from {license.party} for {license.subject}"
 }
 
-pub fn exclusive_name(sold: Contract) -> Text {
+pub fn exclusive_name(sold: Frozen<Entry>) -> Text {
   "exclusive {sold.id} sold to {sold.party} for {sold.subject}"
 }
 
@@ -26,7 +26,7 @@ fn only_for(names: [Text]) -> Text {
   "is only for {Set.of(names).keys().join(", ")}"
 }
 
-fn shortfall_words(entries: [Contract], market: Market) -> List<Text> {
+fn shortfall_words(entries: [Frozen<Entry>], market: Market) -> List<Text> {
   claim result.size > 0
   claim every reason in result { wording.is_true_of(reason, entries, market) }
 
@@ -42,14 +42,14 @@ fn shortfall_words(entries: [Contract], market: Market) -> List<Text> {
 }
 
 // Gathers the entries of each license under its name, in the order in which the names first appear.
-pub fn by_license(ingredient: Ingredient) -> Map<Text, List<Contract>> {
+pub fn by_license(ingredient: Ingredient) -> Map<Text, List<Frozen<Entry>>> {
   claim every name, entries in result { wording.is_license(name, entries, ingredient) }
   claim every license in ingredient.licenses { result.has(license_name(license)) }
 
   ingredient.licenses.group_by(license => license_name(license))
 }
 
-fn license_lines(name: Str, entries: [Contract], market: Market) -> List<Text> {
+fn license_lines(name: Str, entries: [Frozen<Entry>], market: Market) -> List<Text> {
   shortfall_words(entries, market).map(reason => "{name} {reason}")
 }
 
@@ -86,8 +86,8 @@ pub fn obstacle_lines(found: Obstacles, market: Market) -> List<Text> {
 }
 
 // Puts each license's entries together, in the place of its first.
-fn in_license_order(entries: [Contract]) -> List<Contract> {
-  claim every entry: Contract { result.has(entry) == entries.has(entry) }
+fn in_license_order(entries: [Frozen<Entry>]) -> List<Frozen<Entry>> {
+  claim every entry: Frozen<Entry> { result.has(entry) == entries.has(entry) }
 
   licenses = entries.group_by(entry => license_name(entry))
   prove every entry in entries {
@@ -106,7 +106,7 @@ fn running_lines(ingredient: Ingredient, market: Market, from: DayNumber) -> Lis
 
   current = ingredient.licenses.filter(entry => from <= entry.term.last)
   entries = in_license_order(current).filter(entry => entry.reaches(market))
-  prove every entry: Contract {
+  prove every entry: Frozen<Entry> {
     entries.has(entry)
       == (ingredient.licenses.has(entry) and from <= entry.term.last and entry.reaches(market))
   }
@@ -173,7 +173,7 @@ spec fn are_true(groups: [List<Text>], ingredient: Ingredient, market: Market) -
 // Gives each gap `check`'s lines for the licenses that bear on it, or for all of them if none does.
 pub fn gap_lines(
   ingredient: Ingredient,
-  licenses: Map<Text, List<Contract>>,
+  licenses: Map<Text, List<Frozen<Entry>>>,
   gaps: [Gap],
   market: Market,
 ) -> List<List<Text>> {

@@ -1,21 +1,21 @@
 import ./fixtures { british_tv, contract, french_tv, ingredient, only_in, program, span }
 import ./planning { Request }
-import ./rights { Grant }
+import ./rights { Entry }
 
 test "of several exceptions, a refusal names the one that applies" {
-  license = Grant { ..contract("A", 0, 9), exceptions: ["US", "EU", "GB", "JP"] }
+  license = Entry { ..contract("A", 0, 9), exceptions: ["US", "EU", "GB", "JP"] }
   expect shortfall_words([Frozen.of(license)], french_tv) == ["excepts EU"]
   expect shortfall_words([Frozen.of(license)], british_tv) == ["excepts GB"]
 }
 
 test "a refusal names all of a license's outlets" {
-  license = Grant { ..contract("A", 0, 9), exceptions: ["US"], outlets: ["web", "radio", "disc"] }
+  license = Entry { ..contract("A", 0, 9), exceptions: ["US"], outlets: ["web", "radio", "disc"] }
 
   expect shortfall_words([Frozen.of(license)], french_tv) == ["is only for web, radio, disc"]
 }
 
 test "a license that falls short in several ways is refused for its territory first" {
-  license = Grant {
+  license = Entry {
     ..contract("A", 0, 9),
     places: ["EU"],
     exceptions: ["FR", "GB"],
@@ -66,7 +66,7 @@ test "a lapsed ingredient gets the entries that ended last here, and the license
 }
 
 // Returns the ids in the lines for French TV's one gap from day 20 to day 29.
-fn bearing(licenses: [Grant]) -> List<Text> {
+fn bearing(licenses: [Entry]) -> List<Text> {
   clip = ingredient(licenses)
   request = Request { markets: [french_tv], period: span(20, 29), buyer: none }
   [lines] = gap_lines(clip, by_license(clip), request.gaps(clip, french_tv), french_tv)

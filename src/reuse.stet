@@ -1,8 +1,8 @@
 // Finds the ingredients whose answers are worth keeping from one program to the next. Thousands of
 // episodes may share a theme that has thousands of entries.
-import ./rights { Contract, Ingredient, Program, is_used }
+import ./rights { Entry, Ingredient, Program, is_used }
 
-fn name_count(entries: [Contract]) -> Int {
+fn name_count(entries: [Frozen<Entry>]) -> Int {
   entries.sum(entry => entry.places.size + entry.exceptions.size)
 }
 

@@ -7,11 +7,10 @@ pub data Territory { code: Text, regions: List<Text> }
 // Where a program is shown, and by what means.
 pub data Market { territory: Territory, outlet: Text }
 
-// A license that the archive holds, or an exclusive that it has sold. It's shared, since each
-// market's answer holds its contracts, and one may list hundreds of territories.
-pub type Contract = Frozen<Grant>
-
-pub data Grant {
+// One set of terms from a contract, which is a license that the archive holds or an exclusive that
+// it has sold. A contract may have several entries. They're passed around frozen, since each
+// market's answer holds its own, and one may list hundreds of territories.
+pub data Entry {
   id: Text,
   party: Text,
   subject: Text,           // What it's for, in a report's words, such as "music tide-song".
@@ -21,14 +20,19 @@ pub data Grant {
   term: Span,
 }
 
-pub data Ingredient { id: Text, name: Text, licenses: List<Contract>, exclusives: List<Contract> }
+pub data Ingredient {
+  id: Text,
+  name: Text,
+  licenses: List<Frozen<Entry>>,
+  exclusives: List<Frozen<Entry>>,
+}
 
 // With no ingredients, a program would be cleared everywhere and forever.
 pub data Program {
   id: Text,
   title: Text,
   ingredients: List<Frozen<Ingredient>>,  // Programs may share these.
-  exclusives: List<Contract>,
+  exclusives: List<Frozen<Entry>>,
 } where ingredients.size > 0
 
 // The rule, one day at a time.
@@ -37,15 +41,15 @@ pub spec fn lists(places: [Text], territory: Territory) -> Bool {
   places.has(territory.code) or any region in territory.regions { places.has(region) }
 }
 
-pub spec fn in_force(contract: Contract, market: Market, day: Int) -> Bool {
-  lists(contract.places, market.territory)
-    and not lists(contract.exceptions, market.territory)
-    and contract.outlets.has(market.outlet)
-    and contract.term.first <= day <= contract.term.last
+pub spec fn in_force(entry: Frozen<Entry>, market: Market, day: Int) -> Bool {
+  lists(entry.places, market.territory)
+    and not lists(entry.exceptions, market.territory)
+    and entry.outlets.has(market.outlet)
+    and entry.term.first <= day <= entry.term.last
 }
 
-pub spec fn any_in_force(contracts: [Contract], market: Market, day: Int) -> Bool {
-  any contract in contracts { in_force(contract, market, day) }
+pub spec fn any_in_force(entries: [Frozen<Entry>], market: Market, day: Int) -> Bool {
+  any entry in entries { in_force(entry, market, day) }
 }
 
 pub spec fn is_usable(ingredient: Ingredient, market: Market, day: Int) -> Bool {
@@ -71,18 +75,18 @@ pub fn Territory.is_in(self, places: [Text]) -> Bool {
   places.has(@code) or @regions.any(region => places.has(region))
 }
 
-pub fn Grant.is_for(self, territory: Territory) -> Bool {
+pub fn Entry.is_for(self, territory: Territory) -> Bool {
   territory.is_in(@places) and not territory.is_in(@exceptions)
 }
 
-pub fn Grant.reaches(self, market: Market) -> Bool {
+pub fn Entry.reaches(self, market: Market) -> Bool {
   @outlets.has(market.outlet) and @is_for(market.territory)
 }
 
-pub fn terms(contracts: [Contract], market: Market) -> List<Span> {
-  claim every day: DayNumber { has_day(result, day) == any_in_force(contracts, market, day) }
+pub fn terms(entries: [Frozen<Entry>], market: Market) -> List<Span> {
+  claim every day: DayNumber { has_day(result, day) == any_in_force(entries, market, day) }
 
-  contracts.filter_map(contract => if contract.reaches(market) { contract.term } else { none })
+  entries.filter_map(entry => if entry.reaches(market) { entry.term } else { none })
 }
 
 pub fn Ingredient.unlicensed(self, market: Market) -> List<Span> {

@@ -15,22 +15,22 @@ test "a renewal on the next day leaves no gap, and a late one does" {
 }
 
 test "a license covers only its own territories and outlets" {
-  license = Grant { ..contract("A", 0, 9), places: ["EU"], outlets: ["tv"] }
+  license = Entry { ..contract("A", 0, 9), places: ["EU"], outlets: ["tv"] }
   show = program([ingredient([license])])
   expect show.windows(french_tv) == [span(0, 9)]
   expect show.windows(french_web) == [] and show.windows(british_tv) == []
 }
 
 test "an exception limits its own contract, and no other" {
-  worldwide = Grant { ..contract("A", 0, 9), exceptions: ["EU"] }
-  french = Grant { ..contract("B", 5, 6), places: ["FR"] }
+  worldwide = Entry { ..contract("A", 0, 9), exceptions: ["EU"] }
+  french = Entry { ..contract("B", 5, 6), places: ["FR"] }
   show = program([ingredient([worldwide, french])])
   expect show.windows(british_tv) == [span(0, 9)]
   expect show.windows(french_tv) == [span(5, 6)]
 }
 
 test "exclusives on the program and on an ingredient are subtracted where they apply" {
-  french = Grant { ..contract("X", 5, 9), places: ["FR"] }
+  french = Entry { ..contract("X", 5, 9), places: ["FR"] }
   show = program([ingredient([contract("A", 0, 30)], [contract("Y", 20, 20)])], [french])
   expect show.windows(french_tv) == [span(0, 4), span(10, 19), span(21, 30)]
   expect show.windows(british_tv) == [span(0, 19), span(21, 30)]

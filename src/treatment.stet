@@ -1,6 +1,6 @@
 // Sums up what some entries do in a territory, so that two territories can be compared.
 import time { DayNumber }
-import ./rights { Contract, Market, Territory, any_in_force }
+import ./rights { Entry, Market, Territory, any_in_force }
 
 // Gives each position below `count` the first position that has the same key.
 fn firsts<K: Key + Copy>(count: Size, key: fn(Size) -> K) -> List<Size> {
@@ -21,7 +21,7 @@ fn firsts<K: Key + Copy>(count: Size, key: fn(Size) -> K) -> List<Size> {
 
 // Gives each entry the first one that differs from it only in its places and exceptions. Reasons
 // are listed in the order in which licenses first appear, so no new one may come between the two.
-pub fn twins_among(entries: [Contract]) -> List<Size> {
+pub fn twins_among(entries: [Frozen<Entry>]) -> List<Size> {
   claim are_twins(entries, result)
 
   // Usually the dates alone tell them all apart, and those are much quicker to compare.
@@ -46,7 +46,7 @@ pub fn twins_among(entries: [Contract]) -> List<Size> {
 // answer.
 pub data Treatment { granted: List<Size> = [], excepted: List<(Size, Text)> = [] }
 
-pub fn find(entries: [Contract], twins: [Size], territory: Territory) -> Treatment {
+pub fn find(entries: [Frozen<Entry>], twins: [Size], territory: Territory) -> Treatment {
   proved require twins.size == entries.size
   claim are_granted(result.granted, entries, twins, territory)
 
@@ -64,7 +64,7 @@ pub fn find(entries: [Contract], twins: [Size], territory: Territory) -> Treatme
 }
 
 // Each entry's twin has the same outlets and dates.
-pub spec fn are_twins(entries: [Contract], twins: [Size]) -> Bool {
+pub spec fn are_twins(entries: [Frozen<Entry>], twins: [Size]) -> Bool {
   twins.size == entries.size and every at, twin in twins {
     twin <= at
       and entries[twin].outlets == entries[at].outlets
@@ -75,7 +75,7 @@ pub spec fn are_twins(entries: [Contract], twins: [Size]) -> Bool {
 // These are the twins of just the entries that are for the territory.
 pub spec fn are_granted(
   granted: [Size],
-  entries: [Contract],
+  entries: [Frozen<Entry>],
   twins: [Size],
   territory: Territory,
 ) -> Bool {
@@ -85,7 +85,7 @@ pub spec fn are_granted(
 }
 
 // The entries are in force on the same days in both territories.
-pub spec fn are_alike(entries: [Contract], here: Territory, there: Territory) -> Bool {
+pub spec fn are_alike(entries: [Frozen<Entry>], here: Territory, there: Territory) -> Bool {
   every outlet: Text {
     every day: DayNumber {
       any_in_force(entries, Market { territory: here, outlet }, day)
@@ -96,7 +96,7 @@ pub spec fn are_alike(entries: [Contract], here: Territory, there: Territory) ->
 
 pub proof fn same_twins_are_alike(
   granted: [Size],
-  entries: [Contract],
+  entries: [Frozen<Entry>],
   twins: [Size],
   here: Territory,
   there: Territory,

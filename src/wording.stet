@@ -4,9 +4,7 @@ import time { Date, DayNumber }
 import ./causes {
   Obstacles, closes_a_licensed_day, has_common_day, is_ever_licensed, is_without_past, takes_in,
 }
-import ./rights {
-  Contract, Ingredient, Market, Program, any_in_force, in_force, is_licensed, lists,
-}
+import ./rights { Entry, Ingredient, Market, Program, any_in_force, in_force, is_licensed, lists }
 import ./spans
 
 pub spec fn says_only_for(reason: [u8], names: [Text], ending: [u8]) -> Bool {
@@ -14,21 +12,21 @@ pub spec fn says_only_for(reason: [u8], names: [Text], ending: [u8]) -> Bool {
 }
 
 // The names are all of the places that the license grants, and none takes in this territory.
-spec fn are_other_places(names: [Text], entries: [Contract], market: Market) -> Bool {
+spec fn are_other_places(names: [Text], entries: [Frozen<Entry>], market: Market) -> Bool {
   not lists(names, market.territory) and every name: Text {
     names.has(name) == any entry in entries { entry.places.has(name) }
   }
 }
 
 // The names are all of the outlets that it grants in this territory, and none is this one.
-spec fn are_other_outlets(names: [Text], entries: [Contract], market: Market) -> Bool {
+spec fn are_other_outlets(names: [Text], entries: [Frozen<Entry>], market: Market) -> Bool {
   not names.has(market.outlet) and every name: Text {
     names.has(name) == any entry in entries { takes_in(entry, market) and entry.outlets.has(name) }
   }
 }
 
 // The reason is true in this market of the license that has these entries.
-pub spec fn is_true_of(reason: Str, entries: [Contract], market: Market) -> Bool {
+pub spec fn is_true_of(reason: Str, entries: [Frozen<Entry>], market: Market) -> Bool {
   opaque
   none_is_here = every entry in entries { not takes_in(entry, market) }
   all_are_here = every entry in entries { takes_in(entry, market) }
@@ -48,13 +46,13 @@ pub spec fn is_true_of(reason: Str, entries: [Contract], market: Market) -> Bool
     }
 }
 
-pub spec fn license_name(license: Contract) -> [u8] {
+pub spec fn license_name(license: Frozen<Entry>) -> [u8] {
   "license " + license.id.bytes + " from " + license.party.bytes + " for " + license.subject.bytes
 }
 
 // These are all of the ingredient's entries that are printed under this name.
-pub spec fn is_license(name: Str, entries: [Contract], ingredient: Ingredient) -> Bool {
-  entries.size > 0 and every entry: Contract {
+pub spec fn is_license(name: Str, entries: [Frozen<Entry>], ingredient: Ingredient) -> Bool {
+  entries.size > 0 and every entry: Frozen<Entry> {
     entries.has(entry) == (ingredient.licenses.has(entry) and name.bytes == license_name(entry))
   }
 }
@@ -64,7 +62,7 @@ pub spec fn is_true_line(line: Str, ingredient: Ingredient, market: Market) -> B
   opaque
   if ingredient.licenses.is_empty() { return line == "{ingredient.name} has no license at all" }
   any name: Text {
-    any entries: List<Contract> {
+    any entries: List<Frozen<Entry>> {
       is_license(name, entries, ingredient) and any reason: Text {
         line == "{name} {reason}" and is_true_of(reason, entries, market)
       }
@@ -72,7 +70,7 @@ pub spec fn is_true_line(line: Str, ingredient: Ingredient, market: Market) -> B
   }
 }
 
-pub spec fn is_about(line: Str, license: Contract) -> Bool {
+pub spec fn is_about(line: Str, license: Frozen<Entry>) -> Bool {
   opaque
   line.bytes.starts_with(license_name(license) + " ")
 }
@@ -85,7 +83,7 @@ pub spec fn names_all(lines: [Text], ingredient: Ingredient) -> Bool {
   }
 }
 
-spec fn gives_exclusive(line: Str, sold: Contract) -> Bool {
+spec fn gives_exclusive(line: Str, sold: Frozen<Entry>) -> Bool {
   line == "exclusive {sold.id} sold to {sold.party} for {sold.subject} runs {sold.term}"
 }
 
@@ -155,7 +153,7 @@ pub spec fn close_every_day(
       is_ever_licensed(whole.value, market, from)
         or any kept in found.unlicensed { is_without_past(kept.value, whole.value, market, from) }
     })
-    and (every sold: Contract {
+    and (every sold: Frozen<Entry> {
       found.exclusives.has(sold) == closes_a_licensed_day(sold, program, market, from)
     })
     and found.unlicensed.size + found.exclusives.size > 0
@@ -181,7 +179,7 @@ pub spec fn accounts_for_never(
 
 // The line says that the old check needed `other` as well as `license`. Each party numbers its own
 // licenses, so an id with no party is read as that of the license that begins the line.
-pub spec fn says_also_needed(line: Str, license: Contract, other: Contract) -> Bool {
+pub spec fn says_also_needed(line: Str, license: Frozen<Entry>, other: Frozen<Entry>) -> Bool {
   opening = license_name(license) + " runs {license.term}, but the old check also needed ".bytes
   if other.id == license.id and other.party == license.party {
     line.bytes == opening + "{other.id}'s entry for {other.term}".bytes

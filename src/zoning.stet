@@ -3,9 +3,7 @@ part zoning_proofs
 
 import time { DayNumber }
 import ./reuse
-import ./rights {
-  Contract, Ingredient, Market, Program, Territory, agree_on_ids, is_cleared, is_used,
-}
+import ./rights { Entry, Ingredient, Market, Program, Territory, agree_on_ids, is_cleared, is_used }
 import ./treatment { are_alike }
 
 // The positions of some territories that have the same answers, in order.
@@ -39,7 +37,7 @@ fn split_by<K: Key + Copy>(take zones: List<Zone>, key: fn(Int) -> K) -> List<Zo
 }
 
 // Splits the zones whose territories the entries treat differently.
-fn split(take zones: List<Zone>, entries: [Contract], territories: [Territory]) -> List<Zone> {
+fn split(take zones: List<Zone>, entries: [Frozen<Entry>], territories: [Territory]) -> List<Zone> {
   proved require covers(zones, territories)
   claim refines(result, old zones) and respects(result, entries, territories)
 
@@ -74,7 +72,7 @@ fn split_along(take zones: List<Zone>, others: [Zone], territories: [Territory])
 
 // Groups the territories that the entries don't tell apart by name. This finds fewer alike than
 // `split` does, but that costs as much as the answers which it would save a plan.
-pub fn zones_by_name(entries: [Contract], territories: [Territory]) -> List<Zone> {
+pub fn zones_by_name(entries: [Frozen<Entry>], territories: [Territory]) -> List<Zone> {
   named = Set.of(entries.flat_map(entry => entry.places + entry.exceptions))
   split_by(one_zone(territories), at => {
     ([territories[at].code] + territories[at].regions).filter(name => named.has(name))

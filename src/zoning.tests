@@ -4,7 +4,7 @@ import ./fixtures { contract, four_territories, ingredient, nearly_alike, only_i
 import ./planning { Request }
 import ./reasons
 import ./reports/windows_report { market_text }
-import ./rights { Grant }
+import ./rights { Entry }
 import ./spans { Span }
 
 fn zones(show: Program) -> List<Zone> { Atlas(four_territories, [show]).zones(show) }
@@ -18,7 +18,7 @@ test "territories share a zone until a license or an exclusive tells them apart"
       program([ingredient([worldwide, european])]),
       program([ingredient([worldwide], [european])]),
       program([ingredient([worldwide])], [european]),
-      program([ingredient([Grant { ..worldwide, exceptions: ["EU"] }])]),
+      program([ingredient([Entry { ..worldwide, exceptions: ["EU"] }])]),
     )
   ) == [[0, 3], [1, 2]]
 }

@@ -24,7 +24,7 @@ spec fn refines(fine: [Zone], coarse: [Zone]) -> Bool {
 }
 
 // The entries are in force on the same days throughout each zone.
-spec fn respects(zones: [Zone], entries: [Contract], territories: [Territory]) -> Bool {
+spec fn respects(zones: [Zone], entries: [Frozen<Entry>], territories: [Territory]) -> Bool {
   covers(zones, territories) and every a, here in territories {
     every b, there in territories {
       if are_together(a, b, zones) { are_alike(entries, here, there) }

@@ -1,16 +1,16 @@
 import ../fixtures { british_tv, contract, french_tv, french_web, ingredient, program }
-import ../rights { Grant }
+import ../rights { Entry }
 
 test "a license for somewhere else is named once, though it's listed twice" {
   licenses = [contract("A", 0, 9), contract("A", 20, 29)]
-  show = program([ingredient(licenses.map(license => Grant { ..license, places: ["EU", "US"] }))])
+  show = program([ingredient(licenses.map(license => Entry { ..license, places: ["EU", "US"] }))])
   expect not_cleared(show, british_tv, 5)
     == "not cleared\n  license A from Tern Films for a clip is only for EU, US\n"
 }
 
 test "a contract isn't called only for one outlet when another of its entries grants the other" {
-  on_tv = Grant { ..contract("A", 0, 30), outlets: ["tv"] }
-  on_web = Grant { ..contract("A", 0, 9), outlets: ["web"] }
+  on_tv = Entry { ..contract("A", 0, 30), outlets: ["tv"] }
+  on_web = Entry { ..contract("A", 0, 9), outlets: ["web"] }
   expect not_cleared(program([ingredient([on_tv, on_web])]), french_web, 20)
     == "not cleared\n  license A from Tern Films for a clip runs 1970-01-01 to 1970-01-10\n"
 }
@@ -31,8 +31,8 @@ table Means | outlets: List<Text> {
 
 data Drawn { is_second_contract: Bool, reach: Reach, means: Means, last: u8 }
 
-fn Drawn.entry(self) -> Grant {
-  Grant {
+fn Drawn.entry(self) -> Entry {
+  Entry {
     ..contract(if @is_second_contract { "B" } else { "A" }, 0, Int(@last)),
     places: @reach.places,
     exceptions: @reach.exceptions,
@@ -41,7 +41,7 @@ fn Drawn.entry(self) -> Grant {
 }
 
 // Reads a reason as a person would: as a statement about the whole contract.
-fn is_true_of(entries: [Grant], reason: Str, market: Market) -> Bool {
+fn is_true_of(entries: [Entry], reason: Str, market: Market) -> Bool {
   here = entries.filter(entry => {
     market.territory.is_in(entry.places) and not market.territory.is_in(entry.exceptions)
   })

@@ -1,5 +1,5 @@
 import ../fixtures { contract, french_tv, ingredient, program }
-import ../rights { Grant }
+import ../rights { Entry }
 import ../spans
 
 // What `windows` prints under a heading, when nothing is shared or remembered.
@@ -8,7 +8,7 @@ pub fn market_text(show: Program, market: Market, from: DayNumber) -> Text {
 }
 
 test "with no common day, a license's entries stay together, as they do for check" {
-  british = Grant { ..contract("A", 0, 9), places: ["GB"] }
+  british = Entry { ..contract("A", 0, 9), places: ["GB"] }
   early = [contract("B", 0, 1), contract("A", 2, 3), contract("B", 4, 5), contract("A", 2, 3)]
   show = program([ingredient([british] + early), ingredient([contract("C", 6, 9)])])
   expect market_text(show, french_tv, spans.first_day).lines() == [
