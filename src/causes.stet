@@ -1,5 +1,6 @@
 // Finds the contracts that explain an answer.
 import time { DayNumber }
+import ./contracts { key_of, keys_of }
 import ./rights {
   Entry, Ingredient, Market, Program, any_in_force, in_force, is_cleared, is_licensed, lists,
 }
@@ -266,14 +267,6 @@ fn last_licensed_day(ingredient: Ingredient, market: Market) -> DayNumber? {
   here.max_by(entry => entry.term.last)?.term.last
 }
 
-fn license_keys(entries: [Frozen<Entry>]) -> Set<(Text, Text)> {
-  claim every key: (Text, Text) {
-    result.has(key) == any entry in entries { entry.id == key.0 and entry.party == key.1 }
-  }
-
-  Set.of(entries.map(entry => (entry.id, entry.party)))
-}
-
 // Keeps just the entries that explain why the ingredient has no license here from `from` on: those
 // that ended last here, and all of any other license that hasn't ended everywhere. If it never had
 // one here, all are kept.
@@ -287,15 +280,15 @@ pub fn without_past(
   entries = ingredient.licenses
   end = last_licensed_day(ingredient.value, market) else return ingredient
   latest = entries.filter(entry => entry.term.last == end and entry.reaches(market))
-  others =
-    license_keys(entries.filter(entry => from <= entry.term.last)).difference(license_keys(latest))
+  current = entries.filter(entry => from <= entry.term.last)
+  others = keys_of(current).difference(keys_of(latest))
   prove every entry in entries {
-    others.has((entry.id, entry.party)) == is_other_license(entry, entries, market, from)
+    others.has(key_of(entry)) == is_other_license(entry, entries, market, from)
   }
 
   licenses = entries.filter(entry => {
     (entry.term.last == end and entry.reaches(market))
-      or (not others.is_empty() and others.has((entry.id, entry.party)))
+      or (not others.is_empty() and others.has(key_of(entry)))
   })
 
   Frozen.of(Ingredient { ..ingredient.value, licenses })

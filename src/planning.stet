@@ -1,6 +1,7 @@
 // Works out what a run or a sale still needs.
 import time { DayNumber }
 import ./causes { is_exclusive_on }
+import ./contracts
 import ./rights {
   Entry, Ingredient, Market, Program, agree_on_ids, any_in_force, in_force, is_licensed, is_used,
   terms,
@@ -280,7 +281,7 @@ fn Request.releases(self, exclusives: [Frozen<Entry>], programs: [Text]) -> List
     is_needed(self, release.entries) and every sold in release.entries { exclusives.has(sold) }
   }
 
-  grouped = exclusives.group_by(sold => (sold.id, sold.party)).values()
+  grouped = exclusives.group_by(sold => contracts.key_of(sold)).values()
   needed = grouped.filter(entries => entries.any(sold => @is_blocked_by(sold)))
   needed.map(entries => Release { entries, programs })
 }

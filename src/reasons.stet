@@ -2,20 +2,11 @@
 // reports only lay them out.
 import time { Date, DayNumber }
 import ./causes { Obstacles, Overlooked }
+import ./contracts { exclusive_name, key_of, license_name }
 import ./planning { Gap }
 import ./rights { Entry, Ingredient, Market, Program }
 import ./spans
 import ./wording
-
-pub fn license_name(license: Frozen<Entry>) -> Text {
-  claim result.bytes == wording.license_name(license)
-
-  "license {license.id} from {license.party} for {license.subject}"
-}
-
-pub fn exclusive_name(sold: Frozen<Entry>) -> Text {
-  "exclusive {sold.id} sold to {sold.party} for {sold.subject}"
-}
 
 fn only_for(names: [Text]) -> Text {
   claim any listed: List<Text> {
@@ -41,14 +32,6 @@ fn shortfall_words(entries: [Frozen<Entry>], market: Market) -> List<Text> {
   }
 }
 
-// Gathers the entries of each license under its name, in the order in which the names first appear.
-pub fn by_license(ingredient: Ingredient) -> Map<Text, List<Frozen<Entry>>> {
-  claim every name, entries in result { wording.is_license(name, entries, ingredient) }
-  claim every license in ingredient.licenses { result.has(license_name(license)) }
-
-  ingredient.licenses.group_by(license => license_name(license))
-}
-
 fn license_lines(name: Str, entries: [Frozen<Entry>], market: Market) -> List<Text> {
   shortfall_words(entries, market).map(reason => "{name} {reason}")
 }
@@ -59,7 +42,7 @@ fn unlicensed_lines(ingredient: Ingredient, market: Market) -> List<Text> {
 
   if ingredient.licenses.is_empty() { return ["{ingredient.name} has no license at all"] }
   var lines = List<Text>()
-  licenses = by_license(ingredient)
+  licenses = contracts.by_name(ingredient)
   for name, entries in licenses {
     invariant every line in lines { wording.is_true_line(line, ingredient, market) }
     invariant every license in ingredient.licenses {
@@ -85,18 +68,6 @@ pub fn obstacle_lines(found: Obstacles, market: Market) -> List<Text> {
     + found.exclusives.map(sold => "{exclusive_name(sold)} runs {sold.term}")
 }
 
-// Puts each license's entries together, in the place of its first.
-fn in_license_order(entries: [Frozen<Entry>]) -> List<Frozen<Entry>> {
-  claim every entry: Frozen<Entry> { result.has(entry) == entries.has(entry) }
-
-  licenses = entries.group_by(entry => license_name(entry))
-  prove every entry in entries {
-    licenses.get(license_name(entry)) is some(own) and own.has(entry)
-  }
-
-  licenses.values().flat_map(own => own)
-}
-
 // Gives the dates of each license entry for this market that hasn't ended before `from`, in the
 // order that `check` would.
 fn running_lines(ingredient: Ingredient, market: Market, from: DayNumber) -> List<Text> {
@@ -105,7 +76,7 @@ fn running_lines(ingredient: Ingredient, market: Market, from: DayNumber) -> Lis
   }
 
   current = ingredient.licenses.filter(entry => from <= entry.term.last)
-  entries = in_license_order(current).filter(entry => entry.reaches(market))
+  entries = contracts.in_name_order(current).filter(entry => entry.reaches(market))
   prove every entry: Frozen<Entry> {
     entries.has(entry)
       == (ingredient.licenses.has(entry) and from <= entry.term.last and entry.reaches(market))
@@ -155,7 +126,7 @@ pub fn overlooked_line(found: Overlooked) -> Text {
   claim wording.says_also_needed(result, found.license, found.other)
 
   Overlooked { license, other } = found
-  needed = if other.id == license.id and other.party == license.party {
+  needed = if key_of(other) == key_of(license) {
     "{other.id}'s entry for {other.term}"
   } else {
     "{other.id} from {other.party}"

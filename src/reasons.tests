@@ -69,7 +69,7 @@ test "a lapsed ingredient gets the entries that ended last here, and the license
 fn bearing(licenses: [Entry]) -> List<Text> {
   clip = ingredient(licenses)
   request = Request { markets: [french_tv], period: span(20, 29), buyer: none }
-  [lines] = gap_lines(clip, by_license(clip), request.gaps(clip, french_tv), french_tv)
+  [lines] = gap_lines(clip, contracts.by_name(clip), request.gaps(clip, french_tv), french_tv)
     else panic("the licenses leave one gap")
   lines.map(line => "{line.words().get(1) else ""}")
 }

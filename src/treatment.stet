@@ -1,5 +1,6 @@
 // Sums up what some entries do in a territory, so that two territories can be compared.
 import time { DayNumber }
+import ./contracts { ContractKey, key_of }
 import ./rights { Entry, Market, Territory, any_in_force }
 
 // Gives each position below `count` the first position that has the same key.
@@ -29,15 +30,15 @@ pub fn twins_among(entries: [Frozen<Entry>]) -> List<Size> {
   are_distinct = every at, first in by_dates { first == at }
   if are_distinct { return by_dates }
 
-  var licenses = Set<(Text, Text)>(), begun = List<Size>()
+  var licenses = Set<ContractKey>(), begun = List<Size>()
   for entry in entries {
-    licenses.add((entry.id, entry.party))
+    licenses.add(key_of(entry))
     begun.push(licenses.size)
   }
 
   firsts(entries.size, at => {
     entry = entries[at]
-    (entry.id, entry.party, entry.outlets, entry.term, begun[at])
+    (key_of(entry), entry.outlets, entry.term, begun[at])
   })
 }
 

@@ -1,5 +1,6 @@
 import random
 import ./causes
+import ./contracts
 import ./fixtures { contract, four_territories, ingredient, nearly_alike, only_in, program, span }
 import ./planning { Request }
 import ./reasons
@@ -82,7 +83,7 @@ fn needs(clip: Ingredient, territory: Territory, period: Span) -> (List<Span>, L
   request = Request { markets: [market], period, buyer: none }
   gaps = request.gaps(clip, market)
   days = gaps.map(gap => gap.days) + request.closed(clip.licenses, market)
-  (days, reasons.gap_lines(clip, reasons.by_license(clip), gaps, market))
+  (days, reasons.gap_lines(clip, contracts.by_name(clip), gaps, market))
 }
 
 test "a zone's first territory has just the needs that each of the others would" (seed: u32) {

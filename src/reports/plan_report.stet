@@ -1,7 +1,8 @@
 // Lays out what `plan` prints.
 import ../catalog { Catalog }
+import ../contracts { exclusive_name }
 import ../planning { Release, Request, Use }
-import ../reasons { exclusive_name }
+import ../reasons
 import ../rights { Program }
 import ../spans { Span }
 import ../zoning
@@ -17,7 +18,7 @@ pub fn outlook(program: Program, cleared: [Span], period: Span) -> Text {
 
 pub fn to_license(catalog: Catalog, request: Request, use: Use) -> Text {
   ingredient = use.ingredient.value
-  licenses = reasons.by_license(ingredient)
+  licenses = contracts.by_name(ingredient)
   zones = zoning.zones_by_name(ingredient.licenses, catalog.territories)
   body = by_zone(catalog, zones, (market, _) => {
     gaps = request.gaps(ingredient, market)

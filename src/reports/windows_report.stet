@@ -2,9 +2,10 @@
 import time { DayNumber }
 import ../catalog { Catalog }
 import ../causes { Edge }
+import ../contracts { exclusive_name, license_name }
 import ../excerpts { Excerpts }
 import ../listing { Listing, Window }
-import ../reasons { exclusive_name, license_name }
+import ../reasons
 import ../rights { Market, Program }
 import ../zoning { Atlas }
 import ./layout { by_zone, heading, indented }
