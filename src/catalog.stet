@@ -2,7 +2,7 @@
 part catalog_proofs
 
 import ./as_written { are_copies, is_among, is_ingredient, is_program, is_territory, stands_for }
-import ./catalog_file { CatalogFile, ContractEntry, IngredientEntry, Name, ProgramEntry }
+import ./catalog_file { CatalogFile, ContractEntry, IngredientEntry, Name, Names, ProgramEntry }
 import ./rights { Entry, Ingredient, Market, Program, Territory }
 import ./slips
 import ./spans { Span }
@@ -11,6 +11,9 @@ pub const every_territory: Name = "world"
 pub const every_outlet: Name = "all"
 
 pub data Catalog { territories: List<Territory>, outlets: List<Text>, programs: List<Program> }
+
+// The territories and outlets that a request covers, written as a contract's are.
+pub data Scope { territories: Names, except: List<Name>, outlets: Names }
 
 pub data Mistake { message: Text }
 
@@ -37,15 +40,13 @@ fn refuse_repeats(what: Str, names: [Text]) {
 }
 
 // A repeat does no harm by itself, but it stands where some other name was meant.
-fn repeat_in(entry: ContractEntry) -> Text? {
-  claim (result is none) == slips.repeats_no_name(entry)
+fn repeat_in(granted: [Name], excepted: [Name], outlets: [Name]) -> Text? {
+  claim (result is none) == slips.repeats_no_name(granted, excepted, outlets)
 
-  if first_repeat(entry.territories) is some(place) {
-    return listed_twice("the territory or region", place)
-  }
+  if first_repeat(granted) is some(place) { return listed_twice("the territory or region", place) }
 
-  if first_repeat(entry.except) is some(place) { return listed_twice("the exception", place) }
-  listed_twice("the outlet", try first_repeat(entry.outlets))
+  if first_repeat(excepted) is some(place) { return listed_twice("the exception", place) }
+  listed_twice("the outlet", try first_repeat(outlets))
 }
 
 // The names that a contract may use.
@@ -149,15 +150,15 @@ fn Vocabulary.new(file: CatalogFile, territories: [Territory]) -> Vocabulary {
 }
 
 // Like a repeat, an exception that removes nothing stands where some other name was meant.
-fn Vocabulary.idle_exception(self, entry: ContractEntry) -> Text? {
-  proved require every place in entry.except { @places.has(place) }
+fn Vocabulary.idle_exception(self, granted: [Name], excepted: [Name]) -> Text? {
+  proved require every place in excepted { @places.has(place) }
   claim (result is none)
-    == every place in entry.except { slips.removes_something(@file, place, entry.territories) }
+    == every place in excepted { slips.removes_something(@file, place, granted) }
 
-  for place in entry.except {
+  for place in excepted {
     members = @places[place]
-    proof members_are_granted(@file, place, members, entry.territories)
-    if not members.any(member => member.is_in(entry.territories)) {
+    proof members_are_granted(@file, place, members, granted)
+    if not members.any(member => member.is_in(granted)) {
       return "{place} is excepted, but none of it is granted"
     }
   }
@@ -165,30 +166,30 @@ fn Vocabulary.idle_exception(self, entry: ContractEntry) -> Text? {
   none
 }
 
-fn Vocabulary.objection(self, entry: ContractEntry) -> Text? {
-  claim (result is none) == slips.is_sound_contract(@file, entry)
+fn Vocabulary.objection(self, granted: [Name], excepted: [Name], outlets: [Name]) -> Text? {
+  claim (result is none) == slips.is_sound_scope(@file, granted, excepted, outlets)
 
-  for place in entry.except {
+  for place in excepted {
     if not @places.has(place) { return "there's no territory or region named {place}" }
   }
 
-  for at, place in entry.territories {
-    invariant every done in entry.territories[..at] {
-      @places.has(done) and slips.survives(@file, done, entry.except)
+  for at, place in granted {
+    invariant every done in granted[..at] {
+      @places.has(done) and slips.survives(@file, done, excepted)
     }
 
     members = @places.get(place) else return "there's no territory or region named {place}"
-    proof members_survive(@file, place, members, entry.except)
-    if members.all(member => member.is_in(entry.except)) {
+    proof members_survive(@file, place, members, excepted)
+    if members.all(member => member.is_in(excepted)) {
       return "{place} is granted, but all of it is excepted"
     }
   }
 
-  for name in entry.outlets {
+  for name in outlets {
     if name != every_outlet and not @outlets.has(name) { return "there's no outlet named {name}" }
   }
 
-  repeat_in(entry) else @idle_exception(entry)
+  repeat_in(granted, excepted, outlets) else @idle_exception(granted, excepted)
 }
 
 fn Vocabulary.entries(self, subject: Str, entries: [ContractEntry]) -> List<Frozen<Entry>> {
@@ -196,7 +197,7 @@ fn Vocabulary.entries(self, subject: Str, entries: [ContractEntry]) -> List<Froz
   claim if succeeds { are_copies(@file, entries, result) }
 
   entries.map(entry => {
-    if @objection(entry) is some(reason) {
+    if @objection(entry.territories, entry.except, entry.outlets) is some(reason) {
       fail Mistake { message: "contract {entry.id} for {subject}: {reason}" }
     }
 
@@ -300,7 +301,7 @@ pub fn read(source: [u8]) -> Catalog {
 
 // The catalog has all of the file's programs, and just the territories and outlets that are
 // covered.
-pub spec fn is_reading_for(file: CatalogFile, request: ContractEntry, loaded: Catalog) -> Bool {
+pub spec fn is_reading_for(file: CatalogFile, request: Scope, loaded: Catalog) -> Bool {
   are_covered_territories(file, request, loaded.territories)
     and (every outlet: Text {
       loaded.outlets.has(outlet)
@@ -311,11 +312,13 @@ pub spec fn is_reading_for(file: CatalogFile, request: ContractEntry, loaded: Ca
     and every at, entry in file.programs { is_program(file, entry, loaded.programs[at]) }
 }
 
-// Keeps just the territories and outlets that a request covers. It's written as a contract is, and
-// is refused for the same slips.
-pub fn read_for(source: [u8], request: ContractEntry) -> Catalog {
+// Keeps just the territories and outlets that a request covers. It's refused for the same slips as
+// a contract.
+pub fn read_for(source: [u8], request: Scope) -> Catalog {
   claim if catalog_file.decode(source) returns file {
-    succeeds == (slips.is_sound(file) and slips.is_sound_contract(file, request))
+    succeeds
+      == (slips.is_sound(file)
+        and slips.is_sound_scope(file, request.territories, request.except, request.outlets))
   }
 
   claim if succeeds {
@@ -326,7 +329,8 @@ pub fn read_for(source: [u8], request: ContractEntry) -> Catalog {
 
   file = decode(source)
   var loaded = from_file(file)
-  if Vocabulary(file, loaded.territories).objection(request) is some(reason) {
+  vocabulary = Vocabulary(file, loaded.territories)
+  if vocabulary.objection(request.territories, request.except, request.outlets) is some(reason) {
     fail Mistake { message: "the request: {reason}" }
   }
 

@@ -1,6 +1,4 @@
 import json
-import time { Date }
-import ./catalog_file { End, Names }
 import ./rights { Market }
 
 const valid = """
@@ -259,18 +257,7 @@ test "a damaged catalog is read or refused, with no panic" (position: u16, byte:
 
 // Returns the territories and outlets that a request covers, or else why it's refused.
 fn covered(territories: Names, except: List<Name>, outlets: Names) -> Text {
-  date = Date.from_day_number(0)
-  request = ContractEntry {
-    id: "R",
-    party: "Buyer",
-    territories,
-    except,
-    outlets,
-    from: date,
-    through: End { date },
-  }
-
-  loaded = read_for(valid, request) catch e { return e.message }
+  loaded = read_for(valid, Scope { territories, except, outlets }) catch e { return e.message }
   "{loaded.outlets.join(", ")} in {loaded.territories.map(each => each.code).join(", ")}"
 }
 

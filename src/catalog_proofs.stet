@@ -103,7 +103,7 @@ proof fn index_has_every_place(
 // These are just the territories that the request takes in.
 spec fn are_covered_territories(
   file: CatalogFile,
-  request: ContractEntry,
+  request: Scope,
   territories: [Territory],
 ) -> Bool {
   (every territory in territories { is_territory(file, territory) }) and every code: Text {
@@ -114,7 +114,7 @@ spec fn are_covered_territories(
   }
 }
 
-proof fn covered_territories(file: CatalogFile, request: ContractEntry, territories: [Territory]) {
+proof fn covered_territories(file: CatalogFile, request: Scope, territories: [Territory]) {
   require are_territories(file, territories)
 
   claim every territory in territories {

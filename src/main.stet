@@ -3,8 +3,8 @@ import cli
 import io
 import system
 import ./as_written { Occasion }
-import ./catalog { Catalog }
-import ./catalog_file { CatalogFile, ContractEntry, End, Name, Start }
+import ./catalog { Catalog, Scope }
+import ./catalog_file { CatalogFile, End, Name, Start }
 import ./comparison
 import ./excerpts { Excerpts }
 import ./fidelity
@@ -72,16 +72,11 @@ Order is cli.Cli {
   buyer as "--buyer PARTY"
 }
 
-// The order as a contract would be written. Nothing reads its id or its party.
-fn Order.entry(self) -> ContractEntry {
-  ContractEntry {
-    id: "request",
-    party: "buyer",
+fn Order.scope(self) -> Scope {
+  Scope {
     territories: if @territories.is_empty() { [catalog.every_territory] } else { @territories },
     except: @except,
     outlets: if @outlets.is_empty() { [catalog.every_outlet] } else { @outlets },
-    from: @from,
-    through: @through,
   }
 }
 
@@ -122,7 +117,7 @@ fn load_for(file: cli.File, order: Order) -> Catalog {
   claim if succeeds {
     any io.read(path, _) returned source {
       path == file.path()
-        and catalog.read_for(source, order.entry()) returns whole
+        and catalog.read_for(source, order.scope()) returns whole
         and result.territories == whole.territories
         and result.outlets == whole.outlets
         and result.programs == whole.programs.filter(
@@ -135,7 +130,7 @@ fn load_for(file: cli.File, order: Order) -> Catalog {
 
   source = io.read(file.path()) catch e { fail Failure.bad_input("{e}") }
   {
-    var loaded = catalog.read_for(source, order.entry())
+    var loaded = catalog.read_for(source, order.scope())
     loaded.narrow(order.programs, [], [])
     loaded
   } catch e {

@@ -44,25 +44,29 @@ pub spec fn removes_something(file: CatalogFile, exception: Str, places: [Name])
 }
 
 // Different names may overlap, as a region and one of its territories do.
-pub spec fn repeats_no_name(entry: ContractEntry) -> Bool {
-  has_no_repeats(entry.territories)
-    and has_no_repeats(entry.except)
-    and has_no_repeats(entry.outlets)
+pub spec fn repeats_no_name(places: [Name], exceptions: [Name], outlets: [Name]) -> Bool {
+  has_no_repeats(places) and has_no_repeats(exceptions) and has_no_repeats(outlets)
 }
 
-pub spec fn is_sound_contract(file: CatalogFile, entry: ContractEntry) -> Bool {
-  repeats_no_name(entry)
-    and (every place in entry.except {
-      is_place(file, place) and removes_something(file, place, entry.territories)
+// The territories, exceptions and outlets of a contract's entry, or of a request.
+pub spec fn is_sound_scope(
+  file: CatalogFile,
+  places: [Name],
+  exceptions: [Name],
+  outlets: [Name],
+) -> Bool {
+  repeats_no_name(places, exceptions, outlets)
+    and (every place in exceptions {
+      is_place(file, place) and removes_something(file, place, places)
     })
-    and (every place in entry.territories {
-      is_place(file, place) and survives(file, place, entry.except)
-    })
-    and every outlet in entry.outlets { outlet == "all" or file.outlets.has(outlet) }
+    and (every place in places { is_place(file, place) and survives(file, place, exceptions) })
+    and every outlet in outlets { outlet == "all" or file.outlets.has(outlet) }
 }
 
 pub spec fn are_sound_contracts(file: CatalogFile, entries: [ContractEntry]) -> Bool {
-  every entry in entries { is_sound_contract(file, entry) }
+  every entry in entries {
+    is_sound_scope(file, entry.territories, entry.except, entry.outlets)
+  }
 }
 
 pub spec fn is_sound_ingredient(file: CatalogFile, entry: IngredientEntry) -> Bool {
