@@ -373,6 +373,21 @@ fn select<T>(edit items: List<T>, what: Str, wanted: [Text], name: fn(T) -> Text
   if not wanted.is_empty() { items.retain(item => wanted.has(name(item))) }
 }
 
+// Just what's named is kept, in order. An empty list names everything.
+pub spec fn is_narrowed(
+  kept: Catalog,
+  whole: Catalog,
+  programs: [Text],
+  territories: [Text],
+  outlets: [Text],
+) -> Bool {
+  kept.programs == whole.programs.filter(program => programs.is_empty() or programs.has(program.id))
+    and kept.territories == whole.territories.filter(
+      territory => territories.is_empty() or territories.has(territory.code)
+    )
+    and kept.outlets == whole.outlets.filter(outlet => outlets.is_empty() or outlets.has(outlet))
+}
+
 // Narrows what's reported on. Contracts still apply as they did.
 pub fn Catalog.narrow(edit self, programs: [Text], territories: [Text], outlets: [Text]) {
   claim succeeds
@@ -383,13 +398,7 @@ pub fn Catalog.narrow(edit self, programs: [Text], territories: [Text], outlets:
         any territory in old @territories { territory.code == code }
       })
       and every outlet in outlets { (old @outlets).has(outlet) })
-  claim if succeeds {
-    @programs == (old @programs).filter(program => programs.is_empty() or programs.has(program.id))
-      and @territories == (old @territories).filter(
-        territory => territories.is_empty() or territories.has(territory.code)
-      )
-      and @outlets == (old @outlets).filter(outlet => outlets.is_empty() or outlets.has(outlet))
-  }
+  claim if succeeds { is_narrowed(self, old self, programs, territories, outlets) }
 
   select(edit @programs, "program", programs, program => program.id)
   select(edit @territories, "territory", territories, territory => territory.code)

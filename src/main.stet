@@ -82,7 +82,8 @@ fn Order.scope(self) -> Scope {
 
 type Failure = bad_input(Text) | no_answer(Text)
 
-fn load(file: cli.File, selection: Selection) -> Catalog {
+// Reads the catalog, and keeps just what's selected and what's in any scope.
+fn load(file: cli.File, selection: Selection, scope: Scope? = none) -> Catalog {
   claim if succeeds {
     any io.read(path, _) returned source {
       path == file.path()
@@ -101,27 +102,12 @@ fn load(file: cli.File, selection: Selection) -> Catalog {
       and every outlet in selection.outlets { result.outlets.has(outlet) }
   }
 
-  claim if succeeds { rights.agree_on_ids(result.programs) }
-
-  source = io.read(file.path()) catch e { fail Failure.bad_input("{e}") }
-  {
-    var loaded = catalog.read(source)
-    loaded.narrow(selection.programs, selection.territories, selection.outlets)
-    loaded
-  } catch e {
-    fail Failure.bad_input("{file}: {e.message}")
-  }
-}
-
-fn load_for(file: cli.File, order: Order) -> Catalog {
-  claim if succeeds {
+  claim if succeeds and scope is some(request) {
     any io.read(path, _) returned source {
       path == file.path()
-        and catalog.read_for(source, order.scope()) returns whole
-        and result.territories == whole.territories
-        and result.outlets == whole.outlets
-        and result.programs == whole.programs.filter(
-          program => order.programs.is_empty() or order.programs.has(program.id)
+        and catalog.read_for(source, request) returns whole
+        and catalog.is_narrowed(
+          result, whole, selection.programs, selection.territories, selection.outlets,
         )
     }
   }
@@ -130,8 +116,13 @@ fn load_for(file: cli.File, order: Order) -> Catalog {
 
   source = io.read(file.path()) catch e { fail Failure.bad_input("{e}") }
   {
-    var loaded = catalog.read_for(source, order.scope())
-    loaded.narrow(order.programs, [], [])
+    var loaded = if scope is some(request) {
+      catalog.read_for(source, request)
+    } else {
+      catalog.read(source)
+    }
+
+    loaded.narrow(selection.programs, selection.territories, selection.outlets)
     loaded
   } catch e {
     fail Failure.bad_input("{file}: {e.message}")
@@ -144,10 +135,10 @@ fn print(text: Str) {
   }
 }
 
-fn list_windows(loaded: Catalog, cutoff: Cutoff) -> u8 {
-  proved require rights.agree_on_ids(loaded.programs)
+fn windows(file: cli.File, selection: Selection, cutoff: Cutoff) -> u8 {
   claim if io.with_stdout failed _ { fails Failure.no_answer(_) }
 
+  loaded = load(file, selection)
   from = cutoff.from?.day_number() else spans.first_day
   atlas = Atlas(loaded.territories, loaded.programs)
   var cache = Excerpts(loaded.programs)
@@ -208,9 +199,7 @@ fn check(file: cli.File, showing: Showing) -> u8 {
   0
 }
 
-fn compare(loaded: Catalog) -> u8 {
-  proved require rights.agree_on_ids(loaded.programs)
-
+fn compare(file: cli.File, selection: Selection) -> u8 {
   // Each program is compared with the answer that Python gave for it.
   claim before comparison.differences(compared, _, window) {
     any comparison.old_window(asked) returned answer { asked == compared and answer == window }
@@ -221,6 +210,7 @@ fn compare(loaded: Catalog) -> u8 {
     fails Failure.no_answer(_)
   }
 
+  loaded = load(file, selection)
   atlas = Atlas(loaded.territories, loaded.programs)
   var totals = compare_report.Totals()
   for program in loaded.programs {
@@ -241,53 +231,28 @@ fn compare(loaded: Catalog) -> u8 {
   0
 }
 
-spec fn is_met(order: Order, loaded: Catalog) -> Bool {
-  every program in loaded.programs {
-    every day in order.from.day_number()..=order.through.date.day_number() {
-      every territory in loaded.territories {
-        every outlet in loaded.outlets {
-          planning.is_cleared_for(order.buyer, program, Market { territory, outlet }, day)
-        }
-      }
-    }
-  }
-}
-
-proof fn met_when_all_are_cleared(order: Order, loaded: Catalog, request: Request) {
-  require request.buyer == order.buyer
-  require request.period.first == order.from.day_number()
-  require request.period.last == order.through.date.day_number()
-  require every market: Market {
-    request.markets.has(market)
-      == (loaded.territories.has(market.territory) and loaded.outlets.has(market.outlet))
-  }
-
-  claim is_met(order, loaded)
-    == every program in loaded.programs { planning.is_cleared_throughout(request, program) }
-
-  prove every territory in loaded.territories {
-    every outlet in loaded.outlets { request.markets.has(Market { territory, outlet }) }
-  }
-}
-
 fn plan(file: cli.File, order: Order) -> u8 {
   // The exit code is 0 just if every program is cleared on every day and in every market asked for.
   claim if succeeds {
-    any load_for(named, asked) returned loaded {
+    first = order.from.day_number()
+    last = order.through.date.day_number()
+    any load(named, selected, scope) returned loaded {
       named.path() == file.path()
-        and asked == order
-        and result == if is_met(order, loaded) { 0 } else { 1 }
+        and selected == Selection { programs: order.programs, territories: [], outlets: [] }
+        and scope == order.scope()
+        and result == if planning.is_met(loaded, first, last, order.buyer) { 0 } else { 1 }
     }
   }
 
   claim if io.with_stdout failed _ { fails Failure.no_answer(_) }
 
-  loaded = load_for(file, order)
+  selection = Selection { programs: order.programs, territories: [], outlets: [] }
+  loaded = load(file, selection, order.scope())
   period = Span { first: order.from.day_number(), last: order.through.date.day_number() }
   request = Request { markets: loaded.markets(), period, buyer: order.buyer }
 
   // Settling this before anything is printed keeps the proof short.
-  proof met_when_all_are_cleared(order, loaded, request)
+  proof planning.met_when_all_are_cleared(loaded, request)
 
   blocked = request.blocked(loaded.programs)
   var ready = 0
@@ -324,19 +289,19 @@ fn run(command: Command) -> u8 {
     }
   }
 
-  claim if load failed _ or load_for failed _ { fails Failure.bad_input(_) and print never called }
+  claim if load failed _ { fails Failure.bad_input(_) and print never called }
 
   match command {
-    :windows(file, selection, cutoff) => list_windows(load(file, selection), cutoff)
+    :windows(file, selection, cutoff) => windows(file, selection, cutoff)
     :check(file, showing) => check(file, showing)
-    :compare(file, selection) => compare(load(file, selection))
+    :compare(file, selection) => compare(file, selection)
     :plan(file, order) => plan(file, order)
   }
 }
 
 fn main() -> u8 {
   // No answer that's incomplete, or that rests on a bad catalog, exits as if it were a verdict.
-  claim if load failed _ or load_for failed _ { result == 2 and print never called }
+  claim if load failed _ { result == 2 and print never called }
   claim if io.with_stdout failed _ { result == 3 }
   claim if comparison.old_window failed _ or comparison.differences failed _ { result == 3 }
 

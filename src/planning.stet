@@ -1,5 +1,6 @@
 // Works out what a run or a sale still needs.
 import time { DayNumber }
+import ./catalog { Catalog }
 import ./causes { is_exclusive_on }
 import ./contracts
 import ./rights {
@@ -91,6 +92,33 @@ pub fn Request.blocked(self, programs: [Program]) -> Map<Text, List<Span>> {
 pub spec fn is_cleared_throughout(request: Request, program: Program) -> Bool {
   every day in request.period.first..=request.period.last {
     every market in request.markets { is_cleared_for(request.buyer, program, market, day) }
+  }
+}
+
+// All that's in the catalog is cleared for the buyer, on every day from `first` to `last`.
+pub spec fn is_met(loaded: Catalog, first: Int, last: Int, buyer: Text?) -> Bool {
+  every program in loaded.programs {
+    every day in first..=last {
+      every territory in loaded.territories {
+        every outlet in loaded.outlets {
+          is_cleared_for(buyer, program, Market { territory, outlet }, day)
+        }
+      }
+    }
+  }
+}
+
+pub proof fn met_when_all_are_cleared(loaded: Catalog, request: Request) {
+  require every market: Market {
+    request.markets.has(market)
+      == (loaded.territories.has(market.territory) and loaded.outlets.has(market.outlet))
+  }
+
+  claim is_met(loaded, request.period.first, request.period.last, request.buyer)
+    == every program in loaded.programs { is_cleared_throughout(request, program) }
+
+  prove every territory in loaded.territories {
+    every outlet in loaded.outlets { request.markets.has(Market { territory, outlet }) }
   }
 }
 
