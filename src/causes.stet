@@ -7,7 +7,7 @@ import ./rights {
 import ./spans { Span, has_day }
 
 // Whether the entry is in force in this market on any day from `first` to `last`.
-fn applies(entry: Frozen<Entry>, market: Market, first: Int, last: Int) -> Bool {
+fn is_in_force_between(entry: Frozen<Entry>, market: Market, first: Int, last: Int) -> Bool {
   entry.term.first <= last and first <= entry.term.last and entry.reaches(market)
 }
 
@@ -23,12 +23,13 @@ fn exclusives_between(
   last: Int,
 ) -> List<Frozen<Entry>> {
   claim every sold: Frozen<Entry> {
-    result.has(sold) == (is_exclusive_on(program, sold) and applies(sold, market, first, last))
+    result.has(sold)
+      == (is_exclusive_on(program, sold) and is_in_force_between(sold, market, first, last))
   }
 
-  program.exclusives.filter(sold => applies(sold, market, first, last))
+  program.exclusives.filter(sold => is_in_force_between(sold, market, first, last))
     + program.ingredients.flat_map(ingredient => {
-      ingredient.exclusives.filter(sold => applies(sold, market, first, last))
+      ingredient.exclusives.filter(sold => is_in_force_between(sold, market, first, last))
     })
 }
 
@@ -60,10 +61,10 @@ fn edge(program: Program, market: Market, inside: Int, outside: Int) -> Edge {
   }
 
   licenses = program.ingredients.flat_map(ingredient => {
-    if ingredient.licenses.any(license => applies(license, market, outside, outside)) {
+    if ingredient.licenses.any(license => is_in_force_between(license, market, outside, outside)) {
       List<Frozen<Entry>>()
     } else {
-      ingredient.licenses.filter(license => applies(license, market, inside, inside))
+      ingredient.licenses.filter(license => is_in_force_between(license, market, inside, inside))
     }
   })
 
@@ -178,7 +179,7 @@ pub spec fn closes_a_licensed_day(
 fn has_license_for(ingredient: Ingredient, market: Market, from: DayNumber) -> Bool {
   claim result == is_ever_licensed(ingredient, market, from)
 
-  ingredient.licenses.any(license => applies(license, market, from, spans.last_day))
+  ingredient.licenses.any(license => is_in_force_between(license, market, from, spans.last_day))
 }
 
 pub fn impasse(program: Program, market: Market, from: DayNumber) -> Impasse {
@@ -301,7 +302,8 @@ pub type Shortfall =
   | other_outlets(List<Text>)  // The outlets that it does grant in this territory.
   | other_days(List<Span>)
 
-pub spec fn takes_in(entry: Frozen<Entry>, market: Market) -> Bool {
+// The entry is for the market's territory, whatever its outlets and dates.
+pub spec fn is_granted_in(entry: Frozen<Entry>, market: Market) -> Bool {
   lists(entry.places, market.territory) and not lists(entry.exceptions, market.territory)
 }
 
@@ -314,12 +316,12 @@ pub fn shortfall(entries: [Frozen<Entry>], market: Market) -> Shortfall {
     }
     :excepted(place) => lists([place], market.territory)
       and (any entry in entries { entry.exceptions.has(place) })
-      and every entry in entries { not takes_in(entry, market) }
+      and every entry in entries { not is_granted_in(entry, market) }
     :other_outlets(outlets) => not outlets.has(market.outlet)
-      and (any entry in entries { takes_in(entry, market) })
+      and (any entry in entries { is_granted_in(entry, market) })
       and every outlet: Text {
         outlets.has(outlet)
-          == any entry in entries { takes_in(entry, market) and entry.outlets.has(outlet) }
+          == any entry in entries { is_granted_in(entry, market) and entry.outlets.has(outlet) }
       }
     :other_days(terms) => terms.size > 0 and every term: Span {
       terms.has(term)
@@ -370,7 +372,7 @@ fn overlooked_among(licenses: [Frozen<Entry>], market: Market, days: Span) -> Li
   }
 
   licenses.filter_map(license => {
-    if not applies(license, market, days.first, days.last) { return none }
+    if not is_in_force_between(license, market, days.first, days.last) { return none }
     first = max(license.term.first, days.first)
     last = min(license.term.last, days.last)
     other = try licenses.first_where(each => first < each.term.first or each.term.last < last)

@@ -81,7 +81,7 @@ pub fn old_window(program: Program) -> Span? {
 pub type Change = opened(List<Overlooked>) | closed(Obstacles)
 pub data Difference { days: Span, change: Change }
 
-spec fn allows(window: Span?, day: Int) -> Bool { window is some(days) and days.has(day) }
+spec fn is_in_window(window: Span?, day: Int) -> Bool { window is some(days) and days.has(day) }
 
 spec fn is_explained(change: Change) -> Bool {
   match change {
@@ -93,7 +93,7 @@ spec fn is_explained(change: Change) -> Bool {
 // What the old function is known to do.
 spec fn allows_whenever_all_run(window: Span?, program: Program) -> Bool {
   every day: DayNumber {
-    allows(window, day)
+    is_in_window(window, day)
       or program.ingredients.any(each => each.licenses.any(license => not license.term.has(day)))
   }
 }
@@ -103,14 +103,14 @@ pub fn differences(program: Program, market: Market, before: Span?) -> List<Diff
   claim if succeeds {
     every day: DayNumber {
       (any each in result { each.days.has(day) and each.change is :opened(_) })
-        == (is_cleared(program, market, day) and not allows(before, day))
+        == (is_cleared(program, market, day) and not is_in_window(before, day))
     }
   }
 
   claim if succeeds {
     every day: DayNumber {
       (any each in result { each.days.has(day) and each.change is :closed(_) })
-        == (allows(before, day) and not is_cleared(program, market, day))
+        == (is_in_window(before, day) and not is_cleared(program, market, day))
     }
   }
 
@@ -157,7 +157,7 @@ pub fn differences(program: Program, market: Market, before: Span?) -> List<Diff
 
   // This can only happen if Python refused days on which every license was running.
   if opened.first_where(each => each.change is :opened([])) is some(odd) {
-    prove is_cleared(program, market, odd.days.first) and not allows(before, odd.days.first)
+    prove is_cleared(program, market, odd.days.first) and not is_in_window(before, odd.days.first)
     fail Trouble { message: "no contract explains why it refused {odd.days}" }
   }
 

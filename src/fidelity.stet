@@ -95,7 +95,7 @@ pub proof fn windows_follow_the_file(
 }
 
 // The file has no slip, and all that's in the catalog is from it, though some may be left out.
-pub spec fn is_excerpt(file: CatalogFile, loaded: Catalog) -> Bool {
+pub spec fn is_drawn_from(file: CatalogFile, loaded: Catalog) -> Bool {
   slips.is_sound(file)
     and (every territory in loaded.territories { is_territory(file, territory) })
     and (every outlet in loaded.outlets { as_written.is_among(outlet, file.outlets) })
@@ -118,7 +118,7 @@ pub proof fn verdict_follows_the_file(
   market: Market,
   day: DayNumber,
 ) {
-  require is_excerpt(file, loaded), loaded.programs.has(program)
+  require is_drawn_from(file, loaded), loaded.programs.has(program)
   require loaded.territories.has(market.territory), loaded.outlets.has(market.outlet)
 
   claim is_verdict(

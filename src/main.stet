@@ -88,7 +88,7 @@ fn load(file: cli.File, selection: Selection, scope: Scope? = none) -> Catalog {
     any io.read(path, _) returned source {
       path == file.path()
         and catalog_file.decode(source) returns written
-        and fidelity.is_excerpt(written, result)
+        and fidelity.is_drawn_from(written, result)
     }
   }
 
@@ -178,7 +178,7 @@ fn check(file: cli.File, showing: Showing) -> u8 {
   market = Market { territory, outlet: showing.outlet }
   day = showing.date.day_number()
   prove every written: CatalogFile {
-    if fidelity.is_excerpt(written, loaded) {
+    if fidelity.is_drawn_from(written, loaded) {
       fidelity.is_verdict(
         written,
         program.id,
@@ -254,14 +254,14 @@ fn plan(file: cli.File, order: Order) -> u8 {
   // Settling this before anything is printed keeps the proof short.
   proof planning.met_when_all_are_cleared(loaded, request)
 
-  blocked = request.blocked(loaded.programs)
+  unusable = request.unusable_days_by_id(loaded.programs)
   var ready = 0
   for at, program in loaded.programs {
     invariant ready <= at
     invariant (ready == at)
       == every done in loaded.programs[..at] { planning.is_cleared_throughout(request, done) }
 
-    cleared = request.cleared(program, blocked)
+    cleared = request.cleared(program, unusable)
     if cleared == [period] { ready += 1 }
     print(plan_report.outlook(program, cleared, period))
   }

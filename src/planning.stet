@@ -7,7 +7,7 @@ import ./rights {
   Entry, Ingredient, Market, Program, agree_on_ids, any_in_force, in_force, is_licensed, is_used,
   terms,
 }
-import ./spans { Span, are_apart, gaps, has_day, without }
+import ./spans { Span, are_apart, complement, has_day, without }
 
 // Where and when some programs are wanted, and by whom.
 pub data Request { markets: List<Market>, period: Span, buyer: Text? }
@@ -42,7 +42,7 @@ fn Request.rival_terms(self, exclusives: [Frozen<Entry>]) -> List<Span> {
 }
 
 // These are the days of the period on which the ingredient can't be used in one of the markets.
-spec fn are_blocked_days(request: Request, ingredient: Ingredient, days: [Span]) -> Bool {
+spec fn are_unusable_days(request: Request, ingredient: Ingredient, days: [Span]) -> Bool {
   every day: DayNumber {
     has_day(days, day)
       == (request.period.has(day) and any market in request.markets {
@@ -52,38 +52,38 @@ spec fn are_blocked_days(request: Request, ingredient: Ingredient, days: [Span])
   }
 }
 
-fn Request.blocked_days(self, ingredient: Ingredient) -> List<Span> {
-  claim are_blocked_days(self, ingredient, result)
+fn Request.unusable_days(self, ingredient: Ingredient) -> List<Span> {
+  claim are_unusable_days(self, ingredient, result)
 
   unlicensed = @markets.flat_map(market => ingredient.unlicensed(market))
-  without([@period], gaps(unlicensed + @rival_terms(ingredient.exclusives)))
+  without([@period], complement(unlicensed + @rival_terms(ingredient.exclusives)))
 }
 
-pub spec fn has_blocked_days(
+pub spec fn has_unusable_days(
   request: Request,
-  blocked: Map<Text, List<Span>>,
+  unusable: Map<Text, List<Span>>,
   program: Program,
 ) -> Bool {
   every ingredient in program.ingredients {
-    blocked.get(ingredient.id) is some(days) and are_blocked_days(request, ingredient.value, days)
+    unusable.get(ingredient.id) is some(days) and are_unusable_days(request, ingredient.value, days)
   }
 }
 
-// Lists each ingredient's blocked days under its id. Thousands of episodes may share an ingredient,
-// so they're worked out just once.
-pub fn Request.blocked(self, programs: [Program]) -> Map<Text, List<Span>> {
+// Lists each ingredient's unusable days under its id. Thousands of episodes may share an
+// ingredient, so they're worked out just once.
+pub fn Request.unusable_days_by_id(self, programs: [Program]) -> Map<Text, List<Span>> {
   proved require agree_on_ids(programs)
-  claim every program in programs { has_blocked_days(self, result, program) }
+  claim every program in programs { has_unusable_days(self, result, program) }
 
   used = programs.flat_map(program => program.ingredients)
   var found = Map<Text, List<Span>>()
   for at, ingredient in used {
     invariant every done in used[..at] { found.has(done.id) }
     invariant every each in used {
-      if found.get(each.id) is some(days) { are_blocked_days(self, each.value, days) }
+      if found.get(each.id) is some(days) { are_unusable_days(self, each.value, days) }
     }
 
-    if not found.has(ingredient.id) { found[ingredient.id] = @blocked_days(ingredient.value) }
+    if not found.has(ingredient.id) { found[ingredient.id] = @unusable_days(ingredient.value) }
   }
 
   found
@@ -123,8 +123,8 @@ pub proof fn met_when_all_are_cleared(loaded: Catalog, request: Request) {
 }
 
 // Returns the days of the period on which the program is cleared in all of the markets.
-pub fn Request.cleared(self, program: Program, blocked: Map<Text, List<Span>>) -> List<Span> {
-  proved require has_blocked_days(self, blocked, program)
+pub fn Request.cleared(self, program: Program, unusable: Map<Text, List<Span>>) -> List<Span> {
+  proved require has_unusable_days(self, unusable, program)
   claim every day: DayNumber {
     has_day(result, day)
       == (@period.has(day)
@@ -134,8 +134,8 @@ pub fn Request.cleared(self, program: Program, blocked: Map<Text, List<Span>>) -
   claim are_apart(result)
   claim (result == [@period]) == is_cleared_throughout(self, program)
 
-  unusable = program.ingredients.flat_map(ingredient => blocked[ingredient.id])
-  found = without([@period], unusable + @rival_terms(program.exclusives))
+  of_ingredients = program.ingredients.flat_map(ingredient => unusable[ingredient.id])
+  found = without([@period], of_ingredients + @rival_terms(program.exclusives))
   proof spans.one_span(found, @period)
   found
 }
@@ -269,7 +269,7 @@ pub fn Request.closed(self, entries: [Frozen<Entry>], market: Market) -> List<Sp
 
   claim are_apart(result)
 
-  without([@period], gaps(terms(entries, market)))
+  without([@period], complement(terms(entries, market)))
 }
 
 // The entry is someone else's, and closes some day, in some market, that's asked for.
@@ -291,7 +291,7 @@ pub spec fn is_listed(sold: Frozen<Entry>, releases: [Release]) -> Bool {
   any release in releases { release.entries.has(sold) }
 }
 
-fn Request.is_blocked_by(self, sold: Frozen<Entry>) -> Bool {
+fn Request.needs_release(self, sold: Frozen<Entry>) -> Bool {
   claim result == is_in_the_way(self, sold)
 
   @buyer != sold.party
@@ -310,7 +310,7 @@ fn Request.releases(self, exclusives: [Frozen<Entry>], programs: [Text]) -> List
   }
 
   grouped = exclusives.group_by(sold => contracts.key_of(sold)).values()
-  needed = grouped.filter(entries => entries.any(sold => @is_blocked_by(sold)))
+  needed = grouped.filter(entries => entries.any(sold => @needs_release(sold)))
   needed.map(entries => Release { entries, programs })
 }
 

@@ -3,7 +3,9 @@ import ./rights { Entry }
 
 const request = Request { markets: [french_tv, british_tv], period: span(10, 39), buyer: none }
 
-fn Request.cleared_alone(self, show: Program) -> List<Span> { @cleared(show, @blocked([show])) }
+fn Request.cleared_alone(self, show: Program) -> List<Span> {
+  @cleared(show, @unusable_days_by_id([show]))
+}
 
 test "a day is cleared everywhere only if it's asked for, and no market is closed" {
   french = Entry { ..contract("X", 15, 16), places: ["FR"] }
@@ -27,13 +29,13 @@ fn named(id: Str, parts: [Ingredient], exclusives: [Entry] = []) -> Program {
   Program { ..program(parts, exclusives), id }
 }
 
-test "programs that share an ingredient share its blocked days, and no others" {
+test "programs that share an ingredient share its unusable days, and no others" {
   theme = ingredient([contract("A", 0, 29)], [contract("X", 12, 13)])
   reel = Ingredient { ..ingredient([contract("B", 20, 50)]), id: "reel" }
   shows = [named("p", [reel, theme], [contract("Y", 25, 50)]), named("q", [theme])]
-  blocked = request.blocked(shows)
-  expect request.cleared(shows[0], blocked) == [span(20, 24)]
-  expect request.cleared(shows[1], blocked) == [span(10, 11), span(14, 29)]
+  unusable = request.unusable_days_by_id(shows)
+  expect request.cleared(shows[0], unusable) == [span(20, 24)]
+  expect request.cleared(shows[1], unusable) == [span(10, 11), span(14, 29)]
 }
 
 test "an ingredient with a gap is listed once, in the order of first use, with its programs" {

@@ -85,6 +85,6 @@ pub proof fn plans_agree_with_check(
   require request.buyer is none, request.period.has(day)
   require rights.agree_on_ids(programs), programs.has(program)
 
-  claim has_day(request.cleared(program, request.blocked(programs)), day)
+  claim has_day(request.cleared(program, request.unusable_days_by_id(programs)), day)
     == every market in request.markets { is_cleared(program, market, day) }
 }

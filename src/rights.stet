@@ -1,6 +1,6 @@
 // Programs, their contracts, and the windows in which they may be shown.
 import time { DayNumber }
-import ./spans { Span, are_apart, gaps, has_day }
+import ./spans { Span, are_apart, complement, has_day }
 
 pub data Territory { code: Text, regions: List<Text> }
 
@@ -94,13 +94,13 @@ pub fn Ingredient.unlicensed(self, market: Market) -> List<Span> {
     has_day(result, day) == not any_in_force(@licenses, market, day)
   }
 
-  gaps(terms(@licenses, market))
+  complement(terms(@licenses, market))
 }
 
 pub fn Program.licensed(self, market: Market) -> List<Span> {
   claim every day: DayNumber { has_day(result, day) == is_licensed(self, market, day) }
 
-  gaps(@ingredients.flat_map(ingredient => ingredient.value.unlicensed(market)))
+  complement(@ingredients.flat_map(ingredient => ingredient.value.unlicensed(market)))
 }
 
 // Returns the days on which the program may be shown, as the fewest windows, in order.
@@ -120,7 +120,7 @@ pub fn Program.windows(self, market: Market) -> List<Span> {
     blocked.append(terms(ingredient.exclusives, market))
   }
 
-  gaps(blocked)
+  complement(blocked)
 }
 
 // Returns the window that includes this day, or none if the program may not be shown then.

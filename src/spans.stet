@@ -1,4 +1,4 @@
-// Runs of whole days, and the gaps between them.
+// Runs of whole days, and the days between them.
 import time { Date, DayNumber }
 
 // The ends of the calendar. A span that reaches the last day has no end.
@@ -35,7 +35,7 @@ pub fn overlaps(spans: [Span], days: Span) -> Bool {
 
 // Returns the days of the calendar that are in none of `spans`, which may overlap and be in any
 // order.
-pub fn gaps(spans: [Span]) -> List<Span> {
+pub fn complement(spans: [Span]) -> List<Span> {
   claim every day: DayNumber { has_day(result, day) == not has_day(spans, day) }
   claim are_apart(result)
 
@@ -65,7 +65,7 @@ pub fn without(spans: [Span], removed: [Span]) -> List<Span> {
 
   claim are_apart(result)
 
-  gaps(gaps(spans) + removed)
+  complement(complement(spans) + removed)
 }
 
 // Leaves out the spans that end before `from`, and keeps the others whole.

@@ -1,15 +1,16 @@
 fn span(first: DayNumber, last: DayNumber) -> Span { Span { first, last } }
 
-expect gaps([]) == [span(first_day, last_day)]
-expect gaps([span(first_day, last_day)]) == []
+expect complement([]) == [span(first_day, last_day)]
+expect complement([span(first_day, last_day)]) == []
 
 test "spans that touch leave no gap, and a missed day leaves one" {
-  expect gaps([span(6, 9), span(0, 5)]) == [span(first_day, -1), span(10, last_day)]
-  expect gaps([span(7, 9), span(0, 5)]) == [span(first_day, -1), span(6, 6), span(10, last_day)]
+  expect complement([span(6, 9), span(0, 5)]) == [span(first_day, -1), span(10, last_day)]
+  expect complement([span(7, 9), span(0, 5)])
+    == [span(first_day, -1), span(6, 6), span(10, last_day)]
 }
 
 test "a span inside another changes nothing" {
-  expect gaps([span(0, 9), span(2, 3), span(0, 1)]) == gaps([span(0, 9)])
+  expect complement([span(0, 9), span(2, 3), span(0, 1)]) == complement([span(0, 9)])
 }
 
 test "a span is shown as dates" {

@@ -2,7 +2,8 @@
 // so it spells the words out for itself.
 import time { Date, DayNumber }
 import ./causes {
-  Obstacles, closes_a_licensed_day, has_common_day, is_ever_licensed, is_without_past, takes_in,
+  Obstacles, closes_a_licensed_day, has_common_day, is_ever_licensed, is_without_past,
+  is_granted_in,
 }
 import ./rights { Entry, Ingredient, Market, Program, any_in_force, in_force, is_licensed, lists }
 import ./spans
@@ -21,15 +22,16 @@ spec fn are_other_places(names: [Text], entries: [Frozen<Entry>], market: Market
 // The names are all of the outlets that it grants in this territory, and none is this one.
 spec fn are_other_outlets(names: [Text], entries: [Frozen<Entry>], market: Market) -> Bool {
   not names.has(market.outlet) and every name: Text {
-    names.has(name) == any entry in entries { takes_in(entry, market) and entry.outlets.has(name) }
+    names.has(name)
+      == any entry in entries { is_granted_in(entry, market) and entry.outlets.has(name) }
   }
 }
 
 // The reason is true in this market of the license that has these entries.
 pub spec fn is_true_of(reason: Str, entries: [Frozen<Entry>], market: Market) -> Bool {
   opaque
-  none_is_here = every entry in entries { not takes_in(entry, market) }
-  all_are_here = every entry in entries { takes_in(entry, market) }
+  none_is_here = every entry in entries { not is_granted_in(entry, market) }
+  all_are_here = every entry in entries { is_granted_in(entry, market) }
   (any names: List<Text> {
     (says_only_for(reason, names, "") and are_other_places(names, entries, market))
       or (says_only_for(reason, names, if all_are_here { "" } else { " here" })
