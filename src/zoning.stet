@@ -15,22 +15,47 @@ fn one_zone(territories: [Territory]) -> List<Zone> {
   [List.filled_by(territories.size, at => at)]
 }
 
+fn parts_of<K: Key + Copy>(take zone: Zone, key: fn(Int) -> K) -> List<Zone> {
+  claim every at: Int { is_zoned(at, result) == (old zone).has(at) }
+  claim every a: Int {
+    every b: Int {
+      if are_together(a, b, result) { key(a) == key(b) }
+    }
+  }
+
+  // A key may be slow to work out, and a lone territory doesn't need one.
+  if zone.size == 1 { return [zone] }
+  groups = zone.group_by(at => key(at))
+  prove every at in zone {
+    any _, own in groups { own.has(at) }
+  }
+
+  prove every common, own in groups {
+    every at in own { zone.has(at) and key(at) == common }
+  }
+
+  groups.values()
+}
+
 // Splits each zone into the parts whose territories have the same key.
 fn split_by<K: Key + Copy>(take zones: List<Zone>, key: fn(Int) -> K) -> List<Zone> {
   claim refines(result, old zones)
-  claim every zone in result {
-    every a in zone {
-      every b in zone { a == b or key(a) == key(b) }
+  claim every a: Int {
+    every b: Int {
+      if are_together(a, b, result) { key(a) == key(b) }
     }
   }
 
   var parts = List<Zone>()
-  for zone in take zones {
-    if zone.size == 1 {
-      parts.push(zone)
-    } else {
-      parts.append(zone.group_by(at => key(at)).values())
+  for next, zone in take zones {
+    invariant refines(parts, (old zones)[..next])
+    invariant every a: Int {
+      every b: Int {
+        if are_together(a, b, parts) { key(a) == key(b) }
+      }
     }
+
+    parts.append(parts_of(zone, key))
   }
 
   parts
@@ -43,7 +68,22 @@ fn split(take zones: List<Zone>, entries: [Frozen<Entry>], territories: [Territo
 
   if entries.is_empty() or zones.all(zone => zone.size == 1) { return zones }
   twins = treatment.twins_among(entries)
-  split_by(zones, at => treatment.find(entries, twins, territories[at]))
+  parts = split_by(zones, at => treatment.find(entries, twins, territories[at]))
+  prove every a, here in territories {
+    every b, there in territories {
+      if are_together(a, b, parts) { are_alike(entries, here, there) }
+    }
+  } by {
+    treatment.same_twins_are_alike(
+      treatment.find(entries, twins, here).granted,
+      entries,
+      twins,
+      here,
+      there,
+    )
+  }
+
+  parts
 }
 
 fn split_for(
@@ -64,7 +104,21 @@ fn split_along(take zones: List<Zone>, others: [Zone], territories: [Territory])
 
   var homes = List.filled(territories.size, 0)
   for home, other in others {
-    for at in other { homes[at] = home }
+    invariant homes.size == territories.size
+    invariant every at, found in homes {
+      if is_zoned(at, others[..home]) { 0 <= found < others.size and others[found].has(at) }
+    }
+
+    for next, position in other {
+      invariant homes.size == territories.size
+      invariant every at, found in homes {
+        if is_zoned(at, others[..home]) or other[..next].has(at) {
+          0 <= found < others.size and others[found].has(at)
+        }
+      }
+
+      homes[position] = home
+    }
   }
 
   split_by(zones, at => homes[at])
@@ -110,9 +164,9 @@ pub fn Atlas.zones(self, program: Program) -> List<Zone> {
 
   // No territory is left out, or is given the windows of one that has other rights.
   claim covers(result, @territories)
-  claim every zone in result {
-    every at in zone {
-      has_same_days(program, @territories[at], @territories[zone[0]])
+  claim every a, here in @territories {
+    every b, there in @territories {
+      if are_together(a, b, result) { has_same_days(program, here, there) }
     }
   }
 

@@ -10,7 +10,7 @@ pub spec fn covers(zones: [Zone], territories: [Territory]) -> Bool {
   every at: Int { is_zoned(at, zones) == (0 <= at < territories.size) }
 }
 
-spec fn are_together(a: Int, b: Int, zones: [Zone]) -> Bool {
+pub spec fn are_together(a: Int, b: Int, zones: [Zone]) -> Bool {
   any zone in zones { zone.has(a) and zone.has(b) }
 }
 
