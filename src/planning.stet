@@ -340,6 +340,7 @@ pub fn Request.to_release(self, programs: [Program]) -> List<Release> {
 
   var found = List<Release>(), unlisted = uses_of(programs)
   for at, program in programs {
+    // Nothing that's been listed so far could be left out.
     invariant are_needed(self, found, programs)
     invariant every done in programs[..at] {
       lists_all(self, found, done.exclusives)

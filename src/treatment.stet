@@ -11,6 +11,8 @@ fn firsts<K: Key + Copy>(count: Size, key: fn(Size) -> K) -> List<Size> {
   var seen = Map<K, Size>(), found = List<Size>()
   for at in 0..count {
     invariant found.size == at
+
+    // Each position that's done has an earlier or equal one with its key.
     invariant every done, first in found { first <= done and key(first) == key(done) }
     invariant every each, first in seen { first < at and key(first) == each }
 

@@ -104,13 +104,7 @@ fn split_along(take zones: List<Zone>, others: [Zone], territories: [Territory])
 
   var homes = List.filled(territories.size, 0)
   for home, other in others {
-    invariant homes.size == territories.size
-    invariant every at, found in homes {
-      if is_zoned(at, others[..home]) { 0 <= found < others.size and others[found].has(at) }
-    }
-
     for next, position in other {
-      invariant homes.size == territories.size
       invariant every at, found in homes {
         if is_zoned(at, others[..home]) or other[..next].has(at) {
           0 <= found < others.size and others[found].has(at)
@@ -172,7 +166,6 @@ pub fn Atlas.zones(self, program: Program) -> List<Zone> {
 
   var zones = one_zone(@territories)
   for next, ingredient in program.ingredients {
-    invariant covers(zones, @territories)
     invariant every done in program.ingredients[..next] { suits(zones, done.value, @territories) }
 
     zones = if @known.get(ingredient.id) is some(own) {
