@@ -1,4 +1,4 @@
-fn span(first: DayNumber, last: DayNumber) -> Span { Span { first, last } }
+import ./fixtures { span }
 
 expect complement([]) == [span(first_day, last_day)]
 expect complement([span(first_day, last_day)]) == []
