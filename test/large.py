@@ -3,31 +3,13 @@
 import random
 
 import made_up
-
-made_up.save(made_up.catalog(random.Random(2), programs=10_000, territories=30, days=7000))
-assert sum(not line.startswith(" ") for line in made_up.run("windows")) == 10_000
-assert sum(not line.startswith(" ") for line in made_up.run("windows", "--from", made_up.date(6000))) == 10_000
-assert " of 10,000 programs changed" in made_up.run("compare")[-1]
+from made_up import date, entry
 
 
 def plan():
-    result = made_up.attempt("plan", "--from", made_up.date(0), "--through", "forever")
+    result = made_up.attempt("plan", "--from", date(0), "--through", "forever")
     assert (result.returncode, result.stderr) == (1, ""), (result.returncode, result.stderr)
     return result.stdout.splitlines()
-
-
-assert " of 10,000 programs cleared throughout" in plan()[-1]
-
-
-def contract(id, first, last):
-    return {
-        "id": id,
-        "party": "Somebody",
-        "territories": ["world"],
-        "outlets": ["all"],
-        "from": made_up.date(first),
-        "through": made_up.date(last),
-    }
 
 
 def save_weekly(licenses, exclusives):
@@ -39,17 +21,23 @@ def save_weekly(licenses, exclusives):
     })
 
 
+made_up.save(made_up.catalog(random.Random(2), programs=10_000, territories=30, days=7000))
+assert sum(not line.startswith(" ") for line in made_up.run("windows")) == 10_000
+assert sum(not line.startswith(" ") for line in made_up.run("windows", "--from", date(6000))) == 10_000
+assert " of 10,000 programs changed" in made_up.run("compare")[-1]
+assert " of 10,000 programs cleared throughout" in plan()[-1]
+
 # A license is renewed every week, and the last day of each week is sold.
 WEEKS = 5000
-licenses = [contract(f"L-{n}", 7 * n, 7 * n + 6) for n in range(WEEKS)]
-exclusives = [contract(f"X-{n}", 7 * n + 6, 7 * n + 6) for n in range(WEEKS)]
+licenses = [entry(f"L-{n}", date(7 * n), date(7 * n + 6)) for n in range(WEEKS)]
+exclusives = [entry(f"X-{n}", date(7 * n + 6), date(7 * n + 6)) for n in range(WEEKS)]
 save_weekly(licenses, exclusives)
-windows = [f"    {made_up.date(7 * n)} to {made_up.date(7 * n + 5)}" for n in range(WEEKS)]
+windows = [f"    {date(7 * n)} to {date(7 * n + 5)}" for n in range(WEEKS)]
 assert made_up.run("windows")[2::3] == windows
-assert made_up.run("windows", "--from", made_up.date(7 * 4000 + 5))[2::3] == windows[4000:]
+assert made_up.run("windows", "--from", date(7 * 4000 + 5))[2::3] == windows[4000:]
 
 # Once it's all over, only the last of the licenses is named.
-assert made_up.run("windows", "--from", made_up.date(7 * WEEKS))[2:] == [
+assert made_up.run("windows", "--from", date(7 * WEEKS))[2:] == [
     "    never",
     f"      license L-{WEEKS - 1} from Somebody for footage reel runs {licenses[-1]['from']} to {licenses[-1]['through']}",
 ]
@@ -64,9 +52,9 @@ assert made_up.run("windows")[2:] == ["    never"] + [
 ]
 
 # Each renewal is a day late, so there are as many gaps as licenses. Each names the two beside it.
-licenses = [contract(f"L-{n}", 7 * n, 7 * n + 5) for n in range(10 * WEEKS)]
+licenses = [entry(f"L-{n}", date(7 * n), date(7 * n + 5)) for n in range(10 * WEEKS)]
 save_weekly(licenses, [])
 runs = [f"      license {each['id']} from Somebody for footage reel runs {each['from']} to {each['through']}" for each in licenses]
-gaps = [f"    {made_up.date(7 * n + 6)} to {made_up.date(7 * n + 6)}" for n in range(len(licenses) - 1)]
+gaps = [f"    {date(7 * n + 6)} to {date(7 * n + 6)}" for n in range(len(licenses) - 1)]
 expected = [line for n, gap in enumerate(gaps) for line in (gap, runs[n], runs[n + 1])]
 assert plan()[len(licenses) + 3 : -3] == expected

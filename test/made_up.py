@@ -3,6 +3,7 @@ import datetime
 import itertools
 import json
 import os
+import resource
 import subprocess
 
 FIRST_DAY = datetime.date(2027, 12, 20)
@@ -11,6 +12,21 @@ OUTLETS = ["broadcast", "streaming", "cinema"]
 
 def date(day):
     return (FIRST_DAY + datetime.timedelta(days=day)).isoformat()
+
+
+def entry(id, first, through, places=("world",)):
+    """Returns a contract's entry for every outlet, with its dates as they're to be written."""
+    return {"id": id, "party": "Somebody", "territories": list(places), "outlets": ["all"], "from": first, "through": through}
+
+
+def series(territories, episodes, licenses, exclusives=()):
+    """Returns a catalog of episodes whose only ingredient is a theme with these contracts."""
+    return {
+        "territories": territories,
+        "outlets": OUTLETS,
+        "ingredients": [{"id": "theme", "kind": "music", "licenses": licenses, "exclusives": list(exclusives)}],
+        "programs": [{"id": f"e{n}", "title": "Episode", "ingredients": ["theme"]} for n in range(episodes)],
+    }
 
 
 def catalog(rng, programs, territories, days):
@@ -47,8 +63,8 @@ def catalog(rng, programs, territories, days):
     def licenses():
         found, first = [], rng.randint(0, days // 4)
         for _ in range(rng.choice([0] + [1, 2, 3, 4] * 5)):
-            last, entry = contract("L", first)
-            found.append(entry)
+            last, license = contract("L", first)
+            found.append(license)
             # The next one may overlap this, follow it at once, leave a day's gap or be unrelated.
             first = min(days, rng.choice([last, last + 1, last + 1, last + 2, rng.randint(0, days)]))
         if found and rng.random() < 0.1:
@@ -56,9 +72,9 @@ def catalog(rng, programs, territories, days):
             found.append({**found[0], "outlets": [rng.choice(OUTLETS)]})
         if found and rng.random() < 0.4:
             # Or for other territories too, and perhaps other dates.
-            _, entry = contract("L", rng.randint(0, days))
+            _, other = contract("L", rng.randint(0, days))
             shared = ["id", "party"] + rng.choice([[], ["from", "through"], ["from", "through"]])
-            found.append({**entry, "outlets": [rng.choice(OUTLETS)], **{key: found[0][key] for key in shared}})
+            found.append({**other, "outlets": [rng.choice(OUTLETS)], **{key: found[0][key] for key in shared}})
         rng.shuffle(found)
         return found
 
@@ -96,10 +112,13 @@ def save(contents):
         json.dump(contents, file)
 
 
-def attempt(command, *options, stdout=subprocess.PIPE):
-    """Runs a command on the saved catalog, and returns how it ended."""
+def attempt(command, *options, stdout=subprocess.PIPE, seconds=None):
+    """Runs a command on the saved catalog, and returns how it ended. It's killed after `seconds` of processor time."""
+    def limit():
+        resource.setrlimit(resource.RLIMIT_CPU, (seconds, seconds))
+
     arguments = [os.environ["PROGRAM"], command, "catalog.json", *options]
-    return subprocess.run(arguments, stdout=stdout, stderr=subprocess.PIPE, text=True)
+    return subprocess.run(arguments, stdout=stdout, stderr=subprocess.PIPE, text=True, preexec_fn=limit if seconds else None)
 
 
 def run(command, *options):

@@ -1,12 +1,10 @@
 #!/usr/bin/env python3
 """Checks that reports on a series are quick in many territories, when its theme has many entries."""
 import datetime
-import os
 import re
-import resource
-import subprocess
 
 import made_up
+from made_up import entry, series
 
 CODES = [f"T{n}" for n in range(249)]
 # Each report should take a few seconds of processor time. This leaves room for a slower machine.
@@ -14,32 +12,14 @@ LIMIT = 15
 slow = []
 
 
-def entry(id, places, first, last):
-    return {"id": id, "party": "P", "territories": places, "outlets": ["all"], "from": str(first), "through": str(last)}
-
-
 def day(number):
-    return datetime.date(1997, 1, 6) + datetime.timedelta(number)
-
-
-def series(licenses, episodes, codes=CODES):
-    return {
-        "territories": codes,
-        "outlets": made_up.OUTLETS,
-        "ingredients": [{"id": "theme", "kind": "music", "licenses": licenses}],
-        "programs": [{"id": f"e{n}", "title": "Episode", "ingredients": ["theme"]} for n in range(episodes)],
-    }
+    return str(datetime.date(1997, 1, 6) + datetime.timedelta(number))
 
 
 def report(catalog, command, *options):
     """Returns what the command prints, or None if it's stopped at the limit."""
     made_up.save(catalog)
-    result = subprocess.run(
-        [os.environ["PROGRAM"], command, "catalog.json", *options],
-        capture_output=True,
-        text=True,
-        preexec_fn=lambda: resource.setrlimit(resource.RLIMIT_CPU, (LIMIT, LIMIT)),
-    )
+    result = made_up.attempt(command, *options, seconds=LIMIT)
     if result.returncode < 0:
         return None
     assert result.returncode in (0, 1) and not result.stderr, (result.args, result.returncode, result.stderr)
@@ -62,31 +42,30 @@ def expect_as_in_one_territory(case, catalog, *command):
 
 
 def yearly(places):
-    return [entry("L", [place], f"{year}-01-01", f"{year}-12-31") for place in places for year in range(2010, 2030)]
-
-
-weeks = [entry(f"L{n}", ["world"], day(7 * n), day(7 * n + 4)) for n in range(1560)]
-expect_as_in_one_territory("weekly licenses", series(weeks, 3000), "plan", "--from=2026-06-01", "--through=2026-06-05")
-for command in ["windows", "compare"]:
-    expect_as_in_one_territory("weekly entries", series([{**each, "id": "L"} for each in weeks], 26, CODES[:200]), command)
-
-expect(
-    "windows, an entry for each territory",
-    report(series(yearly(CODES), 1000), "windows"),
-    report(series(yearly(["world"]), 1000), "windows"),
-)
+    return [entry("L", f"{year}-01-01", f"{year}-12-31", [place]) for place in places for year in range(2010, 2030)]
 
 
 def varied(licenses, episodes):
     """Returns a series in which each episode also has its own footage and its own exclusive."""
-    catalog = series(licenses, episodes)
+    catalog = series(CODES, episodes, licenses)
     for n, episode in enumerate(catalog["programs"]):
-        footage = [entry(f"F{n}", ["world"], day(n), "forever")]
+        footage = [entry(f"F{n}", day(n), "forever")]
         catalog["ingredients"].append({"id": f"reel{n}", "kind": "footage", "licenses": footage})
         episode["ingredients"].append(f"reel{n}")
-        episode["exclusives"] = [entry(f"X{n}", [CODES[n % len(CODES)]], day(6000 + n), day(6030 + n))]
+        episode["exclusives"] = [entry(f"X{n}", day(6000 + n), day(6030 + n), [CODES[n % len(CODES)]])]
     return catalog
 
+
+weeks = [entry(f"L{n}", day(7 * n), day(7 * n + 4)) for n in range(1560)]
+expect_as_in_one_territory("weekly licenses", series(CODES, 3000, weeks), "plan", "--from=2026-06-01", "--through=2026-06-05")
+for command in ["windows", "compare"]:
+    expect_as_in_one_territory("weekly entries", series(CODES[:200], 26, [{**each, "id": "L"} for each in weeks]), command)
+
+expect(
+    "windows, an entry for each territory",
+    report(series(CODES, 1000, yearly(CODES)), "windows"),
+    report(series(CODES, 1000, yearly(["world"])), "windows"),
+)
 
 # However the same rights are written, every report is the same and is quick, even one that says "never".
 COMMANDS = [["windows"], ["windows", "--from=2031-01-01"], ["compare"], ["plan", "--from=2013-01-01", "--through=forever"]]
@@ -102,12 +81,12 @@ for command in COMMANDS:
 # No two territories have the same entries here, since each is renewed on a day of its own. Only the reports
 # that don't give the entries' dates are the same as for one entry.
 staggered = [
-    entry("L", [code], day(max(1000, 365 * year + n)), day(min(8000, 365 * year + n + 364)))
+    entry("L", day(max(1000, 365 * year + n)), day(min(8000, 365 * year + n + 364)), [code])
     for n, code in enumerate(CODES)
     for year in range(2, 22)
 ]
 for command in [["windows"], ["plan", "--from=2013-01-01", "--through=2016-12-31"]]:
-    expected = report(varied([entry("L", ["world"], day(1000), day(8000))], 1000), *command)
+    expected = report(varied([entry("L", day(1000), day(8000))], 1000), *command)
     expect(f"{command[0]}, staggered renewals", report(varied(staggered, 1000), *command), expected)
 
 assert not slow, slow
