@@ -1,401 +1,134 @@
 #!/usr/bin/env python3
-"""Compares all that the built program prints with a slow reading of the spec, one day at a time.
+"""Compares all that the built program prints with model.py's answers.
 
 This covers what the proofs don't: decoding the JSON, calling Python, and the reports' words.
 """
-import collections
-import functools
+import copy
 import itertools
 import random
 
 import made_up
-
-LAST = 24
-# One day before any contract starts, and two after the last one that ends.
-DAYS = [made_up.date(day) for day in range(-1, LAST + 3)]
-rng = random.Random(1)
-catalog = made_up.catalog(rng, programs=600, territories=4, days=LAST)
-ingredients = {each["id"]: each for each in catalog["ingredients"]}
-seen = collections.Counter()  # How often each of the harder cases came up.
+from model import DAYS, LAST, Archive, Model, comparison_report, plan_report, runs, seen, windows_report
 
 
-@functools.cache
-def takes_in(place, territory):
-    return place in ("world", territory) or territory in catalog["regions"].get(place, [])
+def begin(catalog):
+    """Saves the catalog for the program to read, and starts counting the harder cases afresh."""
+    made_up.save(catalog)
+    seen.clear()
+    return Archive(catalog)
 
 
-def is_running(contract, day):
-    return contract["from"] <= day and (contract["through"] == "forever" or day <= contract["through"])
-
-
-def running_on(contracts, days):
-    return [each for each in contracts if any(is_running(each, day) for day in days)]
-
-
-def runs(label):
-    """Yields each run of days that have the same label, unless that's false, with its printed form."""
-    for key, group in itertools.groupby(DAYS, label):
-        days = list(group)
-        if key:
-            yield key, days, f"{days[0]} onward" if days[-1] == DAYS[-1] else f"{days[0]} to {days[-1]}"
-
-
-def term(contract):
-    [(_, _, text)] = runs(lambda day: is_running(contract, day))
-    return text
-
-
-def indented(depth, lines):
-    return ["  " * depth + line for line in dict.fromkeys(lines)]
-
-
-def subject(part):
-    return f"{part['kind']} {part['id']}"
-
-
-def license_name(license, part):
-    return f"license {license['id']} from {license['party']} for {subject(part)}"
-
-
-def parts_of(program):
-    return [ingredients[id] for id in program["ingredients"]]
-
-
-def was_cleared(program, day):
-    licenses = [each for part in parts_of(program) for each in part["licenses"]]
-    return bool(licenses) and all(is_running(each, day) for each in licenses)
-
-
-class Model:
-    """What's true of one program in one territory and outlet."""
-
-    def __init__(self, program, territory, outlet):
-        self.program, self.territory, self.outlet = program, territory, outlet
-        self.parts = parts_of(program)
-
-    def misses(self, contract):
-        """Says why the contract isn't for this territory and outlet, or returns None if it is."""
-        if not any(takes_in(place, self.territory) for place in contract["territories"]):
-            return "is only for " + ", ".join(contract["territories"])
-        for place in contract["except"]:
-            if takes_in(place, self.territory):
-                return f"excepts {place}"
-        if not {"all", self.outlet} & set(contract["outlets"]):
-            return "is only for " + ", ".join(contract["outlets"])
-        return None
-
-    def in_force(self, contracts, days):
-        return [each for each in running_on(contracts, days) if not self.misses(each)]
-
-    def uncovered(self, days):
-        return [part for part in self.parts if not all(self.in_force(part["licenses"], [day]) for day in days)]
-
-    def exclusives(self, days):
-        owners = [(f"program {self.program['id']}", self.program)] + [(subject(part), part) for part in self.parts]
-        return [
-            (sold, f"exclusive {sold['id']} sold to {sold['party']} for {name}")
-            for name, owner in owners
-            for sold in self.in_force(owner["exclusives"], days)
-        ]
-
-    def is_cleared(self, day):
-        return not self.uncovered([day]) and not self.exclusives([day])
-
-    def edge(self, inside, step, of_license, of_exclusive):
-        outside = DAYS[DAYS.index(inside) + step]
-        return [
-            f"{of_license} {license_name(license, part)}"
-            for part in self.uncovered([outside])
-            for license in self.in_force(part["licenses"], [inside])
-        ] + [f"{of_exclusive} {name}" for _, name in self.exclusives([outside])]
-
-    def windows(self, start=None):
-        lines = []
-        windows = [window for window in runs(self.is_cleared) if not start or window[1][-1] >= start]
-        seen["several windows"] += len(windows) > 1
-        for _, days, text in windows:
-            ends = self.edge(days[0], -1, "opens with", "opens after")
-            if days[-1] != DAYS[-1]:
-                ends += self.edge(days[-1], 1, "closes with", "closes before")
-            lines += indented(2, [text]) + indented(3, ends)
-        return lines or indented(2, ["never"]) + indented(3, self.never(start))
-
-    def never(self, start):
-        is_dated = start and any(not self.uncovered([day]) for day in DAYS)
-        days = DAYS[DAYS.index(start) :] if is_dated else DAYS
-        case = "never again" if is_dated else "never"
-        if unlicensed := [part for part in self.parts if not self.in_force(part["licenses"], days)]:
-            seen[f"{case}, for want of a license"] += 1
-            return self.unlicensed([self.without_past(part, days) for part in unlicensed])
-        if licensed_days := [day for day in days if not self.uncovered([day])]:
-            seen[f"{case}, for what's sold"] += 1
-            return self.sold(licensed_days)
-        seen[f"{case}, for want of a common day"] += 1
-        current = [{**part, "licenses": running_on(part["licenses"], days)} for part in self.parts]
-        runs_lines = [line for line in self.unlicensed(current) if " runs " in line]
-        return [f"no day {f'from {start} on ' if is_dated else ''}has every ingredient licensed", *runs_lines]
-
-    def without_past(self, part, days):
-        """Returns the ingredient with the entries that ended last here, and the other licenses that still run."""
-        here = self.in_force(part["licenses"], DAYS)
-        last = [each for each in here if all(each["through"] >= other["through"] for other in here)]
-        others = {license_name(each, part) for each in running_on(part["licenses"], days)}
-        others -= {license_name(each, part) for each in last}
-        kept = [each for each in part["licenses"] if each in last or license_name(each, part) in others]
-        return {**part, "licenses": kept}
-
-    def shortfalls(self, entries):
-        """Says why one contract, with all of these entries, isn't enough."""
-        def names(some, field):
-            return ", ".join(dict.fromkeys(name for each in some for name in each[field]))
-
-        if reaching := [each for each in entries if not self.misses(each)]:
-            return [f"runs {term(each)}" for each in reaching]
-        if here := [each for each in entries if not self.misses({**each, "outlets": ["all"]})]:
-            return ["is only for " + names(here, "outlets") + (" here" if here != entries else "")]
-        exceptions = [reason for reason in map(self.misses, entries) if reason.startswith("excepts")]
-        return exceptions[:1] or ["is only for " + names(entries, "territories")]
-
-    def unlicensed(self, parts):
-        for part in parts:
-            if not part["licenses"]:
-                yield f"{subject(part)} has no license at all"
-            contracts = collections.defaultdict(list)
-            for license in part["licenses"]:
-                contracts[license_name(license, part)].append(license)
-            for name, entries in contracts.items():
-                seen["entries that fall short differently"] += len(set(map(self.misses, entries))) > 1
-                for reason in self.shortfalls(entries):
-                    seen["a later exception"] += reason in [f"excepts {place}" for place in entries[0]["except"][1:]]
-                    yield f"{name} {reason}"
-
-    def sold(self, days):
-        return [f"{name} runs {term(sold)}" for sold, name in self.exclusives(days)]
-
-    def obstacles(self, days):
-        return [*self.unlicensed(self.uncovered(days)), *self.sold(days)]
-
-    def overlooked(self, days):
-        for part in self.parts:
-            for license in self.in_force(part["licenses"], days):
-                own_days = [day for day in days if is_running(license, day)]
-                needed = [each for each in part["licenses"] if not all(is_running(each, day) for day in own_days)]
-                if needed:
-                    seen["an innocent third license"] += len(part["licenses"]) > len(needed) + 1
-                    name, other = license_name(license, part), needed[0]["id"]
-                    if (other, needed[0]["party"]) == (license["id"], license["party"]):
-                        seen["another entry was needed"] += 1
-                        other += f"'s entry for {term(needed[0])}"
-                    else:
-                        other += f" from {needed[0]['party']}"
-                    yield f"{name} runs {term(license)}, but the old check also needed {other}"
-
-    def changes(self):
-        verbs, lines = {(False, True): "opened", (True, False): "closed"}, []
-        for verb, days, text in runs(lambda day: verbs.get((was_cleared(self.program, day), self.is_cleared(day)))):
-            seen[verb] += 1
-            causes = self.overlooked(days) if verb == "opened" else self.obstacles(days)
-            lines += indented(2, [f"{verb} {text}"]) + indented(3, causes)
-        return lines
-
-    def check(self, day):
-        for _, days, text in runs(self.is_cleared):
-            if day in days:
-                return 0, [f"cleared, in the window {text}"]
-        return 1, ["not cleared"] + indented(1, self.obstacles([day]))
-
-
-def by_market(program, territories, outlets, answer):
-    lines = []
-    for outlet in outlets:
-        groups = collections.defaultdict(list)
-        for territory in territories:
-            groups[tuple(answer(Model(program, territory, outlet)))].append(territory)
-        for body, codes in groups.items():
-            if body:
-                lines += [f"  {outlet} in {', '.join(codes)}", *body]
-    return lines
-
-
-def windows_report(programs, territories, outlets, start=None):
-    for program in programs:
-        yield f"{program['id']}: {program['title']}"
-        yield from by_market(program, territories, outlets, lambda model: model.windows(start))
-
-
-def comparison_report(programs, territories, outlets):
-    earlier, changed = seen.copy(), 0
-    for program in programs:
-        old_answers = [text for _, _, text in runs(lambda day: was_cleared(program, day))]
-        lines = by_market(program, territories, outlets, Model.changes)
-        changed += bool(lines)
-        yield f"{program['id']}: {program['title']}"
-        yield f"  old answer: {', '.join(old_answers) or 'never'}"
-        yield from lines or ["  no change"]
-    totals = seen - earlier
-    yield (
-        f"{changed:,} of {len(programs):,} programs changed. Counting each territory and outlet, "
-        f"{totals['opened']:,} windows opened and {totals['closed']:,} closed."
-    )
-
-
-def expect_report(command, options, report):
-    for number, (printed, expected) in enumerate(itertools.zip_longest(made_up.run(command, *options), report), 1):
+def expect_lines(command, options, printed_lines, expected_lines):
+    for number, (printed, expected) in enumerate(itertools.zip_longest(printed_lines, expected_lines), 1):
         assert printed == expected, (command, options, number, printed, expected)
 
 
-def expect_reports(options, *selection):
-    expect_report("windows", options, windows_report(*selection))
-    expect_report("compare", options, comparison_report(*selection))
+def expect_report(command, options, report):
+    expect_lines(command, options, made_up.run(command, *options), report)
 
 
-made_up.save(catalog)
-programs, territories, outlets = catalog["programs"], catalog["territories"], catalog["outlets"]
-expect_reports([], programs, territories, outlets)
+def compare_reports_and_showings(catalog, rng):
+    archive = begin(catalog)
+    programs, territories, outlets = catalog["programs"], catalog["territories"], catalog["outlets"]
 
-# A selection is reported in the catalog's order, and once, however it was asked for.
-options = [f"--program={each['id']}" for each in programs[::-10]] + "-t T3 -t T1 -t T3 -o cinema -o broadcast".split()
-expect_reports(options, programs[9::10], ["T1", "T3"], ["broadcast", "cinema"])
+    def expect_reports(options, *selection):
+        expect_report("windows", options, windows_report(archive, *selection))
+        expect_report("compare", options, comparison_report(archive, *selection))
 
-for program in programs[:150]:
-    territory, outlet, day = rng.choice(territories), rng.choice(outlets), rng.choice(DAYS)
-    result = made_up.attempt("check", "-p", program["id"], "-t", territory, "-o", outlet, "-d", day)
-    expected = Model(program, territory, outlet).check(day)
-    assert (result.returncode, result.stdout.splitlines()) == expected and not result.stderr, (result, expected)
-    seen[f"check exits with {result.returncode}"] += 1
+    expect_reports([], programs, territories, outlets)
 
-checks = [seen.pop(f"check exits with {code}") for code in (0, 1)]
-assert len(seen) == 10 and min(seen.values()) > 100 and min(checks) > 10, f"the made-up catalog is too dull: {seen}"
+    # A selection is reported in the catalog's order, and once, however it was asked for.
+    options = [f"--program={each['id']}" for each in programs[::-10]] + "-t T3 -t T1 -t T3 -o cinema -o broadcast".split()
+    expect_reports(options, programs[9::10], ["T1", "T3"], ["broadcast", "cinema"])
 
-assert made_up.run("windows", "--from", "0001-01-01") == made_up.run("windows")
+    for program in programs[:150]:
+        territory, outlet, day = rng.choice(territories), rng.choice(outlets), rng.choice(DAYS)
+        result = made_up.attempt("check", "-p", program["id"], "-t", territory, "-o", outlet, "-d", day)
+        expected = Model(archive, program, territory, outlet).check(day)
+        assert (result.returncode, result.stdout.splitlines()) == expected and not result.stderr, (result, expected)
+        seen[f"check exits with {result.returncode}"] += 1
 
-
-def lapses(program):
-    model = Model(program, "T1", "broadcast")
-    return any(not model.uncovered([day]) for day in DAYS) and any(
-        len(list(runs(lambda day: bool(model.in_force(part["licenses"], [day]))))) > 1 for part in model.parts
-    )
+    checks = [seen.pop(f"check exits with {code}") for code in (0, 1)]
+    assert len(seen) == 10 and min(seen.values()) > 100 and min(checks) > 10, f"the made-up catalog is too dull: {seen}"
 
 
-# Start from every day in turn. Few programs have a gap between two licenses, so take all that do.
-sample = [each for at, each in enumerate(programs) if at % 15 == 0 or lapses(each)]
-options = [f"--program={each['id']}" for each in sample] + "-t T1 -t T2 -o broadcast".split()
-seen.clear()
-for start in DAYS:
-    expect_report("windows", [*options, "--from", start], windows_report(sample, ["T1", "T2"], ["broadcast"], start))
-never_again = [count for case, count in seen.items() if case.startswith("never again")]
-assert len(never_again) == 3 and min(never_again) > 50, f"the dates are too dull: {seen}"
+def compare_windows_from_each_day(catalog):
+    archive = begin(catalog)
+    programs = catalog["programs"]
+    assert made_up.run("windows", "--from", "0001-01-01") == made_up.run("windows")
+
+    def lapses(program):
+        model = Model(archive, program, "T1", "broadcast")
+        return any(not model.uncovered([day]) for day in DAYS) and any(
+            len(list(runs(lambda day: bool(model.in_force(part["licenses"], [day]))))) > 1 for part in model.parts
+        )
+
+    # Start from every day in turn. Few programs have a gap between two licenses, so take all that do.
+    sample = [each for at, each in enumerate(programs) if at % 15 == 0 or lapses(each)]
+    options = [f"--program={each['id']}" for each in sample] + "-t T1 -t T2 -o broadcast".split()
+    for start in DAYS:
+        report = windows_report(archive, sample, ["T1", "T2"], ["broadcast"], start)
+        expect_report("windows", [*options, "--from", start], report)
+    never_again = [count for case, count in seen.items() if case.startswith("never again")]
+    assert len(never_again) == 3 and min(never_again) > 50, f"the dates are too dull: {seen}"
 
 
-def counted(number, noun):
-    return f"{number:,} {noun}{'' if number == 1 else 's'}"
+def owners(catalog):
+    return catalog["programs"] + catalog["ingredients"]
 
 
-def bearing(model, part, gap):
-    """Returns the ingredient with just the licenses that bear on the gap, or as it is if none does."""
-    here = model.in_force(part["licenses"], DAYS)
-    before = [each for each in here if each["through"] != "forever" and each["through"] < gap[0]]
-    after = [each for each in here if each["from"] > gap[-1]]
-    last = [each for each in before if all(each["through"] >= other["through"] for other in before)]
-    first = [each for each in after if all(each["from"] <= other["from"] for other in after)]
-    during = [each for each in part["licenses"] if any(is_running(each, day) for day in gap)]
-    names = {license_name(each, part) for each in last + first + during}
-    kept = [each for each in part["licenses"] if license_name(each, part) in names]
-    seen["a tie"] += len(last) > 1 or len(first) > 1
-    seen["a license that doesn't bear on a gap"] += 0 < len(kept) < len(part["licenses"])
-    seen["none that does"] += len(kept) == 0 < len(part["licenses"])
-    return {**part, "licenses": kept or part["licenses"]}
+def with_more_entries(catalog, all_sold, rng):
+    """Returns a copy whose exclusives have more entries, under ids that programs, ingredients and parties all reuse."""
+    altered = copy.deepcopy(catalog)
+    for owner in owners(altered):
+        if owner["exclusives"]:
+            entries = owner["exclusives"] + rng.sample(all_sold, rng.randint(0, 4))
+            owner["exclusives"] = [{**sold, "id": rng.choice(["X-1", "X-2"])} for sold in entries]
+    return altered
 
 
-def plan_report(programs, territories, outlets, period, buyer):
-    """Returns the exit code and the lines."""
-    lines, ready = [], 0
-    for program in programs:
-        models = [Model(program, territory, outlet) for territory in territories for outlet in outlets]
-        cleared = list(runs(lambda day: day in period and all(
-            not model.uncovered([day]) and all(sold["party"] == buyer for sold, _ in model.exclusives([day]))
-            for model in models
-        )))
-        lines.append(f"{program['id']}: {program['title']}")
-        if [days for _, days, _ in cleared] == [period]:
-            ready += 1
-            lines.append("  cleared throughout")
-        else:
-            lines += [f"  cleared everywhere {text}" for _, _, text in cleared] or ["  no day is cleared everywhere"]
-            seen["several spans cleared everywhere"] += len(cleared) > 1
+def compare_plans(original, rng):
+    all_sold = [sold for owner in owners(original) for sold in owner["exclusives"]]
+    catalog = with_more_entries(original, all_sold, rng)
+    archive = begin(catalog)
+    programs, territories, outlets = catalog["programs"], catalog["territories"], catalog["outlets"]
 
-    parts, exclusives, users = {}, {}, collections.defaultdict(list)
-    for program in programs:
-        parts.update((subject(part), part) for part in parts_of(program))
-        for name, owner in [(f"program {program['id']}", program)] + [(subject(part), part) for part in parts_of(program)]:
-            users[name].append(program["id"])
-            for sold in owner["exclusives"]:
-                exclusives[sold["id"], sold["party"], name] = [
-                    each for each in owner["exclusives"] if (each["id"], each["party"]) == (sold["id"], sold["party"])
-                ]
+    for size in [0] * 2 + [1] * 40 + [30] * 40:
+        # A request is written as a contract is, so it borrows one's territories and outlets, or is small.
+        small = {"territories": [rng.choice(territories)], "except": [], "outlets": [rng.choice(outlets)]}
+        scope, buyer = rng.choice([rng.choice(all_sold), small]), rng.choice([None, None, "Nordlicht", "nordlicht"])
+        codes = [each for each in territories if not Model(archive, programs[0], each, "all").misses({**scope, "outlets": ["all"]})]
+        means = [each for each in outlets if {"all", each} & set(scope["outlets"])]
+        first = rng.randrange(len(DAYS))
+        period = DAYS[first : first + rng.choice([1, 3, 10, len(DAYS)])]
 
-    def section(title, name, answer):
-        body = by_market(programs[0], territories, outlets, answer)
-        lines.extend([f"{title} {name} ({', '.join(users[name])})", *body] if body else [])
-        seen["a need that programs share"] += bool(body) and len(users[name]) > 1
-        return bool(body)
+        # Few programs are cleared on any given day, so favor those that start well.
+        weights = [30 if Model(archive, each, codes[0], means[0]).is_cleared(period[0]) else 1 for each in programs]
+        named = [each["id"] for each in rng.choices(programs, weights, k=size)]
+        wanted = [each for each in programs if each["id"] in named or not named]
 
-    def gaps(model, part):
-        for _, days, text in runs(lambda day: day in period and not model.in_force(part["licenses"], [day])):
-            yield from indented(2, [text]) + indented(3, model.unlicensed([bearing(model, part, days)]))
+        options = [f"--from={period[0]}", f"--through={'forever' if period[-1] == DAYS[-1] else period[-1]}"]
+        options += [f"--program={id}" for id in named] + [f"--buyer={buyer}"] * bool(buyer)
+        for option, field, default in [("-t", "territories", ["world"]), ("--except", "except", []), ("-o", "outlets", ["all"])]:
+            if scope[field] != default or rng.random() < 0.5:
+                options += [word for name in scope[field] for word in (option, name)]
 
-    def closed(model, entries):
-        seen["an exclusive with several entries in the way"] += len(model.in_force(entries, period)) > 1
-        return indented(2, [text for _, _, text in runs(lambda day: day in period and bool(model.in_force(entries, [day])))])
+        result = made_up.attempt("plan", *options)
+        exit_code, lines = plan_report(archive, wanted, codes, means, period, buyer)
+        assert (result.returncode, result.stderr) == (exit_code, ""), (options, result.returncode, result.stderr)
+        expect_lines("plan", options, result.stdout.splitlines(), lines)
+        seen[f"plan exits with {exit_code}"] += 1
 
-    to_license = sum(section("to license:", name, lambda model: gaps(model, part)) for name, part in parts.items())
-    to_release = sum(
-        section(f"to release: exclusive {id} sold to {party} for", name, lambda model: closed(model, entries))
-        for (id, party, name), entries in exclusives.items()
-        if party != buyer
-    )
-    return int(ready < len(programs)), lines + [
-        f"{ready:,} of {counted(len(programs), 'program')} cleared throughout. "
-        f"{counted(to_license, 'ingredient')} to license and {counted(to_release, 'exclusive')} to release."
-    ]
+    plans = [seen.pop(f"plan exits with {code}") for code in (0, 1)]
+    assert len(seen) == 8 and min(seen.values()) > 20 and min(plans) > 3, f"the requests are too dull: {seen}"
 
 
-# Give the exclusives more entries, under a few ids that programs, ingredients and parties all reuse.
-owners = programs + catalog["ingredients"]
-all_sold = [sold for owner in owners for sold in owner["exclusives"]]
-for owner in owners:
-    if owner["exclusives"]:
-        entries = owner["exclusives"] + rng.sample(all_sold, rng.randint(0, 4))
-        owner["exclusives"] = [{**sold, "id": rng.choice(["X-1", "X-2"])} for sold in entries]
-made_up.save(catalog)
+def main():
+    rng = random.Random(1)
+    catalog = made_up.catalog(rng, programs=600, territories=4, days=LAST)
+    compare_reports_and_showings(catalog, rng)
+    compare_windows_from_each_day(catalog)
+    compare_plans(catalog, rng)
 
-seen.clear()
-for size in [0] * 2 + [1] * 40 + [30] * 40:
-    # A request is written as a contract is, so it borrows one's territories and outlets, or is small.
-    small = {"territories": [rng.choice(territories)], "except": [], "outlets": [rng.choice(outlets)]}
-    scope, buyer = rng.choice([rng.choice(all_sold), small]), rng.choice([None, None, "Nordlicht", "nordlicht"])
-    codes = [each for each in territories if not Model(programs[0], each, "all").misses({**scope, "outlets": ["all"]})]
-    means = [each for each in outlets if {"all", each} & set(scope["outlets"])]
-    first = rng.randrange(len(DAYS))
-    period = DAYS[first : first + rng.choice([1, 3, 10, len(DAYS)])]
 
-    # Few programs are cleared on any given day, so favor those that start well.
-    weights = [30 if Model(each, codes[0], means[0]).is_cleared(period[0]) else 1 for each in programs]
-    named = [each["id"] for each in rng.choices(programs, weights, k=size)]
-    wanted = [each for each in programs if each["id"] in named or not named]
-
-    options = [f"--from={period[0]}", f"--through={'forever' if period[-1] == DAYS[-1] else period[-1]}"]
-    options += [f"--program={id}" for id in named] + [f"--buyer={buyer}"] * bool(buyer)
-    for option, field, default in [("-t", "territories", ["world"]), ("--except", "except", []), ("-o", "outlets", ["all"])]:
-        if scope[field] != default or rng.random() < 0.5:
-            options += [word for name in scope[field] for word in (option, name)]
-
-    result = made_up.attempt("plan", *options)
-    exit_code, lines = plan_report(wanted, codes, means, period, buyer)
-    assert (result.returncode, result.stderr) == (exit_code, ""), (options, result.returncode, result.stderr)
-    for number, (printed, expected) in enumerate(itertools.zip_longest(result.stdout.splitlines(), lines), 1):
-        assert printed == expected, (options, number, printed, expected)
-    seen[f"plan exits with {exit_code}"] += 1
-
-plans = [seen.pop(f"plan exits with {code}") for code in (0, 1)]
-assert len(seen) == 8 and min(seen.values()) > 20 and min(plans) > 3, f"the requests are too dull: {seen}"
+main()
