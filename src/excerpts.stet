@@ -99,6 +99,7 @@ fn Excerpts.local(edit self, program: Program, territory: Territory) -> Program?
 pub fn Excerpts.listing(edit self, program: Program, market: Market, from: DayNumber) -> Listing {
   proved require @programs.has(program)
   claim listing.hides_no_day(result, program, market)
+  claim listing.lists_cleared_days(result, program, market, from)
 
   local = @local(program, market.territory) else return listing.find(program, market, from)
   proof excerpts_change_no_day(local, program, market)

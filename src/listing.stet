@@ -20,6 +20,21 @@ pub spec fn hides_no_day(found: Listing, program: Program, market: Market) -> Bo
   }
 }
 
+// From `from` on, a day is in a listed window just when it's cleared.
+pub spec fn lists_cleared_days(
+  found: Listing,
+  program: Program,
+  market: Market,
+  from: DayNumber,
+) -> Bool {
+  every day: DayNumber {
+    if from <= day {
+      is_cleared(program, market, day)
+        == (found is :windows(listed) and any window in listed { window.days.has(day) })
+    }
+  }
+}
+
 fn explained(program: Program, market: Market, days: Span) -> Window {
   Window {
     days,
@@ -31,6 +46,7 @@ fn explained(program: Program, market: Market, days: Span) -> Window {
 // Lists the windows that haven't ended before `from`.
 pub fn find(program: Program, market: Market, from: DayNumber) -> Listing {
   claim hides_no_day(result, program, market)
+  claim lists_cleared_days(result, program, market, from)
 
   every_window = program.windows(market)
   listed = spans.ending_from(every_window, from)
