@@ -48,16 +48,17 @@ fn excerpt(whole: Ingredient, territory: Territory) -> Frozen<Ingredient> {
   })
 }
 
-// Keeps excerpts under their ingredient's id. Making one takes about as long as an answer, so it
-// pays only for an ingredient that's long and shared, and no other is in `made`.
-pub type Excerpts {
-  pub readonly programs: ProofOnly<List<Program>>,
-  made: Map<Text, Map<Territory, Frozen<Ingredient>>>,
-}
+// One ingredient's excerpts. The first program to use it goes without, since it may ask about
+// territories that no other does.
+data Shelf { first_program: Text, excerpts: Map<Territory, Frozen<Ingredient>> = Map() }
+
+// Keeps excerpts under their ingredient's id. Making one takes about as long as an answer, so only
+// an ingredient that's long and shared has a shelf.
+pub type Excerpts { pub readonly programs: ProofOnly<List<Program>>, shelves: Map<Text, Shelf> }
   claim agree_on_ids(@programs)
   claim every whole: Frozen<Ingredient> {
-    if is_used(whole, @programs) and @made.get(whole.id) is some(known) {
-      every territory, kept in known { is_excerpt(kept.value, whole.value, territory) }
+    if is_used(whole, @programs) and @shelves.get(whole.id) is some(shelf) {
+      every territory, kept in shelf.excerpts { is_excerpt(kept.value, whole.value, territory) }
     }
   }
 
@@ -65,21 +66,29 @@ pub fn Excerpts.new(programs: [Program]) -> Excerpts {
   proved require agree_on_ids(programs)
   claim result.programs == programs
 
-  var made = Map<Text, Map<Territory, Frozen<Ingredient>>>()
-  for id, _ in reuse.long_and_shared(programs) { made[id] = Map() }
-  Excerpts { programs: proof_only(programs), made }
+  var shelves = Map<Text, Shelf>()
+  for id, each in reuse.long_and_shared(programs) {
+    shelves[id] = Shelf { first_program: each.first_program }
+  }
+
+  Excerpts { programs: proof_only(programs), shelves }
+}
+
+fn Excerpts.pays_for(self, program: Program, ingredient: Ingredient) -> Bool {
+  @shelves.get(ingredient.id) is some(shelf) and shelf.first_program != program.id
 }
 
 fn Excerpts.local_ingredient(
   edit self,
+  program: Program,
   whole: Frozen<Ingredient>,
   territory: Territory,
 ) -> Frozen<Ingredient> {
   proved require is_used(whole, @programs)
   claim is_excerpt(result.value, whole.value, territory)
 
-  edit known = @made.get(whole.id) else return whole
-  known.get_or_insert_by(territory, () => excerpt(whole.value, territory))
+  if not @pays_for(program, whole.value) { return whole }
+  @shelves[whole.id].excerpts.get_or_insert_by(territory, () => excerpt(whole.value, territory))
 }
 
 // Returns the program with excerpts in place of its ingredients, or none if that would save
@@ -88,9 +97,11 @@ fn Excerpts.local(edit self, program: Program, territory: Territory) -> Program?
   proved require @programs.has(program)
   claim if result is some(local) { is_local(local, program, territory) }
 
-  if not program.ingredients.any(each => @made.has(each.id)) { return none }
+  if not program.ingredients.any(each => @pays_for(program, each.value)) { return none }
   var ingredients = List<Frozen<Ingredient>>()
-  for whole in program.ingredients { ingredients.push(@local_ingredient(whole, territory)) }
+  for whole in program.ingredients {
+    ingredients.push(@local_ingredient(program, whole, territory))
+  }
 
   Program { ..program, ingredients }
 }

@@ -10,10 +10,11 @@ test "a long ingredient's excerpt for a territory gives the same windows and rea
   }
 
   show = program([ingredient(nearly_alike(3, edit rng)), theme], nearly_alike(1, edit rng))
-  var cache = Excerpts([show, program([theme])])
+  var cache = Excerpts([Program { ..program([theme]), id: "pilot" }, show])
   for territory in four_territories {
     market = Market { territory, outlet: "tv" }
-    local = cache.local(show, territory) else panic("the theme is long, and is shared")
+    local =
+      cache.local(show, territory) else panic("the theme is long, and the pilot used it first")
     expect local.ingredients[1].licenses.all(entry => entry.is_for(territory))
     for from in [spans.first_day, 6, 11] {
       expect cache.listing(show, market, from) == listing.find(show, market, from)

@@ -11,15 +11,21 @@ fn is_long(ingredient: Ingredient) -> Bool {
   name_count(ingredient.licenses) + name_count(ingredient.exclusives) >= 32
 }
 
-// Lists each long ingredient that several of the programs use, under its id.
-pub fn long_and_shared(programs: [Program]) -> Map<Text, Frozen<Ingredient>> {
-  claim every id, ingredient in result { ingredient.id == id and is_used(ingredient, programs) }
+// An ingredient, and the id of the first program that uses it.
+pub data Reuse { ingredient: Frozen<Ingredient>, first_program: Text }
 
-  var seen = Set<Text>(), found = Map<Text, Frozen<Ingredient>>()
+// Lists each long ingredient that several of the programs use, under its id.
+pub fn long_and_shared(programs: [Program]) -> Map<Text, Reuse> {
+  claim every id, each in result {
+    each.ingredient.id == id and is_used(each.ingredient, programs)
+  }
+
+  var first_programs = Map<Text, Text>(), found = Map<Text, Reuse>()
   for program in programs {
     for ingredient in program.ingredients {
       if found.has(ingredient.id) or not is_long(ingredient.value) { continue }
-      if not seen.add(ingredient.id) { found[ingredient.id] = ingredient }
+      first_program = first_programs.get_or_insert(ingredient.id, program.id)
+      if first_program != program.id { found[ingredient.id] = Reuse { ingredient, first_program } }
     }
   }
 

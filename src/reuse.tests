@@ -5,6 +5,7 @@ test "an ingredient is worth keeping only if it's long and a second program uses
   theme = Ingredient { ..ingredient(entries), id: "theme" }
   reel = Ingredient { ..ingredient(entries), id: "reel" }
   sting = Ingredient { ..ingredient(entries[1..]), id: "sting" }
-  expect long_and_shared([program([reel, sting, theme]), program([theme, sting])]).keys()
-    == ["theme"]
+  shows = [program([reel, sting, theme]), Program { ..program([theme, sting]), id: "q" }]
+  expect long_and_shared(shows).values()
+    == [Reuse { ingredient: Frozen.of(theme), first_program: "p" }]
 }

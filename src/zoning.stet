@@ -145,8 +145,8 @@ pub fn Atlas.new(territories: [Territory], programs: [Program]) -> Atlas {
   claim result.territories == territories and result.programs == programs
 
   var known = Map<Text, List<Zone>>()
-  for id, ingredient in reuse.long_and_shared(programs) {
-    known[id] = split_for(one_zone(territories), ingredient.value, territories)
+  for id, each in reuse.long_and_shared(programs) {
+    known[id] = split_for(one_zone(territories), each.ingredient.value, territories)
   }
 
   Atlas { territories, programs: proof_only(programs), known }

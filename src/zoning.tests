@@ -39,8 +39,8 @@ test "what's remembered of a long ingredient carries nothing else over to the ne
 
   shows = [
     program([other, theme], [only_in("FR", contract("X", 0, 9))]),
-    program([theme]),
-    program([other]),
+    Program { ..program([theme]), id: "q" },
+    Program { ..program([other]), id: "r" },
   ]
   atlas = Atlas(four_territories, shows)
   expect atlas.zones(shows[0]) == [[0], [1], [2], [3]]
