@@ -2,7 +2,7 @@
 // it shares no code or constants with it.
 import time { DayNumber }
 import ./catalog_file { CatalogFile, ContractEntry, IngredientEntry, Name, ProgramEntry }
-import ./rights { Entry, Ingredient, Market, Program, Territory }
+import ./rights { Entry, Ingredient, Program, Territory }
 
 // Unlike `has`, this takes text that isn't a valid Name.
 pub spec fn is_among(name: Str, names: [Name]) -> Bool {

@@ -4,7 +4,7 @@ import ./contracts { key_of, keys_of }
 import ./rights {
   Entry, Ingredient, Market, Program, any_in_force, in_force, is_cleared, is_licensed, lists,
 }
-import ./spans { Span, has_day }
+import ./spans { Span }
 
 // Whether the entry is in force in this market on any day from `first` to `last`.
 fn is_in_force_between(entry: Frozen<Entry>, market: Market, first: Int, last: Int) -> Bool {

@@ -1,8 +1,8 @@
 // The owner's promises, stated about the windows and the plans that the command prints.
 import time { DayNumber }
 import ./planning { Request }
-import ./rights { Entry, Ingredient, Market, Program, any_in_force, in_force, is_cleared }
-import ./spans { Span, are_apart, ending_from, has_day }
+import ./rights { Entry, Market, Program, any_in_force, in_force, is_cleared }
+import ./spans { Span, ending_from, has_day }
 
 // A program is available on a day only if every ingredient is covered there.
 pub proof fn nothing_unlicensed_is_shown(program: Program, market: Market, day: DayNumber) {
